@@ -1,0 +1,35 @@
+// Rectangles in whole centimeters, on the bed or on a length of cloth. y runs down.
+
+// Ten meters is far more than any bed or remnant, and keeps every area small.
+pub type Cm = Int where 0 <= it <= 1000
+pub type Coordinate = Int where -2000 <= it <= 2000
+
+pub data Rect { x: Coordinate = 0, y: Coordinate = 0, width: Cm, height: Cm }
+
+pub fn Rect.right(self) -> Int { @x + @width }
+pub fn Rect.bottom(self) -> Int { @y + @height }
+pub fn Rect.area(self) -> Int { @width * @height }
+
+// The shorter side and the longer one, whichever way the rectangle lies.
+pub fn Rect.breadth(self) -> Cm { min(@width, @height) }
+pub fn Rect.length(self) -> Cm { max(@width, @height) }
+
+pub fn Rect.has(self, x: Int, y: Int) -> Bool { @x <= x < @right() and @y <= y < @bottom() }
+
+pub fn Rect.contains(self, inner: Rect) -> Bool {
+  @x <= inner.x and inner.right() <= @right() and @y <= inner.y and inner.bottom() <= @bottom()
+}
+
+pub fn Rect.overlaps(self, other: Rect) -> Bool {
+  max(@x, other.x) < min(@right(), other.right())
+    and max(@y, other.y) < min(@bottom(), other.bottom())
+}
+
+// The world's rules are worded with `contains` and `overlaps`, so this ties both to single points.
+pub proof fn agrees_with_points(a: Rect, b: Rect, x: Int, y: Int) {
+  claim if a.contains(b) and b.has(x, y) { a.has(x, y) }
+  claim if a.has(x, y) and b.has(x, y) { a.overlaps(b) }
+}
+
+expect Rect { width: 4, height: 4 }.overlaps(Rect { x: 3, y: 3, width: 4, height: 4 })
+expect not Rect { width: 4, height: 4 }.overlaps(Rect { x: 4, width: 4, height: 4 })
