@@ -1,0 +1,30 @@
+import ./fabric { Print }
+import ./rect { Cm }
+
+const dark_strip = Wish { place: Rect { width: 20, height: 4 }, tone: 1 }
+
+fn scrap(width: Cm, height: Cm, tone: Tone, print: Print = :plain) -> Scrap {
+  Scrap { fabric: Fabric { tone, print }, cloth: Rect { width, height } }
+}
+
+test "the better tone wins, even if it wastes more" {
+  expect search([scrap(21, 5, 2), scrap(22, 6, 1)], dark_strip) == 1
+}
+
+test "among equally good tones, the least waste wins, even from a larger scrap" {
+  expect search([scrap(22, 6, 0), scrap(40, 30, 2), scrap(21, 6, 2)], dark_strip) == 1
+}
+
+test "if neither wastes anything, the smaller scrap is used up first" {
+  expect search([scrap(40, 30, 1), scrap(5, 21, 1), scrap(30, 30, 1)], dark_strip) == 1
+}
+
+test "a loud print is passed over while a quiet one is near enough" {
+  expect search([scrap(30, 30, 1, print: :eyes), scrap(30, 30, 3)], dark_strip) == 1
+  expect search([scrap(30, 30, 1, print: :eyes), scrap(30, 30, 5)], dark_strip) == 0
+}
+
+test "nothing comes of an empty bag, or of scraps that are too small" {
+  expect search([], dark_strip) is none
+  expect search([scrap(20, 20, 1), scrap(100, 4, 1)], dark_strip) is none
+}
