@@ -1,0 +1,107 @@
+// All of the cloth: in the bag, on the bed and in the waste basket. Other modules can only change a
+// Quilt through these methods, so its rules hold whatever they ask for.
+import ./bag { Scrap, Wish, is_best, search }
+import ./cutting { Cut, best_cut, fits, is_worth_keeping, seam_area }
+import ./rect { Rect }
+
+pub const bed = Rect { width: 180, height: 140 }
+
+// `source` is the scrap that the piece came from, as it was before the cut.
+pub data Piece { place: Rect, source: Scrap, cut: Cut }
+
+// The areas that the cloth is now in, in square centimeters.
+pub data Ledger { shown: Int, seams: Int, bag: Int, waste: Int }
+
+pub type Quilt {
+  pub readonly scraps: List<Scrap> = [],
+  pub readonly pieces: List<Piece> = [],
+  pub readonly waste: List<Scrap> = [],
+  pub readonly put_in: Int = 0,
+}
+  // No cloth is ever made or lost.
+  claim @put_in == shown_area(@pieces) + area_in_seams(@pieces) + area_of(@scraps) + area_of(@waste)
+  // Every piece fits, with its seams, within the scrap that it came from.
+  claim every piece in @pieces {
+    piece.cut.divides(piece.source.cloth) and piece.cut.covers(piece.place)
+  }
+  // No piece hangs off the bed, or covers another.
+  claim every piece in @pieces { bed.contains(piece.place) }
+  claim every later in 0..@pieces.size {
+    every earlier in 0..later { not @pieces[earlier].place.overlaps(@pieces[later].place) }
+  }
+  // Nothing that could have been used is thrown away.
+  claim every sliver in @waste { not is_worth_keeping(sliver.cloth) }
+
+spec fn shown_area(pieces: [Piece]) -> Int { pieces.sum(piece => piece.place.area()) }
+spec fn area_in_seams(pieces: [Piece]) -> Int { pieces.sum(piece => seam_area(piece.place)) }
+spec fn area_of(scraps: [Scrap]) -> Int { scraps.sum(scrap => scrap.area()) }
+
+pub fn Quilt.new() -> Quilt {
+  claim result.put_in == 0
+
+  Quilt {}
+}
+
+pub fn Quilt.ledger(self) -> Ledger {
+  claim result.shown + result.seams + result.bag + result.waste == @put_in
+  claim result.shown == shown_area(@pieces) and result.seams == area_in_seams(@pieces)
+  claim result.bag == area_of(@scraps) and result.waste == area_of(@waste)
+
+  Ledger {
+    shown: @pieces.sum(piece => piece.place.area()),
+    seams: @pieces.sum(piece => seam_area(piece.place)),
+    bag: @scraps.sum(scrap => scrap.area()),
+    waste: @waste.sum(scrap => scrap.area()),
+  }
+}
+
+pub fn Quilt.add_remnant(edit self, remnant: Scrap) {
+  claim identical(self, Quilt { ..old self, scraps: @scraps, put_in: @put_in })
+  claim @scraps == old @scraps + [remnant] and @put_in == old @put_in + remnant.area()
+
+  @scraps.push(remnant)
+  @put_in += remnant.area()
+}
+
+pub fn Quilt.has_room(self, place: Rect) -> Bool {
+  bed.contains(place) and @pieces.all(piece => not piece.place.overlaps(place))
+}
+
+// Cuts a piece from the best scrap, and sews it in its place. Returns none if that place is taken,
+// or no scrap is large enough.
+pub fn Quilt.sew(edit self, wish: Wish) -> Piece? {
+  spec is_possible = old @has_room(wish.place)
+    and any scrap in old @scraps { fits(scrap.cloth, wish.place) }
+  claim (result is not none) == is_possible
+  claim @put_in == old @put_in
+  claim if result is none { identical(self, old self) }
+  claim if result is some(piece) {
+    piece.place == wish.place and @pieces == old @pieces + [piece]
+  }
+
+  claim if result is some(piece) {
+    (old @scraps).has(piece.source) and is_best(piece.source, old @scraps, wish)
+  }
+
+  // What reaches the basket is just the waste that the scrap was chosen by.
+  claim if result is some(piece) {
+    area_of(@waste) == area_of(old @waste) + best_cut(piece.source.cloth, wish.place).waste()
+  }
+
+  if not @has_room(wish.place) { return none }
+  source = @scraps.remove(try search(@scraps, wish))
+  cut = best_cut(source.cloth, wish.place)
+  piece = Piece { place: wish.place, source, cut }
+  @pieces.push(piece)
+  put_away(Scrap { ..source, cloth: cut.beside }, edit @scraps, edit @waste)
+  put_away(Scrap { ..source, cloth: cut.below }, edit @scraps, edit @waste)
+  piece
+}
+
+fn put_away(offcut: Scrap, edit scraps: List<Scrap>, edit waste: List<Scrap>) {
+  if is_worth_keeping(offcut.cloth) {
+    scraps.push(offcut)
+  } else if offcut.area() > 0 {
+    waste.push(offcut)
+  }
+}

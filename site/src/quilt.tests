@@ -1,0 +1,36 @@
+import ./fabric { Fabric }
+
+const strip = Wish { place: Rect { x: 50, y: 50, width: 20, height: 4 }, tone: 3 }
+
+fn quilt_with_one_remnant() -> Quilt {
+  var quilt = Quilt()
+  quilt.add_remnant(Scrap { fabric: Fabric { tone: 3 }, cloth: Rect { width: 22, height: 15 } })
+  quilt
+}
+
+test "a cut shares the remnant out among the quilt, its seams, the bag and the waste" {
+  var quilt = quilt_with_one_remnant()
+  expect quilt.sew(strip) is not none
+  expect quilt.ledger() == Ledger { shown: 80, seams: 25, bag: 220, waste: 5 }
+  expect quilt.put_in == 330
+}
+
+test "an offcut goes back in the bag, and the next strip is cut from it" {
+  var quilt = quilt_with_one_remnant()
+  _ = quilt.sew(strip)
+  second = quilt.sew(Wish { ..strip, place: Rect { ..strip.place, y: 54 } })
+  expect second?.source.cloth == Rect { y: 5, width: 22, height: 10 }
+}
+
+test "a place that's taken, off the bed or too large is refused" {
+  var quilt = quilt_with_one_remnant()
+  _ = quilt.sew(strip)
+  place = each(
+    Rect { ..strip.place, y: 53 },
+    Rect { ..strip.place, x: 161 },
+    Rect { ..strip.place, y: -1 },
+    Rect { width: 22, height: 4 },
+  )
+  expect quilt.sew(Wish { place, tone: 3 }) is none
+  expect quilt.pieces.size == 1
+}
