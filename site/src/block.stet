@@ -1,0 +1,79 @@
+// A block grows outward from its starting patch, by a strip along one side after another.
+import ./quilt { bed }
+import ./rect { Cm, Rect }
+import ./space { Space }
+
+type Side = right | bottom | left | top
+
+pub table Style    | label: Str {
+  log_cabin        | "Log cabin"
+  courthouse_steps | "Courthouse steps"
+  housetop         | "Housetop"
+}
+
+pub type Role = starting_patch | log | filler
+
+// `lean` is 1 where the pattern calls for a lighter strip, and -1 where it calls for a darker.
+pub data Strip { place: Rect, role: Role, lean: Int }
+
+// A block that went on until all four sides were blocked would stretch out of shape. So it's
+// finished once its neighbors have been in its way this many times.
+const most_meetings = 4
+
+pub data Block { bounds: Rect, style: Style, turns: Size = 0, meetings: Size = 0 }
+
+// Adds a strip along the next side that has any room, or returns none if the block is finished.
+pub fn Block.grow(edit self, space: Space, breadth: Cm) -> Strip? {
+  for _ in 0..4 {
+    side = side_order(@style)[@turns % 4]
+    is_lighter = is_light_side(@style, side, @turns / 4 % 2 == 0)
+    @turns += 1
+    depth = @room_on(side, space, breadth)
+    if depth == 0 {
+      if bed.contains(beside(@bounds, side, 1)) { @meetings += 1 }
+      if @meetings == most_meetings { return none }
+      continue
+    }
+
+    place = beside(@bounds, side, depth)
+    @bounds = joined(@bounds, place)
+    return Strip { place, role: :log, lean: if is_lighter { 1 } else { -1 } }
+  }
+
+  none
+}
+
+table side_order(style: Style) -> [Side; 4] {
+  :log_cabin                     => [:right, :bottom, :left, :top]
+  :courthouse_steps or :housetop => [:left, :right, :top, :bottom]
+}
+
+// A log cabin is split along its diagonal, courthouse steps make an hourglass, and a housetop has
+// rings.
+table is_light_side(style: Style, side: Side, is_even_round: Bool) -> Bool {
+  :log_cabin        | :left or :top   | _    => true
+  :courthouse_steps | :left or :right | _    => true
+  :housetop         | _               | true => true
+  _                 | _               | _    => false
+}
+
+// How broad a strip this side can take. Rather than leave a crack of 1 cm, it takes that too.
+fn Block.room_on(self, side: Side, space: Space, breadth: Cm) -> Cm {
+  for depth in 1..=breadth + 2 {
+    if not space.is_free(beside(@bounds, side, depth)) { return depth - 1 }
+  }
+
+  breadth
+}
+
+table beside(bounds: Rect, side: Side, depth: Cm) -> Rect {
+  _ | :right  | _ => Rect { ..bounds, x: bounds.right(), width: depth }
+  _ | :bottom | _ => Rect { ..bounds, y: bounds.bottom(), height: depth }
+  _ | :left   | _ => Rect { ..bounds, x: bounds.x - depth, width: depth }
+  _ | :top    | _ => Rect { ..bounds, y: bounds.y - depth, height: depth }
+}
+
+fn joined(a: Rect, b: Rect) -> Rect {
+  (x, y) = (min(a.x, b.x), min(a.y, b.y))
+  Rect { x, y, width: max(a.right(), b.right()) - x, height: max(a.bottom(), b.bottom()) - y }
+}

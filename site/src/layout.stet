@@ -1,0 +1,70 @@
+// Where each strip goes. The blocks take turns to grow, and then fillers close the gaps.
+import ./block { Block, Strip, Style }
+import ./quilt { bed }
+import ./rect { Cm, Rect }
+import ./space { Space }
+
+const patch_size = 9
+
+// `growing` has the blocks that may still have room, in the order of their turns.
+pub type Layout { space: Space, growing: List<Block> = [], filler_count: Int = 0 }
+
+pub fn Layout.new() -> Layout { Layout { space: Space() } }
+
+pub fn Layout.is_free(self, place: Rect) -> Bool { @space.is_free(place) }
+
+// Starts a block at this point, unless that's taken. In a tight spot its patch is smaller.
+pub fn Layout.start_block(edit self, x: Int, y: Int, style: Style) -> Strip? {
+  if not bed.has(x, y) { return none }
+  for size in reverse 1..=patch_size {
+    place = square_on_bed(x, y, size)
+    if not @space.is_free(place) { continue }
+
+    @space.reserve(place)
+    @growing.push(Block { bounds: place, style })
+    return Strip { place, role: :starting_patch, lean: 0 }
+  }
+
+  none
+}
+
+// The square around a point, slid inward if it would hang off the bed.
+pub fn square_on_bed(x: Int, y: Int, size: Cm) -> Rect {
+  Rect {
+    x: (x - size / 2).clamp(0, bed.width - size),
+    y: (y - size / 2).clamp(0, bed.height - size),
+    width: size,
+    height: size,
+  }
+}
+
+// Reserves the next strip, or returns none once the whole bed is spoken for.
+pub fn Layout.next_strip(edit self, breadth: Cm) -> Strip? {
+  require breadth > 0
+
+  strip = @grow_a_block(breadth) else try @next_filler(breadth)
+  @space.reserve(strip.place)
+  strip
+}
+
+fn Layout.grow_a_block(edit self, breadth: Cm) -> Strip? {
+  while not @growing.is_empty() {
+    var next = @growing.remove(0)
+    strip = next.grow(@space, breadth) else continue
+    @growing.push(next)
+    return strip
+  }
+
+  none
+}
+
+// A narrow gap takes one strip along its length. A wider one is filled crosswise, like piano keys.
+fn Layout.next_filler(edit self, breadth: Cm) -> Strip? {
+  var place = try @space.first_gap()
+  if place.breadth() > breadth + 1 {
+    if place.width > place.height { place.width = breadth } else { place.height = breadth }
+  }
+
+  @filler_count += 1
+  Strip { place, role: :filler, lean: if @filler_count % 2 == 0 { 1 } else { -1 } }
+}
