@@ -1,0 +1,57 @@
+// Made-up remnants to fill the bag with.
+import random { Rng }
+import ./bag { Scrap }
+import ./fabric { Dye, Fabric, Print, Tone, lightest }
+import ./rect { Rect }
+
+// A dye that's listed twice turns up twice as often.
+pub table Palette | label: Str       | dyes: [Dye; 6] {
+  farmhouse       | "Farmhouse"      | [:madder, :madder, :indigo, :indigo, :gold, :teal]
+  indigo_vat      | "Indigo vat"     | [:indigo, :indigo, :indigo, :indigo, :teal, :ash]
+  harvest         | "Harvest"        | [:rust, :rust, :gold, :gold, :madder, :moss]
+  garden          | "Cottage garden" | [:rose, :rose, :moss, :teal, :plum, :gold]
+  peacock         | "Peacock"        | [:teal, :teal, :plum, :plum, :indigo, :gold]
+}
+
+const owners: [Str] = [
+  "Aunt Ida", "Grandpa Joe", "Cousin Pearl", "Mrs. Okafor", "Uncle Bram", "Little Wren",
+  "The vicar",
+]
+
+const wide_things: [Str] = [
+  "apron", "work shirt", "Sunday coat", "curtains", "nightgown", "tablecloth",
+]
+
+const narrow_things: [Str] = ["necktie", "hatband", "scarf", "sash", "trouser cuffs"]
+
+// What a remnant used to be, such as "Aunt Ida's apron".
+pub fn story(fabric: Fabric) -> Text {
+  things = if fabric.print.loudness < 2 { wide_things } else { narrow_things }
+  number = Int(fabric.remnant)
+  "{owners[number % owners.size]}’s {things[number % things.size]}"
+}
+
+// The place where remnants are found. It gives each one its own number.
+pub type Attic { rng: Rng, palette: Palette, found: u32 = 0 }
+
+pub fn Attic.new(seed: Int, palette: Palette) -> Attic { Attic { rng: random.new(seed), palette } }
+
+// A remnant of the quilter's own devising.
+pub fn Attic.make(edit self, fabric: Fabric, cloth: Rect) -> Scrap {
+  @found += 1
+  Scrap { fabric: Fabric { ..fabric, remnant: @found }, cloth }
+}
+
+// Tones are dealt in this order, so that any armful has the lights and darks that a sketch needs.
+const dealt_tones: [Tone] = [0, lightest, 2, 6, 1, 7, 4, 1, 7, 3, 5, 2, 6, 0, lightest]
+
+// A remnant at random. Nobody wears much of a loud print, so the louder it is, the narrower.
+pub fn Attic.rummage(edit self) -> Scrap {
+  print = Print.all[@rng.below(Print.all.size)]
+  tone = dealt_tones[Int(@found) % dealt_tones.size]
+  broadest = [34, 22, 14, 11][print.loudness]
+  cloth = Rect { width: @rng.between(26, 46), height: @rng.between(broadest * 2 / 3, broadest) }
+  @make(Fabric { print, tone, dye: @any_dye(), accent: @any_dye() }, cloth)
+}
+
+fn Attic.any_dye(edit self) -> Dye { @palette.dyes[@rng.below(@palette.dyes.size)] }
