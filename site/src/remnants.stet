@@ -42,14 +42,18 @@ pub fn Attic.make(edit self, fabric: Fabric, cloth: Rect) -> Scrap {
   Scrap { fabric: Fabric { ..fabric, remnant: @found }, cloth }
 }
 
-// Tones are dealt in this order, so that any armful has the lights and darks that a sketch needs.
+// Tones and loudnesses are dealt in these orders, so that chance never leaves a bag without its
+// darks, or a tone without its quiet prints.
 const dealt_tones: [Tone] = [0, lightest, 2, 6, 1, 7, 4, 1, 7, 3, 5, 2, 6, 0, lightest]
+const dealt_loudnesses: [u8] = [0, 2, 0, 3, 1, 2, 0]
 
-// A remnant at random. Nobody wears much of a loud print, so the louder it is, the narrower.
+// A remnant at random. Nobody wore much of a loud print, so the louder it is, the narrower.
 pub fn Attic.rummage(edit self) -> Scrap {
-  print = Print.all[@rng.below(Print.all.size)]
   tone = dealt_tones[Int(@found) % dealt_tones.size]
-  broadest = [34, 22, 14, 11][print.loudness]
+  loudness = dealt_loudnesses[Int(@found) % dealt_loudnesses.size]
+  prints = Print.all.filter(kind => kind.loudness == loudness)
+  print = prints[@rng.below(prints.size)]
+  broadest = [36, 22, 13, 10][print.loudness]
   cloth = Rect { width: @rng.between(26, 46), height: @rng.between(broadest * 2 / 3, broadest) }
   @make(Fabric { print, tone, dye: @any_dye(), accent: @any_dye() }, cloth)
 }

@@ -1,0 +1,84 @@
+// A long strip is pieced from several scraps. This decides the size and tone of its next piece.
+import ./bag { Scrap, Wish }
+import ./block { Strip }
+import ./cutting { seam_allowance }
+import ./fabric { Tone, lightest }
+import ./rect { Cm, Rect }
+import ./sketch { Sketch }
+
+// Pieces are at least this long, if the strip and the bag allow it.
+const shortest_piece = 8
+
+// A piece ends where the sketch has changed by this much since its start.
+const shade_tolerance = 0.7
+
+// How broad to make new strips. It follows the scraps, so strips narrow as the bag is used up.
+pub fn strip_breadth(scraps: [Scrap]) -> Cm {
+  area = scraps.sum(scrap => scrap.area())
+  typical = scraps.sum(scrap => scrap.area() * scrap.cloth.breadth()) / max(area, 1)
+  ((typical + 2) / 4).clamp(2, 7)
+}
+
+// What to ask the bag for, at the start of this strip. It's none if no scrap is any use.
+pub fn next_wish(strip: Strip, sketch: Sketch, scraps: [Scrap]) -> Wish? {
+  run = even_run(strip.place, sketch)
+  tone = wanted_tone(sketch.mean_shade(run), strip)
+  usable = scraps.filter(scrap => scrap.cloth.breadth() > seam_allowance)
+
+  // A shorter piece of the right tone is better than a long one of the wrong tone, but a stub or a
+  // sliver is a last resort.
+  likeliest = try usable.min_by(scrap => {
+    part = part_from(scrap, run)
+    is_skimpy = part.breadth() < min(run.breadth(), shortest_piece)
+      or part.length() < min(run.length(), shortest_piece)
+    (is_skimpy, scrap.fabric.mismatch(tone), -part.area())
+  })
+
+  Wish { place: part_from(likeliest, run), tone }
+}
+
+// On a bare bed the block's own pattern decides the tone, and on a brushed one it only nudges it.
+// A starting patch is always medium, so that it stands out.
+fn wanted_tone(shade: F32, strip: Strip) -> Tone {
+  if strip.role == :starting_patch { return lightest / 2 }
+  tone = F32(lightest / 2) + shade * 3 + F32(strip.lean) * (3 - 2 * shade.abs())
+  tone.round().to_int_clamped(0, lightest)
+}
+
+// The start of a strip, for as far as the sketch under it stays much the same.
+fn even_run(place: Rect, sketch: Sketch) -> Rect {
+  margin = shortest_piece / 2
+  first = sketch.mean_shade(stretch(place, 0, min(margin, place.length())))
+  for along in margin..place.length() - margin {
+    here = sketch.mean_shade(stretch(place, along, 1))
+    if (here - first).abs() > shade_tolerance { return stretch(place, 0, along) }
+  }
+
+  place
+}
+
+// Part of a strip's length, at its full breadth.
+fn stretch(place: Rect, from: Cm, length: Cm) -> Rect {
+  if place.width >= place.height { return Rect { ..place, x: place.x + from, width: length } }
+  Rect { ..place, y: place.y + from, height: length }
+}
+
+// As much of a place as one scrap could cover.
+fn part_from(scrap: Scrap, place: Rect) -> Rect {
+  (long, short) = (scrap.cloth.length() - seam_allowance, scrap.cloth.breadth() - seam_allowance)
+  (width, height) = if place.width >= place.height { (long, short) } else { (short, long) }
+  Rect { ..place, width: min(place.width, width), height: min(place.height, height) }
+}
+
+// What's left of a strip once a piece has been sewn in its top left corner.
+pub fn remainder(strip: Strip, sewn: Rect) -> List<Strip> {
+  var beside = Rect { ..strip.place, x: sewn.right(), width: strip.place.width - sewn.width }
+  var below = Rect { ..strip.place, y: sewn.bottom(), height: strip.place.height - sewn.height }
+  if strip.place.width >= strip.place.height {
+    below.width = sewn.width
+  } else {
+    beside.height = sewn.height
+  }
+
+  [beside, below].filter(place => place.area() > 0).map(place => Strip { ..strip, place })
+}

@@ -1,0 +1,68 @@
+// The making of one quilt. The layout proposes a strip, and the Quilt cuts and sews it.
+import shading { Vec2 }
+import ./block { Strip, Style }
+import ./fabric { Fabric }
+import ./layout { Layout }
+import ./piecing { next_wish, remainder, strip_breadth }
+import ./quilt { Piece, Quilt, bed }
+import ./rect { Rect }
+import ./remnants { Attic, Palette }
+import ./sketch { Design, Sketch }
+
+// Seams and waste take their share, so this is only just enough to cover the bed.
+pub const full_bag = bed.area() * 152 / 100
+
+pub type Stage = needs_a_patch | sewing | out_of_cloth | finished
+
+// `waiting` has the strips that have been laid out, but aren't sewn yet.
+pub type Quilter {
+  pub readonly quilt: Quilt,
+  pub readonly sketch: Sketch,
+  pub readonly waiting: List<Strip> = [],
+  layout: Layout,
+  attic: Attic,
+}
+
+pub fn Quilter.new(seed: Int, palette: Palette, design: Design) -> Quilter {
+  Quilter { quilt: Quilt(), sketch: Sketch(design), layout: Layout(), attic: Attic(seed, palette) }
+}
+
+// Adds remnants at random, until they come to this area.
+pub fn Quilter.fill_bag(edit self, area: Int) {
+  goal = @quilt.put_in + area
+  while @quilt.put_in < goal { @quilt.add_remnant(@attic.rummage()) }
+}
+
+pub fn Quilter.add_remnant(edit self, fabric: Fabric, cloth: Rect) {
+  @quilt.add_remnant(@attic.make(fabric, cloth))
+}
+
+pub fn Quilter.brush(edit self, from: Vec2, to: Vec2, shade: F32) { @sketch.brush(from, to, shade) }
+
+// Returns false if that spot isn't free. Otherwise its patch is the next thing to be sewn.
+pub fn Quilter.start_block(edit self, x: Int, y: Int, style: Style) -> Bool {
+  patch = @layout.start_block(x, y, style) else return false
+  @waiting.insert(0, patch)
+  true
+}
+
+pub fn Quilter.stage(self) -> Stage {
+  if @waiting.is_empty() {
+    return if @quilt.pieces.is_empty() { :needs_a_patch } else { :finished }
+  }
+
+  if @quilt.scraps.is_empty() { :out_of_cloth } else { :sewing }
+}
+
+// Sews one piece, if there's a strip that needs it and cloth to cut it from.
+pub fn Quilter.sew_next(edit self) -> Piece? {
+  wish = try next_wish(try @waiting.first(), @sketch, @quilt.scraps)
+  piece = @quilt.sew(wish) else panic("a wish is for a free place, and sized to fit a scrap")
+  strip = @waiting.remove(0)
+  @waiting = remainder(strip, piece.place) + @waiting
+  if @waiting.is_empty() and @layout.next_strip(strip_breadth(@quilt.scraps)) is some(next) {
+    @waiting.push(next)
+  }
+
+  piece
+}

@@ -1,0 +1,62 @@
+import random
+
+fn begun(seed: Int, design: Design, cloth: Int = full_bag) -> Quilter {
+  var quilter = Quilter(seed, :farmhouse, design), rng = random.new(seed)
+  quilter.fill_bag(cloth)
+  for _ in 0..=rng.below(12) {
+    _ = quilter.start_block(rng.below(bed.width), rng.below(bed.height), Style.all[rng.below(3)])
+  }
+
+  quilter
+}
+
+fn sew_all(edit quilter: Quilter) {
+  while quilter.sew_next() is not none {}
+}
+
+fn mean(pieces: [Piece], measure: fn(Piece) -> Int) -> F64 {
+  F64(pieces.sum(measure)) / F64(pieces.size)
+}
+
+test "nothing is sewn until a patch is tapped" {
+  var quilter = Quilter(1, :farmhouse, :star)
+  quilter.fill_bag(full_bag)
+  expect quilter.sew_next() is none and quilter.stage() == :needs_a_patch
+  expect quilter.start_block(30, 30, :log_cabin)
+  expect quilter.sew_next()?.place == Rect { x: 26, y: 26, width: 9, height: 9 }
+  expect quilter.stage() == :sewing
+}
+
+test "strips get narrower and stranger as the bag empties" {
+  var quilter = begun(each(1..5), each(Design.blank, Design.star))
+  sew_all(edit quilter)
+  pieces = quilter.quilt.pieces
+  (early, late) = (pieces[..50], pieces[pieces.size - 100..])
+  expect mean(late, piece => piece.place.breadth())
+    < mean(early, piece => piece.place.breadth()) / 2.0
+  expect mean(early, piece => piece.source.fabric.print.loudness) < 0.2
+  expect mean(late, piece => piece.source.fabric.print.loudness) > 0.6
+}
+
+test "the quilt is light where the bed was brushed light, and dark where it was brushed dark" {
+  var quilter = begun(each(1..5), :barn_raising)
+  sew_all(edit quilter)
+  light = quilter.quilt.pieces.filter(piece => quilter.sketch.mean_shade(piece.place) > 0.5)
+  dark = quilter.quilt.pieces.filter(piece => quilter.sketch.mean_shade(piece.place) < -0.5)
+  expect mean(light, piece => piece.source.fabric.tone) > 5.0
+  expect mean(dark, piece => piece.source.fabric.tone) < 3.0
+}
+
+test "work stops only when the bag is empty, and more cloth always finishes it" (
+  seed: u8,
+  design: Design,
+) {
+  set_time_limit(120s)
+  var quilter = begun(seed, design, cloth: full_bag / 4)
+  sew_all(edit quilter)
+  expect quilter.stage() == :out_of_cloth and quilter.quilt.ledger().bag == 0
+
+  quilter.fill_bag(full_bag * 3 / 2)
+  sew_all(edit quilter)
+  expect quilter.stage() == :finished and quilter.quilt.ledger().shown == bed.area()
+}
