@@ -1,0 +1,56 @@
+// Helpers for the tests that open the page on a GPU. Places are in the room's centimeters.
+import shading { Vec2, vec2 }
+import test_tabs { BrowserTab, TestColor, css, open_blank_tab, wait }
+import ./scene/floor_plan { FloorPlan }
+
+// The GPU is drawn in software, so frames are few, and are only drawn when a test takes a look.
+pub fn open_room(width: Int = 960, height: Int = 620) -> BrowserTab {
+  tab = open_blank_tab()
+  tab.add_gpu()
+  tab.resize(width, height)
+  tab.set_frame_rate(4)
+  tab.visit("/")
+  tab.set_gpu_drawing(false)
+  tab
+}
+
+pub fn look(tab: BrowserTab) {
+  tab.set_gpu_drawing(true)
+  wait(500ms)
+}
+
+pub fn look_after(tab: BrowserTab, time: Duration) {
+  tab.set_gpu_drawing(false)
+  wait(time)
+  look(tab)
+}
+
+fn pixel_of(tab: BrowserTab, place: Vec2) -> (F64, F64) {
+  canvas = tab.bounding_box(css("main canvas"))
+  window = vec2(F32(canvas.width), F32(canvas.height))
+  camera = FloorPlan.for_window(window).camera(window)
+  pixel = (place - camera.top_left) / camera.size * window
+  (pixel.x, pixel.y)
+}
+
+pub fn point(tab: BrowserTab, place: Vec2) {
+  (x, y) = pixel_of(tab, place)
+  tab.point_at(css("main canvas"), x, y)
+}
+
+pub fn tap(tab: BrowserTab, place: Vec2) {
+  point(tab, place)
+  tab.pointer_down()
+  tab.pointer_up()
+}
+
+pub fn color(tab: BrowserTab, place: Vec2) -> TestColor {
+  (x, y) = pixel_of(tab, place)
+  tab.color_at(css("main canvas"), x, y)
+}
+
+pub fn brightness(seen: TestColor) -> Int { (seen.r * 3 + seen.g * 6 + seen.b) / 10 }
+
+pub fn difference(a: TestColor, b: TestColor) -> Int {
+  (a.r - b.r).abs() + (a.g - b.g).abs() + (a.b - b.b).abs()
+}
