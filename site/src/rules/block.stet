@@ -14,19 +14,19 @@ pub table Style    | label: Str {
 pub type Role = starting_patch | log | filler
 
 // `lean` is 1 where the pattern calls for a lighter strip, and -1 where it calls for a darker.
-pub data Strip { place: Rect, role: Role, lean: Int }
+// `round` counts outward, so strips that lie side by side have different ones.
+pub data Strip { place: Rect, role: Role, lean: Int, round: Size = 0 }
 
 // A block that went on until all four sides were blocked would stretch out of shape. So it's
 // finished once its neighbors have been in its way this many times.
-const most_meetings = 4
+const most_meetings = 7
 
 pub data Block { bounds: Rect, style: Style, turns: Size = 0, meetings: Size = 0 }
 
 // Adds a strip along the next side that has any room, or returns none if the block is finished.
 pub fn Block.grow(edit self, space: Space, breadth: Cm) -> Strip? {
   for _ in 0..4 {
-    side = side_order(@style)[@turns % 4]
-    is_lighter = is_light_side(@style, side, @turns / 4 % 2 == 0)
+    (side, round) = (side_order(@style)[@turns % 4], @turns / 4)
     @turns += 1
     depth = @room_on(side, space, breadth)
     if depth == 0 {
@@ -37,7 +37,8 @@ pub fn Block.grow(edit self, space: Space, breadth: Cm) -> Strip? {
 
     place = beside(@bounds, side, depth)
     @bounds = joined(@bounds, place)
-    return Strip { place, role: :log, lean: if is_lighter { 1 } else { -1 } }
+    lean = if is_light_side(@style, side, round % 2 == 0) { 1 } else { -1 }
+    return Strip { place, role: :log, lean, round }
   }
 
   none

@@ -7,7 +7,7 @@ import ./space { Space }
 const patch_size = 9
 
 // `growing` has the blocks that may still have room, in the order of their turns.
-pub type Layout { space: Space, growing: List<Block> = [], filler_count: Int = 0 }
+pub type Layout { space: Space, growing: List<Block> = [], filler_count: Size = 0 }
 
 pub fn Layout.new() -> Layout { Layout { space: Space() } }
 
@@ -66,5 +66,6 @@ fn Layout.next_filler(edit self, breadth: Cm) -> Strip? {
   }
 
   @filler_count += 1
-  Strip { place, role: :filler, lean: if @filler_count % 2 == 0 { 1 } else { -1 } }
+  lean = if @filler_count % 2 == 0 { 1 } else { -1 }
+  Strip { place, role: :filler, lean, round: @filler_count }
 }

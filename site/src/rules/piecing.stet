@@ -10,7 +10,10 @@ import ./sketch { Sketch }
 const shortest_piece = 8
 
 // A piece ends where the sketch has changed by this much since its start.
-const shade_tolerance = 0.7
+const shade_tolerance = 0.9
+
+// Anything fainter counts as bare bed.
+const faintest_shade = 0.15
 
 // How broad to make new strips. It follows the scraps, so strips narrow as the bag is used up.
 pub fn strip_breadth(scraps: [Scrap]) -> Cm {
@@ -37,12 +40,13 @@ pub fn next_wish(strip: Strip, sketch: Sketch, scraps: [Scrap]) -> Wish? {
   Wish { place: part_from(likeliest, run), tone }
 }
 
-// On a bare bed the block's own pattern decides the tone, and on a brushed one it only nudges it.
-// A starting patch is always medium, so that it stands out.
+// The sketch says whether a strip is light or dark, and on a bare bed the block's own pattern does.
+// Each round is a step off the last, so that neighbors come from different remnants. A starting
+// patch is medium, to stand out from both.
 fn wanted_tone(shade: F32, strip: Strip) -> Tone {
   if strip.role == :starting_patch { return lightest / 2 }
-  tone = F32(lightest / 2) + shade * 3 + F32(strip.lean) * (3 - 2 * shade.abs())
-  tone.round().to_int_clamped(0, lightest)
+  lean = if shade > faintest_shade { 1 } else if shade < -faintest_shade { -1 } else { strip.lean }
+  lightest / 2 + lean * 3 + strip.round % 3 - 1
 }
 
 // The start of a strip, for as far as the sketch under it stays much the same.

@@ -11,7 +11,7 @@ test "a piece ends where the sketch turns from dark to bare" {
   var sketch = Sketch(:blank)
   sketch.brush(vec2(0, 52), vec2(20, 52), -1)
   wish = next_wish(light_log, sketch, [scrap(90, 90, 4)])
-  expect wish == Wish { place: Rect { ..light_log.place, width: 32 }, tone: 2 }
+  expect wish == Wish { place: Rect { ..light_log.place, width: 32 }, tone: 0 }
 }
 
 test "a short piece of the right tone is chosen over a long one, but a stub isn't" {

@@ -10,7 +10,7 @@ import ./remnants { Attic, Palette }
 import ./sketch { Design, Sketch }
 
 // Seams and waste take their share, so this is only just enough to cover the bed.
-pub const full_bag = bed.area() * 152 / 100
+pub const full_bag = bed.area() * 160 / 100
 
 pub type Stage = needs_a_patch | sewing | out_of_cloth | finished
 
@@ -27,10 +27,10 @@ pub fn Quilter.new(seed: Int, palette: Palette, design: Design) -> Quilter {
   Quilter { quilt: Quilt(), sketch: Sketch(design), layout: Layout(), attic: Attic(seed, palette) }
 }
 
-// Adds remnants at random, until they come to this area.
+// Adds remnants at random until they come to this area, with lights and darks to suit the sketch.
 pub fn Quilter.fill_bag(edit self, area: Int) {
-  goal = @quilt.put_in + area
-  while @quilt.put_in < goal { @quilt.add_remnant(@attic.rummage()) }
+  (goal, light_share) = (@quilt.put_in + area, @sketch.light_share())
+  while @quilt.put_in < goal { @quilt.add_remnant(@attic.rummage(light_share)) }
 }
 
 pub fn Quilter.add_remnant(edit self, fabric: Fabric, cloth: Rect) {

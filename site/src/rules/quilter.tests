@@ -34,8 +34,9 @@ test "strips get narrower and stranger as the bag empties" {
   (early, late) = (pieces[..50], pieces[pieces.size - 100..])
   expect mean(late, piece => piece.place.breadth())
     < mean(early, piece => piece.place.breadth()) / 2.0
-  expect mean(early, piece => piece.source.fabric.print.loudness) < 0.2
+  expect early.all(piece => piece.source.fabric.print.loudness < 2)
   expect mean(late, piece => piece.source.fabric.print.loudness) > 0.6
+  expect late.count(piece => piece.source.fabric.print.loudness >= 2) > 25
 }
 
 test "the quilt is light where the bed was brushed light, and dark where it was brushed dark" {

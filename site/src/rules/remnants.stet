@@ -42,19 +42,26 @@ pub fn Attic.make(edit self, fabric: Fabric, cloth: Rect) -> Scrap {
   Scrap { fabric: Fabric { ..fabric, remnant: @found }, cloth }
 }
 
-// Tones and loudnesses are dealt in these orders, so that chance never leaves a bag without its
-// darks, or a tone without its quiet prints.
-const dealt_tones: [Tone] = [0, lightest, 2, 6, 1, 7, 4, 1, 7, 3, 5, 2, 6, 0, lightest]
+// Loudnesses and tones are dealt in turn, so that chance never leaves a bag without its darks, or a
+// tone without its quiet prints.
 const dealt_loudnesses: [u8] = [0, 2, 0, 3, 1, 2, 0]
 
+// A few are medium, for starting patches. Multiples of the golden ratio spread the lights evenly
+// among the rest.
+fn dealt_tone(number: Size, light_share: F64) -> Tone {
+  if number % 20 == 0 { return 3 + (number + 1) % 3 }
+  is_light = (F64(number) * 0.618034).floor_mod(1.0) < light_share
+  number % 3 + (if is_light { lightest - 2 } else { 0 })
+}
+
 // A remnant at random. Nobody wore much of a loud print, so the louder it is, the narrower.
-pub fn Attic.rummage(edit self) -> Scrap {
-  tone = dealt_tones[Int(@found) % dealt_tones.size]
+pub fn Attic.rummage(edit self, light_share: F64) -> Scrap {
+  tone = dealt_tone(@found, light_share)
   loudness = dealt_loudnesses[Int(@found) % dealt_loudnesses.size]
   prints = Print.all.filter(kind => kind.loudness == loudness)
   print = prints[@rng.below(prints.size)]
-  broadest = [36, 22, 13, 10][print.loudness]
-  cloth = Rect { width: @rng.between(26, 46), height: @rng.between(broadest * 2 / 3, broadest) }
+  broadest = [30, 20, 12, 9][print.loudness]
+  cloth = Rect { width: @rng.between(24, 42), height: @rng.between(broadest * 2 / 3, broadest) }
   @make(Fabric { print, tone, dye: @any_dye(), accent: @any_dye() }, cloth)
 }
 

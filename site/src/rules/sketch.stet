@@ -37,8 +37,8 @@ fn shade_of(design: Design, at: Vec2) -> F32 {
   (far, near) = (max(abs(at.x), abs(at.y)), min(abs(at.x), abs(at.y)))
   depth_in_light = match design {
     :blank => return 0
-    :barn_raising => cos((far + near - 8) / 13) * 13
-    :star => 31 - min(far - near * 0.1, max(far - near, far * 0.42 + near * 0.1))
+    :barn_raising => -cos((far + near - 8) / 15) * 15
+    :star => eight_pointed_star(far, near)
     :heart => 47 - vec2(at.x * 0.78, at.y - 17 + sqrt(abs(at.x) * 27)).length()
     :moon => min(60 - (at + vec2(4, 0)).length(), (at - vec2(30, -12)).length() - 46)
     :furrows => sin((at.x + at.y) / 14) * 14
@@ -46,6 +46,9 @@ fn shade_of(design: Design, at: Vec2) -> F32 {
 
   smoothstep(-4, 4, depth_in_light) * 2 - 1
 }
+
+// The quilter's sawtooth star: a square, with two points on each side.
+fn eight_pointed_star(far: F32, near: F32) -> F32 { min(33 - near, (33 + near - far) * 0.7) }
 
 // Brushes a soft-edged stroke of a shade.
 pub fn Sketch.brush(edit self, from: Vec2, to: Vec2, shade: F32) {
@@ -71,3 +74,6 @@ pub fn Sketch.mean_shade(self, place: Rect) -> F32 {
 
   total / F32(place.area())
 }
+
+// How much of the bed wants light cloth, from 0 to 1. Half of a bare bed does.
+pub fn Sketch.light_share(self) -> F64 { (F64(@mean_shade(bed)) + 1.0) / 2.0 }

@@ -1,6 +1,6 @@
 // How a fabric looks: its colors, its print and its weave.
 import shading { Rgb, Vec2, noise, sin, smoothstep, vec2 }
-import ../rules/fabric { Fabric, Print, lightest }
+import ../rules/fabric { Fabric, Print }
 import ./dyes { dyed }
 import ./loud_prints
 import ./quiet_prints
@@ -8,15 +8,21 @@ import ./quiet_prints
 // The print repeats every `repeat` centimeters.
 pub data Cloth { print: Print, ground: Rgb, ink: Rgb, accent: Rgb, repeat: F32 }
 
-// Dark cloth is printed in lighter inks, and light cloth in darker. Loud inks are further off.
+// Dark and light cloths are printed in medium inks, and medium cloth in pale ones.
 pub fn Cloth.new(fabric: Fabric) -> Cloth {
   (tone, loudness) = (F32(fabric.tone), F32(fabric.print.loudness))
-  contrast = (2 + loudness * 0.5) * (if fabric.tone <= lightest / 2 { 1 } else { -1 })
+  ground = dyed(fabric.dye, tone)
+  ink_tone: F32 = match fabric.tone {
+    0..=2 => 3.75
+    3..=5 => 6
+    else => 4.1
+  }
+
   Cloth {
     print: fabric.print,
-    ground: dyed(fabric.dye, tone),
-    ink: dyed(fabric.dye, tone + contrast),
-    accent: dyed(fabric.accent, tone + contrast * 1.4),
+    ground,
+    ink: ground.mix(dyed(fabric.dye, ink_tone), 0.5 + loudness * 0.15),
+    accent: dyed(fabric.accent, ink_tone),
     repeat: 2.6 + loudness * 0.35 + shading.random(fabric.remnant) * 1.2,
   }
 }

@@ -6,7 +6,7 @@ import ../rules/fabric { Dye, lightest }
 table ramp(dye: Dye) -> (u32, u32, u32) {
   :madder => (0x610f1c, 0xdc4f43, 0xfdeee0)
   :rust   => (0x4f1d10, 0xd9702f, 0xfdf0d8)
-  :gold   => (0x4a2610, 0xdb9a1e, 0xfff6d6)
+  :gold   => (0x401c12, 0xdb9a1e, 0xfff6d6)
   :moss   => (0x18361c, 0x76a040, 0xf4f6d8)
   :teal   => (0x06353f, 0x27a09a, 0xe8f8ec)
   :indigo => (0x111c4d, 0x4a7fc9, 0xedf3fa)
@@ -19,8 +19,10 @@ pub fn dyed(dye: Dye, tone: F32) -> Rgb {
   (dark, middle, light) = ramp(dye)
   lean = shading.clamp(tone / F32(lightest) * 2 - 1, -1, 1)
 
-  // Mixing the square roots makes the steps between tones look even.
-  root = srgb(middle).map(sqrt).mix(srgb(if lean < 0 { dark } else { light }).map(sqrt), lean.abs())
+  // Tones move away from the middle quickly, so that lights and darks stay apart from across the
+  // room. Square roots mix more evenly to the eye than amounts of light do.
+  reach = 1 - (1 - lean.abs()).pow(1.9)
+  root = srgb(middle).map(sqrt).mix(srgb(if lean < 0 { dark } else { light }).map(sqrt), reach)
   root * root
 }
 
