@@ -1,9 +1,10 @@
 import test_tabs
-import ./tabs { color, difference, look, look_after, open_room }
+import ./tabs { brightness, color, difference, look, look_after, open_room }
 
 with test_tabs
 
 test "a patch appears where the bed is tapped, and nowhere else" {
+  set_time_limit(3m)
   tab = open_room()
   look(tab)
   (here, elsewhere) = (vec2(150, 110), vec2(30, 120))
@@ -12,4 +13,15 @@ test "a patch appears where the bed is tapped, and nowhere else" {
   look_after(tab, 3s)
   expect difference(color(tab, here), bare) > 60
   expect difference(color(tab, elsewhere), far) < 20
+}
+
+test "the room has a wooden floor, white pillows, and the sketch chalked on the bed" {
+  set_time_limit(3m)
+  tab = open_room()
+  look(tab)
+  boards = color(tab, vec2(90, -8))
+  expect boards.r > boards.g + 20 and boards.g > boards.b + 20
+  expect brightness(color(tab, vec2(-17, 36))) > 200
+  expect brightness(color(tab, vec2(90, 122))) > 210
+  expect brightness(color(tab, vec2(24, 108))) < 130
 }

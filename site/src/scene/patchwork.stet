@@ -2,7 +2,7 @@
 import shading { Quad, Rgba, Vec2, exp, noise, vec2 }
 import ../rules/quilt { Piece }
 import ./cloth { Cloth }
-import ./shapes { box, center_of, line, size_of }
+import ./shapes { box, center_of, line, shadow, shadow_fall, size_of }
 
 // No seam strays further than this from the straight line that the rules give it.
 const wobble = 0.6
@@ -22,6 +22,12 @@ pub fn Patch.new(piece: Piece) -> Patch {
 
 pub fn Patch.quad(self, blur: F32) -> Quad {
   Quad.rectangle(@center, @size + (wobble + blur) * 2, 0)
+}
+
+pub fn Patch.shadow_quad(self) -> Quad { Quad.rectangle(@center + shadow_fall, @size + 4, 0) }
+
+pub fn Patch.shadow_at(self, at: Vec2) -> Rgba {
+  shadow(box(hand_sewn(at) - @center - shadow_fall * 0.5, @size / 2, 0), 0.9).opaque()
 }
 
 // Every patch is bent by the same field, so the seams look hand sewn and still meet.

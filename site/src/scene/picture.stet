@@ -1,21 +1,58 @@
 // Draws the world, from the floor upward.
 import browser
 import gpu
-import graphics { Frame }
-import shading { Camera2d }
+import graphics { Frame, Grid, RenderPass }
+import shading { Camera2d, Quad, black }
+import ../rules/quilt { bed }
+import ../rules/sketch { Sketch, columns, rows }
 import ../world { World }
+import ./chalk
 import ./patchwork { Patch }
+import ./room
+import ./shapes { center_of, size_of }
 
-pub fn draw(canvas: HTMLCanvasElement, shown: World, camera: Camera2d) {
+pub fn draw(canvas: HTMLCanvasElement, world: World, camera: Camera2d) {
   frame = Frame.new(canvas)
-  blur = camera.size.y / F32(frame.height)
-  frame.render_to_screen(shading.gray(0.5), (edit pass) => {
+  (blur, time) = (camera.size.y / F32(frame.height), F32(world.time))
+  frame.render_to_screen(black, (edit pass) => {
     pass.camera = camera
-    pass.draw_quads(
-      gpu.Buffer.of(shown.quilter.quilt.pieces.map(Patch.new)),
-      :alpha,
-      patch => patch.quad(blur),
-      (pixel, patch) => patch.color_at(pixel.position_2d(), blur),
-    )
+    draw_room(edit pass, blur)
+    draw_sketch(edit pass, world.quilter.sketch)
+    draw_patchwork(edit pass, world.quilter.quilt.pieces.map(Patch.new), blur)
+    pass.fill_with_alpha(:multiply, pixel => room.daylight(pixel.position_2d(), time).opaque())
   })
+}
+
+fn draw_room(edit pass: RenderPass, blur: F32) {
+  pass.fill(pixel => {
+    at = pixel.position_2d()
+    room.pillows(room.bedstead(room.floorboards(at, blur), at, blur), at, blur)
+  })
+}
+
+fn draw_sketch(edit pass: RenderPass, sketch: Sketch) {
+  var shades = Grid.filled(columns, rows, F32(0))
+  shades.cells = gpu.Buffer.of(sketch.shades)
+  pass.draw_quads(
+    gpu.Buffer.of([Quad.rectangle(center_of(bed), size_of(bed), 0)]),
+    :alpha,
+    quad => quad,
+    (pixel, _) => chalk.color_at(shades, pixel.position_2d()),
+  )
+}
+
+fn draw_patchwork(edit pass: RenderPass, patches: [Patch], blur: F32) {
+  buffer = gpu.Buffer.of(patches)
+  pass.draw_quads(
+    buffer,
+    :multiply,
+    patch => patch.shadow_quad(),
+    (pixel, patch) => patch.shadow_at(pixel.position_2d()),
+  )
+  pass.draw_quads(
+    buffer,
+    :alpha,
+    patch => patch.quad(blur),
+    (pixel, patch) => patch.color_at(pixel.position_2d(), blur),
+  )
 }
