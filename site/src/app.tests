@@ -1,5 +1,9 @@
 import test_tabs
-import ./tabs { brightness, color, difference, look, look_after, open_room }
+import ./tabs {
+  brightness, brightness_near, color, colors_near, count_changed, difference, look, look_after,
+  open_room,
+}
+import ./scene/floor_plan { wide }
 
 with test_tabs
 
@@ -24,4 +28,24 @@ test "the room has a wooden floor, white pillows, and the sketch chalked on the 
   expect brightness(color(tab, vec2(-17, 36))) > 200
   expect brightness(color(tab, vec2(90, 122))) > 210
   expect brightness(color(tab, vec2(24, 108))) < 130
+}
+
+test "the bag has its lights on the left and its darks on the right, beside a green mat" {
+  set_time_limit(3m)
+  tab = open_room()
+  look(tab)
+  expect brightness_near(tab, wide.bag - vec2(16, 0)) > 160
+  expect brightness_near(tab, wide.bag + vec2(16, 0)) < 90
+  mat = color(tab, wide.mat + vec2(32, 22))
+  expect mat.g > mat.r + 30 and mat.g > mat.b
+}
+
+test "slivers collect in the basket" {
+  set_time_limit(3m)
+  tab = open_room()
+  look(tab)
+  empty = colors_near(tab, wide.basket, 3)
+  tabs.tap(tab, vec2(90, 70))
+  look_after(tab, 90s)
+  expect count_changed(empty, colors_near(tab, wide.basket, 3)) >= 3
 }

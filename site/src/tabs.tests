@@ -54,3 +54,16 @@ pub fn brightness(seen: TestColor) -> Int { (seen.r * 3 + seen.g * 6 + seen.b) /
 pub fn difference(a: TestColor, b: TestColor) -> Int {
   (a.r - b.r).abs() + (a.g - b.g).abs() + (a.b - b.b).abs()
 }
+
+// Nine colors from a square round a place, since any one may be a spot of a print.
+pub fn colors_near(tab: BrowserTab, place: Vec2, spacing: F32) -> List<TestColor> {
+  List.filled_by(9, k => color(tab, place + vec2(F32(k % 3 - 1), F32(k / 3 - 1)) * spacing))
+}
+
+pub fn brightness_near(tab: BrowserTab, place: Vec2) -> Int {
+  colors_near(tab, place, 3).sum(brightness) / 9
+}
+
+pub fn count_changed(before: [TestColor], after: [TestColor]) -> Int {
+  List.filled_by(before.size, k => difference(before[k], after[k])).count(change => change > 60)
+}

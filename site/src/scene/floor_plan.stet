@@ -1,21 +1,25 @@
 // Where things stand in the room, in centimeters from the quilt's top left corner.
 import shading { Camera2d, Vec2, vec2 }
 
+pub const bag_radius = 30.0
+pub const basket_radius = 11.0
+pub const mat_size = vec2(74, 54)
+
 // `view` is the part of the room that has to be seen.
 pub data FloorPlan { view: Camera2d, bag: Vec2, mat: Vec2, basket: Vec2 }
 
 pub const wide = FloorPlan {
   view: Camera2d { top_left: vec2(-44, -11), size: vec2(320, 162) },
-  bag: vec2(234, 25),
-  mat: vec2(234, 92),
-  basket: vec2(256, 135),
+  bag: vec2(232, 27),
+  mat: vec2(232, 93),
+  basket: vec2(209, 135),
 }
 
 pub const tall = FloorPlan {
   view: Camera2d { top_left: vec2(-7, -8), size: vec2(197, 234) },
-  bag: vec2(34, 186),
-  mat: vec2(114, 186),
-  basket: vec2(170, 170),
+  bag: vec2(33, 186),
+  mat: vec2(112, 186),
+  basket: vec2(169, 170),
 }
 
 // The plan that shows the bed larger in a window of this size.

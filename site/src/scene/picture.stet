@@ -9,24 +9,42 @@ import ../world { World }
 import ./chalk
 import ./patchwork { Patch }
 import ./room
+import ./workplace
+import ./swatch { Swatch }
+import ./floor_plan { FloorPlan }
+import ./heaps { pose_in_bag, pose_in_basket }
 import ./shapes { center_of, size_of }
 
-pub fn draw(canvas: HTMLCanvasElement, world: World, camera: Camera2d) {
+pub fn draw(canvas: HTMLCanvasElement, world: World, plan: FloorPlan, camera: Camera2d) {
   frame = Frame.new(canvas)
   (blur, time) = (camera.size.y / F32(frame.height), F32(world.time))
   frame.render_to_screen(black, (edit pass) => {
     pass.camera = camera
-    draw_room(edit pass, blur)
+    draw_room(edit pass, plan, blur)
     draw_sketch(edit pass, world.quilter.sketch)
     draw_patchwork(edit pass, world.quilter.quilt.pieces.map(Patch.new), blur)
+    draw_swatches(
+      edit pass,
+      world.quilter.quilt.scraps.map(scrap => Swatch(scrap, pose_in_bag(scrap, plan.bag))),
+      blur,
+    )
+    draw_swatches(
+      edit pass,
+      world.quilter.quilt.waste.map(sliver => Swatch(sliver, pose_in_basket(sliver, plan.basket))),
+      blur,
+    )
     pass.fill_with_alpha(:multiply, pixel => room.daylight(pixel.position_2d(), time).opaque())
   })
 }
 
-fn draw_room(edit pass: RenderPass, blur: F32) {
+fn draw_room(edit pass: RenderPass, plan: FloorPlan, blur: F32) {
   pass.fill(pixel => {
     at = pixel.position_2d()
-    room.pillows(room.bedstead(room.floorboards(at, blur), at, blur), at, blur)
+    var color = room.floorboards(at, blur)
+    color = workplace.mat(color, at - plan.mat, blur)
+    color = workplace.bag(color, at - plan.bag, blur)
+    color = workplace.basket(color, at - plan.basket, blur)
+    room.pillows(room.bedstead(color, at, blur), at, blur)
   })
 }
 
@@ -54,5 +72,14 @@ fn draw_patchwork(edit pass: RenderPass, patches: [Patch], blur: F32) {
     :alpha,
     patch => patch.quad(blur),
     (pixel, patch) => patch.color_at(pixel.position_2d(), blur),
+  )
+}
+
+fn draw_swatches(edit pass: RenderPass, swatches: [Swatch], blur: F32) {
+  pass.draw_quads(
+    gpu.Buffer.of(swatches),
+    :premultiplied,
+    swatch => swatch.quad(),
+    (pixel, swatch) => swatch.color_at(pixel.position_2d(), blur),
   )
 }
