@@ -36,8 +36,8 @@ task play {
     last_frame = now
     graphics.resize_to_display(canvas)
     window = vec2(F32(canvas.width), F32(canvas.height))
-    plan = FloorPlan.for_window(window)
-    picture.draw(canvas, @room, plan, plan.camera(window))
+    @room.bench.plan = FloorPlan.for_window(window)
+    picture.draw(canvas, @room, @room.bench.plan.camera(window))
   }
 }
 

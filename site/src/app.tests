@@ -49,3 +49,14 @@ test "slivers collect in the basket" {
   look_after(tab, 90s)
   expect count_changed(empty, colors_near(tab, wide.basket, 3)) >= 3
 }
+
+test "a scrap lies on the mat while it's cut" {
+  set_time_limit(3m)
+  tab = open_room()
+  look(tab)
+  cutting_place = wide.mat - vec2(14, 9)
+  bare = colors_near(tab, cutting_place, 3)
+  tabs.tap(tab, vec2(90, 70))
+  look_after(tab, 500ms)
+  expect count_changed(bare, colors_near(tab, cutting_place, 3)) >= 7
+}

@@ -2,16 +2,23 @@
 import shading { Vec2 }
 import ./rules/block { Style }
 import ./rules/quilter { Quilter, full_bag }
+import ./scene/bench { Bench }
 
-const pieces_per_second = 4.0
+// One piece is cut on each beat.
+const beats_per_second = 3.0
 
-// `due` counts up to 1, when the next piece is cut.
-pub type World { pub quilter: Quilter, pub readonly time: F64 = 0.0, due: F64 = 0.0 }
+// `to_next_cut` is in beats, and `time` is in seconds.
+pub type World {
+  pub quilter: Quilter,
+  pub bench: Bench,
+  pub readonly time: F64 = 0.0,
+  to_next_cut: F32 = 0,
+}
 
 pub fn World.new(seed: Int) -> World {
   var maker = Quilter(seed, :farmhouse, :barn_raising)
   maker.fill_bag(full_bag)
-  World { quilter: maker }
+  World { quilter: maker, bench: Bench() }
 }
 
 // Starts a block at a point of the bed, and returns false if there's no room there.
@@ -21,9 +28,17 @@ pub fn World.tap(edit self, at: Vec2, style: Style) -> Bool {
 
 pub fn World.step(edit self, seconds: F64) {
   @time += seconds
-  @due += seconds * pieces_per_second
-  while @due >= 1.0 {
-    @due -= 1.0
-    _ = @quilter.sew_next()
+  @work(F32(seconds) * beats_per_second)
+}
+
+fn World.work(edit self, beats: F32) {
+  var left = beats
+  while left > @to_next_cut {
+    left -= @to_next_cut
+    @bench.advance(replace(edit @to_next_cut, 1))
+    if @quilter.sew_next() is some(piece) { @bench.begin(piece) }
   }
+
+  @bench.advance(left)
+  @to_next_cut -= left
 }

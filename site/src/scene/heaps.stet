@@ -8,7 +8,7 @@ import ./shapes { size_of }
 import ./swatch { Pose }
 
 // Cloth in a heap is bunched up, so it's drawn smaller.
-const bunched = 0.55
+const bunched = 0.62
 
 // Darks lie to the right and lights to the left, so it's plain which are running out.
 pub fn pose_in_bag(scrap: Scrap, bag: Vec2) -> Pose {
@@ -23,9 +23,11 @@ pub fn pose_in_basket(sliver: Scrap, basket: Vec2) -> Pose {
 }
 
 fn pose_in_heap(scrap: Scrap, middle: Vec2, radius: F32, bearing: F32) -> Pose {
-  room = max(radius - 2 - size_of(scrap.cloth).length() * bunched * 0.33, 0)
-  center = middle + direction(bearing) * (room * sqrt(0.1 + chance(scrap, 3) * 0.9))
-  Pose { center, angle: (chance(scrap, 4) - 0.25) * tau, scale: bunched }
+  diagonal = size_of(scrap.cloth).length()
+  scale = min(bunched, radius * 1.8 / diagonal)
+  room = max(radius - 2 - diagonal * scale * 0.33, 0)
+  center = middle + direction(bearing) * (room * sqrt(chance(scrap, 3)))
+  Pose { center, angle: (chance(scrap, 4) - 0.25) * tau, scale }
 }
 
 // A number from 0 to 1 that stays the same for as long as the scrap isn't cut.

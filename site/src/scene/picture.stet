@@ -12,27 +12,17 @@ import ./room
 import ./workplace
 import ./swatch { Swatch }
 import ./floor_plan { FloorPlan }
-import ./heaps { pose_in_bag, pose_in_basket }
 import ./shapes { center_of, size_of }
 
-pub fn draw(canvas: HTMLCanvasElement, world: World, plan: FloorPlan, camera: Camera2d) {
+pub fn draw(canvas: HTMLCanvasElement, world: World, camera: Camera2d) {
   frame = Frame.new(canvas)
   (blur, time) = (camera.size.y / F32(frame.height), F32(world.time))
   frame.render_to_screen(black, (edit pass) => {
     pass.camera = camera
-    draw_room(edit pass, plan, blur)
+    draw_room(edit pass, world.bench.plan, blur)
     draw_sketch(edit pass, world.quilter.sketch)
-    draw_patchwork(edit pass, world.quilter.quilt.pieces.map(Patch.new), blur)
-    draw_swatches(
-      edit pass,
-      world.quilter.quilt.scraps.map(scrap => Swatch(scrap, pose_in_bag(scrap, plan.bag))),
-      blur,
-    )
-    draw_swatches(
-      edit pass,
-      world.quilter.quilt.waste.map(sliver => Swatch(sliver, pose_in_basket(sliver, plan.basket))),
-      blur,
-    )
+    draw_patchwork(edit pass, world.bench.sewn, blur)
+    draw_swatches(edit pass, world.bench.loose_cloth(world.quilter.quilt), blur)
     pass.fill_with_alpha(:multiply, pixel => room.daylight(pixel.position_2d(), time).opaque())
   })
 }

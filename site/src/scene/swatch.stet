@@ -7,6 +7,18 @@ import ./shapes { box, center_of, cover, shadow_fall, size_of }
 // `lift` is the height above whatever is below, in centimeters.
 pub data Pose { center: Vec2, angle: F32 = 0, scale: F32 = 1, lift: F32 = 0 }
 
+// A flight from this pose to another, as `progress` goes from 0 to 1.
+pub fn Pose.toward(self, goal: Pose, progress: F32) -> Pose {
+  eased = smoothstep(0, 1, progress)
+  lift = eased * (1 - eased) * min((goal.center - @center).length() * 0.25, 26)
+  Pose {
+    center: @center.mix(goal.center, eased) - vec2(0, lift * 1.5),
+    angle: mix(@angle, goal.angle, eased) - lift * 0.05,
+    scale: mix(@scale, goal.scale, eased) * (1 + lift * 0.04),
+    lift: mix(@lift, goal.lift, eased) + lift,
+  }
+}
+
 // `source` is the point of the remnant that's at the swatch's center.
 pub data Swatch { cloth: Cloth, source: Vec2, size: Vec2, pose: Pose }
 
@@ -36,7 +48,7 @@ fn Swatch.looseness(self) -> F32 { max(1 - @pose.scale, 0) * 1.5 + @pose.lift * 
 pub fn Swatch.color_at(self, at: Vec2, blur: F32) -> Rgba {
   below = box(@offset_of(at - shadow_fall * (0.4 + @pose.lift)), @size / 2, 0) * @pose.scale
   softness = 0.8 + @pose.lift * 0.25
-  shade = black.with_alpha(smoothstep(softness, -softness, below) * (0.7 - @pose.lift * 0.05))
+  shade = black.with_alpha(smoothstep(softness, -softness, below) * 0.7 / (1 + @pose.lift * 0.12))
   offset = @offset_of(at)
   covered = cover(box(offset, @size / 2, 0) * @pose.scale, blur)
   if covered == 0 { return shade }
