@@ -1,3 +1,4 @@
+import shading { vec2 }
 import test_tabs
 import ./tabs {
   brightness, brightness_near, color, colors_near, count_changed, difference, look, look_after,
@@ -59,4 +60,19 @@ test "a scrap lies on the mat while it's cut" {
   tabs.tap(tab, vec2(90, 70))
   look_after(tab, 500ms)
   expect count_changed(bare, colors_near(tab, cutting_place, 3)) >= 7
+}
+
+test "each brush leaves its shade along the stroke" {
+  set_time_limit(3m)
+  tab = open_room()
+  tab.click("Pause")
+  for row, brush in ["Light", "Rub out", "Dark"] {
+    tab.click(brush)
+    tabs.drag(tab, vec2(60 + F32(row) * 30, 90), vec2(60 + F32(row) * 30, 139))
+  }
+
+  look(tab)
+  expect brightness_near(tab, vec2(60, 120)) > 220
+  expect 170 < brightness_near(tab, vec2(90, 120)) < 205
+  expect brightness_near(tab, vec2(120, 100)) < 140
 }

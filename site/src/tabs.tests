@@ -44,6 +44,13 @@ pub fn tap(tab: BrowserTab, place: Vec2) {
   tab.pointer_up()
 }
 
+pub fn drag(tab: BrowserTab, from: Vec2, to: Vec2) {
+  point(tab, from)
+  tab.pointer_down()
+  point(tab, to)
+  tab.pointer_up()
+}
+
 pub fn color(tab: BrowserTab, place: Vec2) -> TestColor {
   (x, y) = pixel_of(tab, place)
   tab.color_at(css("main canvas"), x, y)

@@ -5,7 +5,12 @@ import ./rules/quilter { Quilter, full_bag }
 import ./scene/bench { Bench }
 
 // One piece is cut on each beat.
-const beats_per_second = 3.0
+pub table Pace | label: Str | beats_per_second: F32 {
+  paused       | "Pause"    | 0
+  slow         | "Slow"     | 0.7
+  steady       | "Steady"   | 3
+  fast         | "Fast"     | 20
+}
 
 // `to_next_cut` is in beats, and `time` is in seconds.
 pub type World {
@@ -21,14 +26,14 @@ pub fn World.new(seed: Int) -> World {
   World { quilter: maker, bench: Bench() }
 }
 
-// Starts a block at a point of the bed, and returns false if there's no room there.
-pub fn World.tap(edit self, at: Vec2, style: Style) -> Bool {
-  @quilter.start_block(at.x.floor().to_int_clamped(), at.y.floor().to_int_clamped(), style)
+// Starts a block at a point of the bed, if there's room there.
+pub fn World.tap(edit self, at: Vec2, style: Style) {
+  _ = @quilter.start_block(at.x.floor().to_int_clamped(), at.y.floor().to_int_clamped(), style)
 }
 
-pub fn World.step(edit self, seconds: F64) {
+pub fn World.step(edit self, seconds: F64, pace: Pace) {
   @time += seconds
-  @work(F32(seconds) * beats_per_second)
+  @work(F32(seconds) * pace.beats_per_second)
 }
 
 fn World.work(edit self, beats: F32) {

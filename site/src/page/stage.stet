@@ -1,0 +1,57 @@
+// The canvas. It steps the world and draws it on each frame.
+import browser
+import gpu
+import graphics
+import ../scene/picture
+import ./hands
+import ./lens
+import ./studio
+import ./toolbar
+
+var screen: HTMLCanvasElement? = none
+pub var has_gpu: Bool? = none
+
+// A browser may take its GPU away, as after a long sleep, and then have none for a while. The world
+// keeps nothing there, so the quilt survives that.
+task find_gpu {
+  loop {
+    @has_gpu = await gpu.start()
+    if @has_gpu == true {
+      await gpu.lost()
+      @has_gpu = none
+    }
+
+    await sleep(2s)
+  }
+}
+
+task play {
+  run while @has_gpu == true and @screen is some(canvas)
+
+  var last_frame = await Window.next_frame()
+  loop {
+    now = await Window.next_frame()
+    lens.resize(F64(canvas.client_width), F64(canvas.client_height))
+
+    // A hidden tab gets no frames, so the gap is limited.
+    studio.step(min((now - last_frame) / 1000.0, 0.25), toolbar.pace, lens.plan)
+    last_frame = now
+    graphics.resize_to_display(canvas)
+    picture.draw(canvas, studio.current, lens.camera)
+  }
+}
+
+pub view Stage() {
+  <main>
+    <canvas
+      role="img"
+      aria-label="A bed on which a patchwork quilt grows, beside a bag of scraps and a cutting mat"
+      on.mount={@screen = element}
+      on.pointerdown={hands.press(event)}
+      on.pointermove={hands.move(event)}
+      on.pointerup={hands.lift(event)}
+      on.pointercancel={hands.cancel(event)}
+    ></canvas>
+    if @has_gpu == false { <p class="alert warning">"This page needs WebGPU."</p> }
+  </main>
+}

@@ -1,0 +1,16 @@
+// The page's one World, and the ways in which the page may change it.
+import shading { Vec2 }
+import ../rules/block { Style }
+import ../scene/floor_plan { FloorPlan }
+import ../world { Pace, World }
+
+pub var current = World(1)
+
+pub fn step(seconds: F64, pace: Pace, plan: FloorPlan) {
+  @current.bench.plan = plan
+  @current.step(seconds, pace)
+}
+
+pub fn tap(at: Vec2, style: Style) { @current.tap(at, style) }
+
+pub fn brush(from: Vec2, to: Vec2, shade: F32) { @current.quilter.brush(from, to, shade) }

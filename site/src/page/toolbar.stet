@@ -1,0 +1,60 @@
+// The controls along the top of the page.
+import icons { Icon }
+import ../rules/block { Style }
+import ../world { Pace }
+
+// A tool that has a shade is a brush.
+pub table Tool | label: Str | tip: Str                                      | shade: F32? {
+  patch        | "Patch"    | "Tap the bed to start a block"                | none
+  light        | "Light"    | "Brush an area for light cloth"               | 1
+  dark         | "Dark"     | "Brush an area for dark cloth"                | -1
+  rub_out      | "Rub out"  | "Leave the tones to each block’s own pattern" | 0
+}
+
+pub var tool = Tool.patch
+pub var style = Style.log_cabin
+pub var pace = Pace.steady
+
+pub view Toolbar() {
+  <header class="toolbar">
+    <h1>"Quilt " <em>"from the"</em> " Scrap Bag"</h1>
+    <div class="segmented" role="group" aria-label="Tool">
+      <ToolButton choice={:patch}><Icon name={icons.square_plus}/></ToolButton>
+      <ToolButton choice={:light}><Icon name={icons.sun}/></ToolButton>
+      <ToolButton choice={:dark}><Icon name={icons.moon}/></ToolButton>
+      <ToolButton choice={:rub_out}><Icon name={icons.eraser}/></ToolButton>
+    </div>
+    <select aria-label="Kind of block" value={edit @style}>
+      for choice in Style.all { <option value={choice.name}>{choice.label}</option> }
+    </select>
+    <div class="segmented" role="group" aria-label="Pace">
+      <PaceButton choice={:paused}><Icon name={icons.pause}/></PaceButton>
+      <PaceButton choice={:slow}><Icon name={icons.snail}/></PaceButton>
+      <PaceButton choice={:steady}><Icon name={icons.play}/></PaceButton>
+      <PaceButton choice={:fast}><Icon name={icons.rabbit}/></PaceButton>
+    </div>
+  </header>
+}
+
+view ToolButton(choice: Tool, children: view()) {
+  <button
+    aria-label={choice.label}
+    aria-pressed={@tool == choice}
+    data-tip={choice.tip}
+    on.click={@tool = choice}
+  >
+    children()
+    <span class="roomy">{choice.label}</span>
+  </button>
+}
+
+view PaceButton(choice: Pace, children: view()) {
+  <button
+    aria-label={choice.label}
+    aria-pressed={@pace == choice}
+    data-tip={choice.label}
+    on.click={@pace = choice}
+  >
+    children()
+  </button>
+}
