@@ -39,6 +39,33 @@ main .alert { position: absolute; inset: 1rem 1rem auto; }
 .toolbar h1 em { font-weight: 400; color: var(--thread); }
 .toolbar select { width: auto; }
 
+.accounts {
+  --stitch-height: 4px;
+  display: grid;
+  grid-template-columns: 1fr auto;
+  gap: 0.35rem 0;
+  padding-top: 0.8rem;
+  font-size: 0.8rem;
+  font-variant-numeric: tabular-nums;
+  color: #4a2a18;
+}
+
+.accounts :is(p, dl, dt, dd) { margin: 0; color: inherit; }
+.accounts dl { display: flex; flex-wrap: wrap; gap: 0 0.9rem; }
+.accounts dl > div { display: flex; gap: 0.3rem; align-items: center; }
+.accounts dl > :not(.total)::before { content: ""; padding: 0.3rem; border-radius: 2px; background: var(--share); }
+.accounts dd { font-weight: 600; }
+
+/* The caption's height is fixed, so that the picture doesn't jump when its words change. */
+.caption { grid-column: 1 / -1; height: 1lh; overflow: hidden; font: italic 0.95rem/1.3 var(--font-heading); }
+
+.tape { grid-column: 1 / -1; display: flex; height: 7px; border-radius: 4px; overflow: hidden; background: #e6dac2; }
+.tape span { background: var(--share); }
+.shown { --share: #33508f; }
+.seams { --share: #8fb0d8; }
+.bag { --share: #dba53a; }
+.waste { --share: #b8413a; }
+
 @media (width < 1260px) {
   .roomy { display: none; }
 }
@@ -46,4 +73,13 @@ main .alert { position: absolute; inset: 1rem 1rem auto; }
 @media (width < 900px) {
   .toolbar h1 { position: absolute; clip-path: inset(50%); }
   .toolbar, .accounts { padding-inline: 0.5rem; }
+  .caption { height: 2lh; font-size: 0.85rem; }
+  .tally { display: none; }
+}
+
+@media (width < 680px) {
+  .accounts { font-size: 0.7rem; }
+  .accounts dl { column-gap: 0.5rem; }
+  .caption { height: 3lh; }
+  .total { width: 100%; }
 }

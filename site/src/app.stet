@@ -1,5 +1,6 @@
 // The page. Its parts are in page/, the picture is in scene/, and the quilting is in rules/.
 import widgets/tooltips { Tooltips }
+import ./page/accounts { Accounts }
 import ./page/stage { Stage }
 import ./page/toolbar { Toolbar }
 
@@ -7,6 +8,7 @@ view Page() {
   <div class="page light">
     <Toolbar/>
     <Stage/>
+    <Accounts/>
     <Tooltips/>
   </div>
 }

@@ -1,8 +1,8 @@
 import shading { vec2 }
-import test_tabs
+import test_tabs { css, wait }
 import ./tabs {
-  brightness, brightness_near, color, colors_near, count_changed, difference, look, look_after,
-  open_room,
+  brightness, brightness_near, color, colors_near, count_changed, difference, caption, figure, look,
+  look_after, open_room,
 }
 import ./scene/floor_plan { wide }
 
@@ -75,4 +75,21 @@ test "each brush leaves its shade along the stroke" {
   expect brightness_near(tab, vec2(60, 120)) > 220
   expect 170 < brightness_near(tab, vec2(90, 120)) < 205
   expect brightness_near(tab, vec2(120, 100)) < 140
+}
+
+test "the figures add up as the quilt grows, and stand still in a pause" {
+  set_time_limit(3m)
+  tab = open_room()
+  total = figure(tab, "total")
+  tabs.tap(tab, vec2(90, 70))
+  tab.click("Fast")
+  wait(6s)
+  tab.click("Pause")
+  (shown, seams) = (figure(tab, "shown"), figure(tab, "seams"))
+  (bag, waste) = (figure(tab, "bag"), figure(tab, "waste"))
+  expect shown + seams + bag + waste == total and figure(tab, "total") == total
+  expect bag > shown > seams > waste > 0
+  expect caption(tab).contains("Its scrap was")
+  wait(2s)
+  expect figure(tab, "shown") == shown
 }

@@ -74,3 +74,11 @@ pub fn brightness_near(tab: BrowserTab, place: Vec2) -> Int {
 pub fn count_changed(before: [TestColor], after: [TestColor]) -> Int {
   List.filled_by(before.size, k => difference(before[k], after[k])).count(change => change > 60)
 }
+
+// One of the areas in the accounts: "shown", "seams", "bag", "waste" or "total".
+pub fn figure(tab: BrowserTab, name: Str) -> Int {
+  text = tab.texts(css(".{name} dd"))[0]
+  text.replace(",", "").replace(" cm²", "").to_int() else panic("a figure is a number")
+}
+
+pub fn caption(tab: BrowserTab) -> Text { tab.texts(css(".caption"))[0] }

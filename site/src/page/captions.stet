@@ -1,0 +1,36 @@
+// The sentence under the picture.
+import ../rules/cutting { is_worth_keeping }
+import ../rules/fabric { tone_name }
+import ../rules/quilt { Piece }
+import ../rules/remnants { story }
+import ../scene/journey { reaches_mat }
+import ../world { Pace, World }
+
+pub fn caption(shown: World, pace: Pace) -> Text {
+  match shown.quilter.stage() {
+    :needs_a_patch => "Brush light and dark onto the bed, and then tap starting patches."
+    :out_of_cloth => "The bag is empty."
+    :finished => "The bed is covered."
+    :sewing => sewing_caption(shown, pace)
+  }
+}
+
+// Each cut is described, if there's time to read it.
+fn sewing_caption(shown: World, pace: Pace) -> Text {
+  on_mat = shown.bench.journeys.last_where(under_way => under_way.age >= reaches_mat)
+  if pace is :paused | :slow and on_mat is some(under_way) { return describe(under_way.piece) }
+  if shown.quilter.waiting.any(strip => strip.role == :filler) {
+    return "The blocks have met, and filler strips are closing the gaps with whatever is left."
+  }
+
+  "Tap the bare bed to start another block, or brush it light and dark ahead of the strips."
+}
+
+pub fn describe(piece: Piece) -> Text {
+  Piece { place, source, cut } = piece
+  look = "{tone_name(source.fabric.tone)} {source.fabric.dye.name} {source.fabric.print.label}"
+  kept = [cut.beside, cut.below].count(is_worth_keeping).with_noun("offcut", "offcuts")
+  "{place.breadth()} × {place.length()} cm of {story(source.fabric)}, in {look}. "
+    + "Its scrap was {source.cloth.breadth()} × {source.cloth.length()}, "
+    + "and left {kept} and {cut.waste()} cm² of waste."
+}
