@@ -93,3 +93,18 @@ test "the figures add up as the quilt grows, and stand still in a pause" {
   wait(2s)
   expect figure(tab, "shown") == shown
 }
+
+test "a tap is outlined in chalk at once, and the scissors leave their corner to cut it" {
+  set_time_limit(3m)
+  tab = open_room()
+  tab.click("Pause")
+  tabs.tap(tab, vec2(90.5, 110.5))
+  look(tab)
+  outline = List.filled_by(8, k => color(tab, vec2(88 + F32(k) * 0.5, 106)))
+  expect outline.any(seen => brightness(seen) < 200)
+  blade = wide.mat + vec2(-19, 17.2)
+  expect brightness(color(tab, blade)) > 170
+  tab.click("Steady")
+  look_after(tab, 1s)
+  expect brightness(color(tab, blade)) < 130
+}

@@ -7,6 +7,7 @@ import ./floor_plan { FloorPlan }
 import ./heaps { pose_in_bag, pose_in_basket }
 import ./journey { Journey, cut_ends, lands }
 import ./patchwork { Patch }
+import ./scissors { Scissors }
 import ./shapes { center_of }
 import ./swatch { Swatch }
 
@@ -18,6 +19,7 @@ pub type Bench {
   pub plan: FloorPlan = floor_plan.wide,
   pub readonly sewn: List<Patch> = [],
   pub readonly journeys: List<Journey> = [],
+  pub readonly scissors: Scissors = Scissors {},
 }
 
 pub fn Bench.new() -> Bench { Bench {} }
@@ -46,6 +48,7 @@ fn Bench.cutter_of(self, scrap: Scrap) -> Journey? {
 
 pub fn Bench.advance(edit self, beats: F32) {
   for edit under_way in @journeys { under_way.age += beats }
+  @scissors.follow(@journeys, beats)
   while @journeys.first() is some(oldest) and oldest.age >= lands {
     @sewn.push(Patch(@journeys.remove(0).piece))
   }

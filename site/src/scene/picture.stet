@@ -2,12 +2,14 @@
 import browser
 import gpu
 import graphics { Frame, Grid, RenderPass }
-import shading { Camera2d, Quad, black }
+import shading { Camera2d, Quad, Vec2, black }
 import ../rules/quilt { bed }
 import ../rules/sketch { Sketch, columns, rows }
 import ../world { World }
 import ./chalk
 import ./patchwork { Patch }
+import ./marks { Mark }
+import ./scissors { Scissors }
 import ./room
 import ./workplace
 import ./swatch { Swatch }
@@ -21,8 +23,11 @@ pub fn draw(canvas: HTMLCanvasElement, world: World, camera: Camera2d) {
     pass.camera = camera
     draw_room(edit pass, world.bench.plan, blur)
     draw_sketch(edit pass, world.quilter.sketch)
+    draw_marks(edit pass, marks.on_bed(world.quilter.waiting, world.bench), blur)
     draw_patchwork(edit pass, world.bench.sewn, blur)
     draw_swatches(edit pass, world.bench.loose_cloth(world.quilter.quilt), blur)
+    draw_marks(edit pass, marks.on_mat(world.bench), blur)
+    draw_scissors(edit pass, world.bench.scissors, world.bench.plan.mat, blur)
     pass.fill_with_alpha(:multiply, pixel => room.daylight(pixel.position_2d(), time).opaque())
   })
 }
@@ -71,5 +76,23 @@ fn draw_swatches(edit pass: RenderPass, swatches: [Swatch], blur: F32) {
     :premultiplied,
     swatch => swatch.quad(),
     (pixel, swatch) => swatch.color_at(pixel.position_2d(), blur),
+  )
+}
+
+fn draw_marks(edit pass: RenderPass, outlines: [Mark], blur: F32) {
+  pass.draw_quads(
+    gpu.Buffer.of(outlines),
+    :premultiplied,
+    mark => mark.quad(blur),
+    (pixel, mark) => mark.color_at(pixel.position_2d(), blur),
+  )
+}
+
+fn draw_scissors(edit pass: RenderPass, held: Scissors, mat: Vec2, blur: F32) {
+  pass.draw_quads(
+    gpu.Buffer.of([held]),
+    :premultiplied,
+    pair => pair.quad(mat),
+    (pixel, pair) => pair.color_at(pixel.position_2d() - mat, blur),
   )
 }
