@@ -108,3 +108,25 @@ test "a tap is outlined in chalk at once, and the scissors leave their corner to
   look_after(tab, 1s)
   expect brightness(color(tab, blade)) < 130
 }
+
+test "pointing at a piece tells where it came from" {
+  set_time_limit(3m)
+  tab = open_room()
+  tabs.tap(tab, vec2(90, 110))
+  wait(4s)
+  expect caption(tab).starts_with("9 × 9 cm of ")
+  tabs.point(tab, vec2(-17, 104))
+  expect caption(tab).starts_with("Tap the bare bed")
+}
+
+test "the room can be zoomed and dragged" {
+  set_time_limit(3m)
+  tab = open_room()
+  tab.click("Zoom in")
+  tabs.drag(tab, vec2(0, 0), vec2(270, 0))
+  look(tab)
+
+  // At twice the size, with the room's left edge at the window's, a pillow reaches this far.
+  pillow = color(tab, vec2(10, 110))
+  expect brightness(pillow) > 200 and pillow.r > pillow.b
+}

@@ -1,6 +1,7 @@
 // The quilter at work, with the passing of time.
 import shading { Vec2 }
 import ./rules/block { Style }
+import ./rules/quilt { Piece }
 import ./rules/quilter { Quilter, full_bag }
 import ./scene/bench { Bench }
 
@@ -28,8 +29,17 @@ pub fn World.new(seed: Int) -> World {
 
 // Starts a block at a point of the bed, if there's room there.
 pub fn World.tap(edit self, at: Vec2, style: Style) {
-  _ = @quilter.start_block(at.x.floor().to_int_clamped(), at.y.floor().to_int_clamped(), style)
+  (x, y) = cell_of(at)
+  _ = @quilter.start_block(x, y, style)
 }
+
+// The piece that has landed at this point.
+pub fn World.piece_at(self, at: Vec2) -> Piece? {
+  (x, y) = cell_of(at)
+  @quilter.quilt.pieces[..@bench.sewn.size].first_where(piece => piece.place.has(x, y))
+}
+
+fn cell_of(at: Vec2) -> (Int, Int) { (at.x.floor().to_int_clamped(), at.y.floor().to_int_clamped()) }
 
 pub fn World.step(edit self, seconds: F64, pace: Pace) {
   @time += seconds

@@ -1,6 +1,7 @@
 // The bar along the bottom, which says what's going on and where all of the cloth is.
 import ../rules/quilt { bed }
 import ./captions { caption }
+import ./hands
 import ./studio
 import ./toolbar
 
@@ -10,7 +11,7 @@ pub view Accounts() {
   live piece_count = studio.current.quilter.quilt.pieces.size
 
   <footer class="accounts">
-    <p class="caption">{caption(studio.current, toolbar.pace)}</p>
+    <p class="caption">{caption(studio.current, toolbar.pace, hands.inspected)}</p>
     <div class="tape" aria-hidden="true">
       <span class="shown" style.flex-grow={@ledger.shown}></span>
       <span class="seams" style.flex-grow={@ledger.seams}></span>

@@ -6,7 +6,8 @@ import ../rules/remnants { story }
 import ../scene/journey { reaches_mat }
 import ../world { Pace, World }
 
-pub fn caption(shown: World, pace: Pace) -> Text {
+pub fn caption(shown: World, pace: Pace, inspected: Piece?) -> Text {
+  if inspected is some(piece) { return describe(piece) }
   match shown.quilter.stage() {
     :needs_a_patch => "Brush light and dark onto the bed, and then tap starting patches."
     :out_of_cloth => "The bag is empty."

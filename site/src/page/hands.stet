@@ -1,5 +1,7 @@
 // What the mouse or the fingers do on the canvas.
-import shading { Vec2 }
+import shading { Vec2, vec2 }
+import ../rules/sketch { brush_radius }
+import ../scene/marks { Mark }
 import extra/gestures { Pointers }
 import ./lens
 import ./studio
@@ -10,15 +12,42 @@ var pointers = Pointers.new()
 // Where the brush last was, while it's down.
 var stroke_end: Vec2? = none
 
+var pointing_at: Vec2? = none
+
+// The sewn piece that the pointer is on.
+pub live inspected = if toolbar.tool == :patch and @pointing_at is some(at) { studio.current.piece_at(at) } else { none }
+
+// Outlines the brush, or else every piece that shares a remnant with the one under the pointer.
+pub fn outlines() -> List<Mark> {
+  at = @pointing_at else return []
+  if toolbar.tool != :patch { return [Mark { center: at, size: vec2(2, 2) * brush_radius, rounding: brush_radius }] }
+  chosen = @inspected else return []
+  kin = studio.current.quilter.quilt.pieces.filter(piece => piece.source.fabric == chosen.source.fabric)
+  kin.map(piece => Mark.around(piece.place))
+}
+
 pub fn press(event: PointerEvent) {
   if event.button != 0 { return }
   @pointers.press(event)
+  @pointing_at = lens.place_of(event)
   is_brushing = toolbar.tool.shade is not none and @pointers.count() == 1
-  @stroke_end = if is_brushing { lens.place_of(event) } else { none }
+  @stroke_end = if is_brushing { @pointing_at } else { none }
 }
 
 pub fn move(event: PointerEvent) {
-  if @pointers.move(event) is not none { brush_to(lens.place_of(event)) }
+  @pointing_at = lens.place_of(event)
+  motion = @pointers.move(event) else return
+  if @stroke_end is none { lens.follow(motion) } else { brush_to(lens.place_of(event)) }
+}
+
+// A finger leaves as soon as it's lifted, but the piece that it tapped should stay picked out.
+pub fn leave(event: PointerEvent) {
+  if not event.touch or @inspected is none { @pointing_at = none }
+}
+
+pub fn turn_wheel(event: PointerEvent) {
+  event.prevent_default()
+  lens.follow(gestures.wheel(event, always_zooms: true))
 }
 
 pub fn lift(event: PointerEvent) {

@@ -1,16 +1,39 @@
 // Which part of the room the canvas shows.
-import shading { Vec2, vec2 }
+import extra/gestures { Motion }
+import extra/zoomable/buttons { Buttons }
+import extra/zoomable/zoom { Extent, Zoom }
+import shading { Camera2d, Vec2, vec2 }
 import ../scene/floor_plan { FloorPlan }
+
+const closest = 8.0
 
 // The canvas's size, in the pixels that the pointer is measured in.
 var window = vec2(1, 1)
+var framing = Zoom()
 
 pub live plan = FloorPlan.for_window(@window)
-pub live camera = @plan.camera(@window)
+pub live camera = zoomed(@plan.camera(@window), @framing)
+
+fn zoomed(whole: Camera2d, part: Zoom) -> Camera2d {
+  size = whole.size / F32(part.scale)
+  Camera2d { top_left: whole.top_left + whole.size * vec2(F32(part.x), F32(part.y)) - size / 2, size }
+}
 
 pub fn resize(width: F64, height: F64) { @window = vec2(F32(width), F32(height)).max(vec2(1, 1)) }
 
 pub fn place_of(event: PointerEvent) -> Vec2 {
   resize(event.width, event.height)
   @camera.top_left + vec2(F32(event.x), F32(event.y)) / @window * @camera.size
+}
+
+pub fn follow(motion: Motion) {
+  @framing.follow(motion, Extent(@window.x, @window.x), Extent(@window.y, @window.y), closest)
+}
+
+pub view ZoomButtons() {
+  <Buttons
+    can_zoom_in={@framing.scale < closest}
+    can_zoom_out={@framing.scale > 1.0}
+    on.zoom={follow(Motion { x: @window.x / 2, y: @window.y / 2, scale: value })}
+  />
 }

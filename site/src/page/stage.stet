@@ -37,7 +37,7 @@ task play {
     studio.step(min((now - last_frame) / 1000.0, 0.25), toolbar.pace, lens.plan)
     last_frame = now
     graphics.resize_to_display(canvas)
-    picture.draw(canvas, studio.current, lens.camera)
+    picture.draw(canvas, studio.current, lens.camera, hands.outlines())
   }
 }
 
@@ -51,7 +51,10 @@ pub view Stage() {
       on.pointermove={hands.move(event)}
       on.pointerup={hands.lift(event)}
       on.pointercancel={hands.cancel(event)}
+      on.pointerleave={hands.leave(event)}
+      on.wheel={hands.turn_wheel(event)}
     ></canvas>
+    <lens.ZoomButtons/>
     if @has_gpu == false { <p class="alert warning">"This page needs WebGPU."</p> }
   </main>
 }

@@ -11,8 +11,6 @@ pub type Layout { space: Space, growing: List<Block> = [], filler_count: Size = 
 
 pub fn Layout.new() -> Layout { Layout { space: Space() } }
 
-pub fn Layout.is_free(self, place: Rect) -> Bool { @space.is_free(place) }
-
 // Starts a block at this point, unless that's taken. In a tight spot its patch is smaller.
 pub fn Layout.start_block(edit self, x: Int, y: Int, style: Style) -> Strip? {
   if not bed.has(x, y) { return none }
@@ -29,7 +27,7 @@ pub fn Layout.start_block(edit self, x: Int, y: Int, style: Style) -> Strip? {
 }
 
 // The square around a point, slid inward if it would hang off the bed.
-pub fn square_on_bed(x: Int, y: Int, size: Cm) -> Rect {
+fn square_on_bed(x: Int, y: Int, size: Cm) -> Rect {
   Rect {
     x: (x - size / 2).clamp(0, bed.width - size),
     y: (y - size / 2).clamp(0, bed.height - size),

@@ -16,7 +16,7 @@ import ./swatch { Swatch }
 import ./floor_plan { FloorPlan }
 import ./shapes { center_of, size_of }
 
-pub fn draw(canvas: HTMLCanvasElement, world: World, camera: Camera2d) {
+pub fn draw(canvas: HTMLCanvasElement, world: World, camera: Camera2d, pointed_out: List<Mark>) {
   frame = Frame.new(canvas)
   (blur, time) = (camera.size.y / F32(frame.height), F32(world.time))
   frame.render_to_screen(black, (edit pass) => {
@@ -26,7 +26,7 @@ pub fn draw(canvas: HTMLCanvasElement, world: World, camera: Camera2d) {
     draw_marks(edit pass, marks.on_bed(world.quilter.waiting, world.bench), blur)
     draw_patchwork(edit pass, world.bench.sewn, blur)
     draw_swatches(edit pass, world.bench.loose_cloth(world.quilter.quilt), blur)
-    draw_marks(edit pass, marks.on_mat(world.bench), blur)
+    draw_marks(edit pass, marks.on_mat(world.bench) + pointed_out, blur)
     draw_scissors(edit pass, world.bench.scissors, world.bench.plan.mat, blur)
     pass.fill_with_alpha(:multiply, pixel => room.daylight(pixel.position_2d(), time).opaque())
   })
