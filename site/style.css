@@ -66,6 +66,11 @@ main .alert { position: absolute; inset: 1rem 1rem auto; }
 .bag { --share: #dba53a; }
 .waste { --share: #b8413a; }
 
+dialog { background: var(--calico); }
+.preview { width: 100%; aspect-ratio: 2; border-radius: var(--radius); }
+.fields { display: grid; grid-template-columns: repeat(3, minmax(0, 1fr)); gap: 0.8rem; }
+.toasts { --toasts-inset: auto 4rem 6.5rem auto; }
+
 @media (width < 1260px) {
   .roomy { display: none; }
 }

@@ -1,4 +1,5 @@
 // The page. Its parts are in page/, the picture is in scene/, and the quilting is in rules/.
+import widgets/toasts { ToastList }
 import widgets/tooltips { Tooltips }
 import ./page/accounts { Accounts }
 import ./page/stage { Stage }
@@ -10,5 +11,6 @@ view Page() {
     <Stage/>
     <Accounts/>
     <Tooltips/>
+    <ToastList/>
   </div>
 }

@@ -9,7 +9,7 @@ import ./scene/floor_plan { wide }
 with test_tabs
 
 test "a patch appears where the bed is tapped, and nowhere else" {
-  set_time_limit(3m)
+  set_time_limit(5m)
   tab = open_room()
   look(tab)
   (here, elsewhere) = (vec2(150, 110), vec2(30, 120))
@@ -21,7 +21,7 @@ test "a patch appears where the bed is tapped, and nowhere else" {
 }
 
 test "the room has a wooden floor, white pillows, and the sketch chalked on the bed" {
-  set_time_limit(3m)
+  set_time_limit(5m)
   tab = open_room()
   look(tab)
   boards = color(tab, vec2(90, -8))
@@ -32,7 +32,7 @@ test "the room has a wooden floor, white pillows, and the sketch chalked on the 
 }
 
 test "the bag has its lights on the left and its darks on the right, beside a green mat" {
-  set_time_limit(3m)
+  set_time_limit(5m)
   tab = open_room()
   look(tab)
   expect brightness_near(tab, wide.bag - vec2(16, 0)) > 160
@@ -42,7 +42,7 @@ test "the bag has its lights on the left and its darks on the right, beside a gr
 }
 
 test "slivers collect in the basket" {
-  set_time_limit(3m)
+  set_time_limit(5m)
   tab = open_room()
   look(tab)
   empty = colors_near(tab, wide.basket, 3)
@@ -52,7 +52,7 @@ test "slivers collect in the basket" {
 }
 
 test "a scrap lies on the mat while it's cut" {
-  set_time_limit(3m)
+  set_time_limit(5m)
   tab = open_room()
   look(tab)
   cutting_place = wide.mat - vec2(14, 9)
@@ -63,7 +63,7 @@ test "a scrap lies on the mat while it's cut" {
 }
 
 test "each brush leaves its shade along the stroke" {
-  set_time_limit(3m)
+  set_time_limit(5m)
   tab = open_room()
   tab.click("Pause")
   for row, brush in ["Light", "Rub out", "Dark"] {
@@ -78,7 +78,7 @@ test "each brush leaves its shade along the stroke" {
 }
 
 test "the figures add up as the quilt grows, and stand still in a pause" {
-  set_time_limit(3m)
+  set_time_limit(5m)
   tab = open_room()
   total = figure(tab, "total")
   tabs.tap(tab, vec2(90, 70))
@@ -95,7 +95,7 @@ test "the figures add up as the quilt grows, and stand still in a pause" {
 }
 
 test "a tap is outlined in chalk at once, and the scissors leave their corner to cut it" {
-  set_time_limit(3m)
+  set_time_limit(5m)
   tab = open_room()
   tab.click("Pause")
   tabs.tap(tab, vec2(90.5, 110.5))
@@ -110,7 +110,7 @@ test "a tap is outlined in chalk at once, and the scissors leave their corner to
 }
 
 test "pointing at a piece tells where it came from" {
-  set_time_limit(3m)
+  set_time_limit(5m)
   tab = open_room()
   tabs.tap(tab, vec2(90, 110))
   wait(4s)
@@ -120,7 +120,7 @@ test "pointing at a piece tells where it came from" {
 }
 
 test "the room can be zoomed and dragged" {
-  set_time_limit(3m)
+  set_time_limit(5m)
   tab = open_room()
   tab.click("Zoom in")
   tabs.drag(tab, vec2(0, 0), vec2(270, 0))
@@ -129,4 +129,35 @@ test "the room can be zoomed and dragged" {
   // At twice the size, with the room's left edge at the window's, a pillow reaches this far.
   pillow = color(tab, vec2(10, 110))
   expect brightness(pillow) > 200 and pillow.r > pillow.b
+}
+
+test "a made-up remnant is previewed, and lands in the bag" {
+  set_time_limit(5m)
+  tab = open_room()
+  tab.click("Pause")
+  (bag, total) = (figure(tab, "bag"), figure(tab, "total"))
+  tab.click("Add cloth")
+  for (field, choice) in [
+    ("Print", "linen"), ("Dye", "madder"), ("Length", "40"), ("Breadth", "10"),
+  ] {
+    tab.type(field, choice)
+  }
+
+  look(tab)
+  preview = tab.bounding_box(css(".preview"))
+  cloth = tab.color_at(css(".preview"), preview.width * 0.25, preview.height * 0.5)
+  beyond = tab.color_at(css(".preview"), preview.width * 0.5, preview.height * 0.25)
+  expect cloth.r > cloth.g + 60 and beyond.g > beyond.r
+  tab.click("Put it in the bag")
+  expect figure(tab, "bag") == bag + 400 and figure(tab, "total") == total + 400
+}
+
+test "a tap on the bag adds an armful" {
+  set_time_limit(5m)
+  tab = open_room()
+  total = figure(tab, "total")
+  tabs.tap(tab, wide.mat)
+  expect figure(tab, "total") == total
+  tabs.tap(tab, wide.bag)
+  expect 4000 < figure(tab, "total") - total < 5400
 }

@@ -1,9 +1,13 @@
 // The quilter at work, with the passing of time.
 import shading { Vec2 }
+import ./rules/bag { Scrap }
+import ./scene/floor_plan { bag_radius }
 import ./rules/block { Style }
 import ./rules/quilt { Piece }
 import ./rules/quilter { Quilter, full_bag }
 import ./scene/bench { Bench }
+
+pub const armful = full_bag / 10
 
 // One piece is cut on each beat.
 pub table Pace | label: Str | beats_per_second: F32 {
@@ -27,10 +31,23 @@ pub fn World.new(seed: Int) -> World {
   World { quilter: maker, bench: Bench() }
 }
 
-// Starts a block at a point of the bed, if there's room there.
+// A tap on the bed starts a block if there's room, and a tap on the bag adds to it.
 pub fn World.tap(edit self, at: Vec2, style: Style) {
+  if (at - @bench.plan.bag).length() < bag_radius { @fill_bag(armful) }
   (x, y) = cell_of(at)
   _ = @quilter.start_block(x, y, style)
+}
+
+pub fn World.fill_bag(edit self, area: Int) {
+  already = @quilter.quilt.scraps.size
+  @quilter.fill_bag(area)
+  @bench.tosses.add(@quilter.quilt.scraps[already..])
+}
+
+pub fn World.add_remnant(edit self, devised: Scrap) -> Scrap {
+  remnant = @quilter.add_remnant(devised)
+  @bench.tosses.add([remnant])
+  remnant
 }
 
 // The piece that has landed at this point.
@@ -39,10 +56,13 @@ pub fn World.piece_at(self, at: Vec2) -> Piece? {
   @quilter.quilt.pieces[..@bench.sewn.size].first_where(piece => piece.place.has(x, y))
 }
 
-fn cell_of(at: Vec2) -> (Int, Int) { (at.x.floor().to_int_clamped(), at.y.floor().to_int_clamped()) }
+fn cell_of(at: Vec2) -> (Int, Int) {
+  (at.x.floor().to_int_clamped(), at.y.floor().to_int_clamped())
+}
 
 pub fn World.step(edit self, seconds: F64, pace: Pace) {
   @time += seconds
+  @bench.tosses.advance(F32(seconds))
   @work(F32(seconds) * pace.beats_per_second)
 }
 

@@ -10,7 +10,8 @@ pub fn caption(shown: World, pace: Pace, inspected: Piece?) -> Text {
   if inspected is some(piece) { return describe(piece) }
   match shown.quilter.stage() {
     :needs_a_patch => "Brush light and dark onto the bed, and then tap starting patches."
-    :out_of_cloth => "The bag is empty."
+    :out_of_cloth =>
+      "The bag is empty. Tap it to toss in an armful of remnants, or make up your own."
     :finished => "The bed is covered."
     :sewing => sewing_caption(shown, pace)
   }

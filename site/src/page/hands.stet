@@ -1,8 +1,8 @@
 // What the mouse or the fingers do on the canvas.
 import shading { Vec2, vec2 }
+import extra/gestures { Pointers }
 import ../rules/sketch { brush_radius }
 import ../scene/marks { Mark }
-import extra/gestures { Pointers }
 import ./lens
 import ./studio
 import ./toolbar
@@ -15,14 +15,23 @@ var stroke_end: Vec2? = none
 var pointing_at: Vec2? = none
 
 // The sewn piece that the pointer is on.
-pub live inspected = if toolbar.tool == :patch and @pointing_at is some(at) { studio.current.piece_at(at) } else { none }
+pub live inspected = if toolbar.tool == :patch and @pointing_at is some(at) {
+  studio.current.piece_at(at)
+} else {
+  none
+}
 
 // Outlines the brush, or else every piece that shares a remnant with the one under the pointer.
 pub fn outlines() -> List<Mark> {
   at = @pointing_at else return []
-  if toolbar.tool != :patch { return [Mark { center: at, size: vec2(2, 2) * brush_radius, rounding: brush_radius }] }
+  if toolbar.tool != :patch {
+    return [Mark { center: at, size: vec2(2, 2) * brush_radius, rounding: brush_radius }]
+  }
+
   chosen = @inspected else return []
-  kin = studio.current.quilter.quilt.pieces.filter(piece => piece.source.fabric == chosen.source.fabric)
+  kin = studio.current.quilter.quilt.pieces.filter(
+    piece => piece.source.fabric == chosen.source.fabric
+  )
   kin.map(piece => Mark.around(piece.place))
 }
 

@@ -1,8 +1,8 @@
 // Which part of the room the canvas shows.
+import shading { Camera2d, Vec2, vec2 }
 import extra/gestures { Motion }
 import extra/zoomable/buttons { Buttons }
 import extra/zoomable/zoom { Extent, Zoom }
-import shading { Camera2d, Vec2, vec2 }
 import ../scene/floor_plan { FloorPlan }
 
 const closest = 8.0
@@ -16,7 +16,10 @@ pub live camera = zoomed(@plan.camera(@window), @framing)
 
 fn zoomed(whole: Camera2d, part: Zoom) -> Camera2d {
   size = whole.size / F32(part.scale)
-  Camera2d { top_left: whole.top_left + whole.size * vec2(F32(part.x), F32(part.y)) - size / 2, size }
+  Camera2d {
+    top_left: whole.top_left + whole.size * vec2(F32(part.x), F32(part.y)) - size / 2,
+    size,
+  }
 }
 
 pub fn resize(width: F64, height: F64) { @window = vec2(F32(width), F32(height)).max(vec2(1, 1)) }

@@ -2,7 +2,8 @@
 import shading { Vec2 }
 import ../rules/block { Style }
 import ../scene/floor_plan { FloorPlan }
-import ../world { Pace, World }
+import ../world { Pace, World, armful }
+import ../rules/bag { Scrap }
 
 pub var current = World(1)
 
@@ -14,3 +15,7 @@ pub fn step(seconds: F64, pace: Pace, plan: FloorPlan) {
 pub fn tap(at: Vec2, style: Style) { @current.tap(at, style) }
 
 pub fn brush(from: Vec2, to: Vec2, shade: F32) { @current.quilter.brush(from, to, shade) }
+
+pub fn add_armful() { @current.fill_bag(armful) }
+
+pub fn add_remnant(devised: Scrap) -> Scrap { @current.add_remnant(devised) }

@@ -2,6 +2,7 @@
 import icons { Icon }
 import ../rules/block { Style }
 import ../world { Pace }
+import ./remnant_maker { RemnantMaker }
 
 // A tool that has a shade is a brush.
 pub table Tool | label: Str | tip: Str                                      | shade: F32? {
@@ -16,6 +17,8 @@ pub var style = Style.log_cabin
 pub var pace = Pace.steady
 
 pub view Toolbar() {
+  var is_making_remnant = false
+
   <header class="toolbar">
     <h1>"Quilt " <em>"from the"</em> " Scrap Bag"</h1>
     <div class="segmented" role="group" aria-label="Tool">
@@ -33,7 +36,9 @@ pub view Toolbar() {
       <PaceButton choice={:steady}><Icon name={icons.play}/></PaceButton>
       <PaceButton choice={:fast}><Icon name={icons.rabbit}/></PaceButton>
     </div>
+    <button on.click={@is_making_remnant = true}><Icon name={icons.shirt}/>"Add cloth"</button>
   </header>
+  if @is_making_remnant { <RemnantMaker on.close={@is_making_remnant = false}/> }
 }
 
 view ToolButton(choice: Tool, children: view()) {

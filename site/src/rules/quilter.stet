@@ -1,11 +1,10 @@
 // The making of one quilt. The layout proposes a strip, and the Quilt cuts and sews it.
 import shading { Vec2 }
 import ./block { Strip, Style }
-import ./fabric { Fabric }
+import ./bag { Scrap }
 import ./layout { Layout }
 import ./piecing { next_wish, remainder, strip_breadth }
 import ./quilt { Piece, Quilt, bed }
-import ./rect { Rect }
 import ./remnants { Attic, Palette }
 import ./sketch { Design, Sketch }
 
@@ -33,8 +32,11 @@ pub fn Quilter.fill_bag(edit self, area: Int) {
   while @quilt.put_in < goal { @quilt.add_remnant(@attic.rummage(light_share)) }
 }
 
-pub fn Quilter.add_remnant(edit self, fabric: Fabric, cloth: Rect) {
-  @quilt.add_remnant(@attic.make(fabric, cloth))
+// Returns the remnant as it went into the bag, with its own number.
+pub fn Quilter.add_remnant(edit self, devised: Scrap) -> Scrap {
+  remnant = @attic.make(devised.fabric, devised.cloth)
+  @quilt.add_remnant(remnant)
+  remnant
 }
 
 pub fn Quilter.brush(edit self, from: Vec2, to: Vec2, shade: F32) { @sketch.brush(from, to, shade) }

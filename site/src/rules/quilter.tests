@@ -1,4 +1,5 @@
 import random
+import ./rect { Rect }
 
 fn begun(seed: Int, design: Design, cloth: Int = full_bag) -> Quilter {
   var quilter = Quilter(seed, :farmhouse, design), rng = random.new(seed)

@@ -15,7 +15,7 @@ pub table Palette | label: Str       | dyes: [Dye; 6] {
 
 const owners: [Str] = [
   "Aunt Ida", "Grandpa Joe", "Cousin Pearl", "Mrs. Okafor", "Uncle Bram", "Little Wren",
-  "The vicar",
+  "Father Tom",
 ]
 
 const wide_things: [Str] = [

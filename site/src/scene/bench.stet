@@ -4,7 +4,8 @@ import shading { Vec2, vec2 }
 import ../rules/bag { Scrap }
 import ../rules/quilt { Piece, Quilt }
 import ./floor_plan { FloorPlan }
-import ./heaps { pose_in_bag, pose_in_basket }
+import ./heaps { pose_in_basket }
+import ./tosses { Tosses }
 import ./journey { Journey, cut_ends, lands }
 import ./patchwork { Patch }
 import ./scissors { Scissors }
@@ -17,6 +18,7 @@ const cutting_places = [vec2(-14, -9), vec2(14, 9)]
 // `sewn` has the pieces that have landed, in the quilt's order, and `journeys` has the rest.
 pub type Bench {
   pub plan: FloorPlan = floor_plan.wide,
+  pub tosses: Tosses = Tosses(),
   pub readonly sewn: List<Patch> = [],
   pub readonly journeys: List<Journey> = [],
   pub readonly scissors: Scissors = Scissors {},
@@ -28,7 +30,7 @@ pub fn Bench.begin(edit self, piece: Piece) {
   source = piece.source
   var next = Journey {
     piece,
-    from: pose_in_bag(source, @plan.bag),
+    from: @tosses.pose_of(source, @plan.bag),
     origin: cutting_places[(@sewn.size + @journeys.size) % 2] - center_of(source.cloth),
   }
 
@@ -59,7 +61,7 @@ pub fn Bench.loose_cloth(self, made: Quilt) -> List<Swatch> {
   away = @journeys.flat_map(under_way => under_way.offcuts())
   in_bag = made.scraps.filter(scrap => not away.has(scrap))
   in_basket = made.waste.filter(sliver => not away.has(sliver))
-  in_bag.map(scrap => Swatch(scrap, pose_in_bag(scrap, @plan.bag)))
+  in_bag.map(scrap => Swatch(scrap, @tosses.pose_of(scrap, @plan.bag)))
     + in_basket.map(sliver => Swatch(sliver, pose_in_basket(sliver, @plan.basket)))
     + @traveling().sorted_by(moving => moving.pose.lift)
 }

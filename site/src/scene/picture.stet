@@ -2,7 +2,8 @@
 import browser
 import gpu
 import graphics { Frame, Grid, RenderPass }
-import shading { Camera2d, Quad, Vec2, black }
+import shading { Camera2d, Quad, Vec2, black, vec2 }
+import ../rules/bag { Scrap }
 import ../rules/quilt { bed }
 import ../rules/sketch { Sketch, columns, rows }
 import ../world { World }
@@ -12,8 +13,8 @@ import ./marks { Mark }
 import ./scissors { Scissors }
 import ./room
 import ./workplace
-import ./swatch { Swatch }
-import ./floor_plan { FloorPlan }
+import ./swatch { Pose, Swatch }
+import ./floor_plan { FloorPlan, mat_size }
 import ./shapes { center_of, size_of }
 
 pub fn draw(canvas: HTMLCanvasElement, world: World, camera: Camera2d, pointed_out: List<Mark>) {
@@ -29,6 +30,18 @@ pub fn draw(canvas: HTMLCanvasElement, world: World, camera: Camera2d, pointed_o
     draw_marks(edit pass, marks.on_mat(world.bench) + pointed_out, blur)
     draw_scissors(edit pass, world.bench.scissors, world.bench.plan.mat, blur)
     pass.fill_with_alpha(:multiply, pixel => room.daylight(pixel.position_2d(), time).opaque())
+  })
+}
+
+// One remnant, lying on the cutting mat.
+pub fn draw_remnant(canvas: HTMLCanvasElement, remnant: Scrap) {
+  frame = Frame.new(canvas)
+  blur = (mat_size.x - 6) / F32(frame.width)
+  size = vec2(F32(frame.width), F32(frame.height)) * blur
+  frame.render_to_screen(black, (edit pass) => {
+    pass.camera = Camera2d { top_left: size / -2, size }
+    pass.fill(pixel => workplace.mat(black, pixel.position_2d(), blur))
+    draw_swatches(edit pass, [Swatch(remnant, Pose { center: Vec2.zero() })], blur)
   })
 }
 
