@@ -161,3 +161,19 @@ test "a tap on the bag adds an armful" {
   tabs.tap(tab, wide.bag)
   expect 4000 < figure(tab, "total") - total < 5400
 }
+
+test "with an empty bag the patch waits, until there's cloth for it" {
+  set_time_limit(5m)
+  tab = tabs.open_page()
+  tabs.start_over(tab, "Bare bed", "None, I’ll fill it myself")
+  expect caption(tab).starts_with("The bag is empty.")
+  tabs.tap(tab, vec2(90, 70))
+  look_after(tab, 3s)
+  expect tab.texts(css(".accounts dd")) == ["0", "0", "0", "0", "0 cm²"]
+  expect colors_near(tab, wide.bag - vec2(12, 0), 4).all(seen => 60 < brightness(seen) < 130)
+  tab.set_gpu_drawing(false)
+  tab.click("Add cloth")
+  tab.click("Add an armful at random")
+  wait(1s)
+  expect figure(tab, "shown") >= 81
+}

@@ -4,7 +4,7 @@ import test_tabs { BrowserTab, TestColor, css, open_blank_tab, wait }
 import ./scene/floor_plan { FloorPlan }
 
 // The GPU is drawn in software, so frames are few, and are only drawn when a test takes a look.
-pub fn open_room(width: Int = 960, height: Int = 620) -> BrowserTab {
+pub fn open_page(width: Int = 960, height: Int = 620) -> BrowserTab {
   tab = open_blank_tab()
   tab.add_gpu()
   tab.resize(width, height)
@@ -12,6 +12,21 @@ pub fn open_room(width: Int = 960, height: Int = 620) -> BrowserTab {
   tab.visit("/")
   tab.set_gpu_drawing(false)
   tab
+}
+
+// An empty bed with a diamond sketched on it, and a full bag.
+pub fn open_room() -> BrowserTab {
+  tab = open_page()
+  start_over(tab, "Barn raising", "Barely enough")
+  tab
+}
+
+pub fn start_over(tab: BrowserTab, design: Str, supply: Str) {
+  tab.click("New quilt")
+  tab.type("Sketch", design)
+  tab.type("Cloth in the bag", supply)
+  tab.click("Strip the bed")
+  wait(2s)
 }
 
 pub fn look(tab: BrowserTab) {

@@ -5,9 +5,19 @@ import ./scene/floor_plan { bag_radius }
 import ./rules/block { Style }
 import ./rules/quilt { Piece }
 import ./rules/quilter { Quilter, full_bag }
+import ./rules/remnants { Palette }
+import ./rules/sketch { Design }
 import ./scene/bench { Bench }
 
 pub const armful = full_bag / 10
+
+pub table Supply | label: Str                  | area: Int {
+  just_enough    | "Barely enough"             | full_bag
+  plenty         | "Plenty"                    | full_bag + 3 * armful
+  nothing        | "None, I’ll fill it myself" | 0
+}
+
+pub data Setup { palette: Palette, design: Design, supply: Supply = :just_enough }
 
 // One piece is cut on each beat.
 pub table Pace | label: Str | beats_per_second: F32 {
@@ -25,10 +35,10 @@ pub type World {
   to_next_cut: F32 = 0,
 }
 
-pub fn World.new(seed: Int) -> World {
-  var maker = Quilter(seed, :farmhouse, :barn_raising)
-  maker.fill_bag(full_bag)
-  World { quilter: maker, bench: Bench() }
+pub fn World.new(seed: Int, setup: Setup) -> World {
+  var fresh = World { quilter: Quilter(seed, setup.palette, setup.design), bench: Bench() }
+  fresh.fill_bag(setup.supply.area)
+  fresh
 }
 
 // A tap on the bed starts a block if there's room, and a tap on the bag adds to it.

@@ -2,10 +2,14 @@
 import shading { Vec2 }
 import ../rules/block { Style }
 import ../scene/floor_plan { FloorPlan }
-import ../world { Pace, World, armful }
+import ../world { Pace, Setup, World, armful }
 import ../rules/bag { Scrap }
 
-pub var current = World(1)
+pub var current = World(any_seed(), Setup { palette: :farmhouse, design: :star })
+
+fn any_seed() -> Int { Random.below(1_000_000) }
+
+pub fn start_over(setup: Setup) { @current = World(any_seed(), setup) }
 
 pub fn step(seconds: F64, pace: Pace, plan: FloorPlan) {
   @current.bench.plan = plan

@@ -2,6 +2,7 @@
 import icons { Icon }
 import ../rules/block { Style }
 import ../world { Pace }
+import ./new_quilt { NewQuilt }
 import ./remnant_maker { RemnantMaker }
 
 // A tool that has a shade is a brush.
@@ -18,6 +19,7 @@ pub var pace = Pace.steady
 
 pub view Toolbar() {
   var is_making_remnant = false
+  var is_starting_over = false
 
   <header class="toolbar">
     <h1>"Quilt " <em>"from the"</em> " Scrap Bag"</h1>
@@ -37,7 +39,9 @@ pub view Toolbar() {
       <PaceButton choice={:fast}><Icon name={icons.rabbit}/></PaceButton>
     </div>
     <button on.click={@is_making_remnant = true}><Icon name={icons.shirt}/>"Add cloth"</button>
+    <button class="primary" on.click={@is_starting_over = true}>"New quilt"</button>
   </header>
+  if @is_starting_over { <NewQuilt on.close={@is_starting_over = false}/> }
   if @is_making_remnant { <RemnantMaker on.close={@is_making_remnant = false}/> }
 }
 

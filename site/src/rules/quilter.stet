@@ -49,11 +49,9 @@ pub fn Quilter.start_block(edit self, x: Int, y: Int, style: Style) -> Bool {
 }
 
 pub fn Quilter.stage(self) -> Stage {
-  if @waiting.is_empty() {
-    return if @quilt.pieces.is_empty() { :needs_a_patch } else { :finished }
-  }
-
-  if @quilt.scraps.is_empty() { :out_of_cloth } else { :sewing }
+  if @waiting.is_empty() and not @quilt.pieces.is_empty() { return :finished }
+  if @quilt.scraps.is_empty() { return :out_of_cloth }
+  if @waiting.is_empty() { :needs_a_patch } else { :sewing }
 }
 
 // Sews one piece, if there's a strip that needs it and cloth to cut it from.
