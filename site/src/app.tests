@@ -1,5 +1,5 @@
 import shading { vec2 }
-import test_tabs { css, wait }
+import test_tabs { becomes_true, css, wait }
 import ./tabs {
   brightness, brightness_near, color, colors_near, count_changed, difference, caption, figure, look,
   look_after, open_room,
@@ -176,4 +176,26 @@ test "with an empty bag the patch waits, until there's cloth for it" {
   tab.click("Add an armful at random")
   wait(1s)
   expect figure(tab, "shown") >= 81
+}
+
+test "the quilt covers the bed, and is then quilted" {
+  set_time_limit(5m)
+  tab = tabs.open_page()
+  tabs.start_over(tab, "Heart", "Plenty")
+  tabs.tap(tab, vec2(20, 20))
+  tab.click("Fast")
+  expect becomes_true(60s, () => caption(tab).starts_with("The bed is covered."))
+  expect figure(tab, "shown") == 180 * 140
+  expect tab.has_text(css(".tally"), " pieces, 100% of the bed")
+  tab.click("Pause")
+  look(tab)
+  expect brightness_near(tab, vec2(90, 75)) > 160 and brightness_near(tab, vec2(20, 115)) < 110
+
+  // This point is on an arc of a fan that the stitching has yet to reach.
+  unquilted = colors_near(tab, vec2(90.6, 90.6), 0.4)
+  tab.set_gpu_drawing(false)
+  tab.click("Fast")
+  look_after(tab, 3s)
+  expect caption(tab).starts_with("It’s finished.")
+  expect colors_near(tab, vec2(90.6, 90.6), 0.4).sum(brightness) < unquilted.sum(brightness) - 30
 }

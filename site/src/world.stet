@@ -27,11 +27,14 @@ pub table Pace | label: Str | beats_per_second: F32 {
   fast         | "Fast"     | 20
 }
 
-// `to_next_cut` is in beats, and `time` is in seconds.
+const beats_to_quilt = 36.0
+
+// `time` is in seconds, `quilting_done` runs from 0 to 1, and `to_next_cut` is in beats.
 pub type World {
   pub quilter: Quilter,
   pub bench: Bench,
   pub readonly time: F64 = 0.0,
+  pub readonly quilting_done: F32 = 0,
   to_next_cut: F32 = 0,
 }
 
@@ -86,4 +89,7 @@ fn World.work(edit self, beats: F32) {
 
   @bench.advance(left)
   @to_next_cut -= left
+  if @quilter.stage() == :finished and @bench.journeys.is_empty() {
+    @quilting_done = min(@quilting_done + beats / beats_to_quilt, 1)
+  }
 }

@@ -12,7 +12,8 @@ pub fn caption(shown: World, pace: Pace, inspected: Piece?) -> Text {
     :needs_a_patch => "Brush light and dark onto the bed, and then tap starting patches."
     :out_of_cloth =>
       "The bag is empty. Tap it to toss in an armful of remnants, or make up your own."
-    :finished => "The bed is covered."
+    :finished if shown.quilting_done < 1 => "The bed is covered. Now for the quilting, in fans."
+    :finished => "It’s finished. Zoom in on the stitches, or point at any piece for its story."
     :sewing => sewing_caption(shown, pace)
   }
 }

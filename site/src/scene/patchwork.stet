@@ -2,6 +2,7 @@
 import shading { Quad, Rgba, Vec2, exp, noise, vec2 }
 import ../rules/quilt { Piece }
 import ./cloth { Cloth }
+import ./quilting { quilted }
 import ./shapes { box, center_of, line, shadow, shadow_fall, size_of }
 
 // No seam strays further than this from the straight line that the rules give it.
@@ -35,14 +36,16 @@ fn hand_sewn(at: Vec2) -> Vec2 {
   at + (vec2(noise(at * 0.09), noise(at * 0.09 + 40)) - 0.5) * (2 * wobble)
 }
 
-pub fn Patch.color_at(self, at: Vec2, blur: F32) -> Rgba? {
-  offset = hand_sewn(at) - @center
+pub fn Patch.color_at(self, at: Vec2, quilting_done: F32, blur: F32) -> Rgba? {
+  bent = hand_sewn(at)
+  offset = bent - @center
   edge = box(offset, @size / 2, 0)
   if edge > 0.01 { return none }
 
   on_cloth = @source + (if @is_turned { vec2(offset.y, -offset.x) } else { offset })
   ditch = 1 - line(edge, 0.14, blur) * 0.55
-  (@cloth.color_at(on_cloth, blur) * (@puff(offset, at) * ditch)).opaque()
+  pieced = @cloth.color_at(on_cloth, blur) * (@puff(offset, at) * ditch)
+  quilted(pieced, bent, quilting_done, blur).opaque()
 }
 
 // A patch rises from its seams, so it's lit along two edges and shaded along the others. Each seam

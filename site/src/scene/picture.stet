@@ -25,7 +25,7 @@ pub fn draw(canvas: HTMLCanvasElement, world: World, camera: Camera2d, pointed_o
     draw_room(edit pass, world.bench.plan, blur)
     draw_sketch(edit pass, world.quilter.sketch)
     draw_marks(edit pass, marks.on_bed(world.quilter.waiting, world.bench), blur)
-    draw_patchwork(edit pass, world.bench.sewn, blur)
+    draw_patchwork(edit pass, world.bench.sewn, world.quilting_done, blur)
     draw_swatches(edit pass, world.bench.loose_cloth(world.quilter.quilt), blur)
     draw_marks(edit pass, marks.on_mat(world.bench) + pointed_out, blur)
     draw_scissors(edit pass, world.bench.scissors, world.bench.plan.mat, blur)
@@ -67,7 +67,7 @@ fn draw_sketch(edit pass: RenderPass, sketch: Sketch) {
   )
 }
 
-fn draw_patchwork(edit pass: RenderPass, patches: [Patch], blur: F32) {
+fn draw_patchwork(edit pass: RenderPass, patches: [Patch], quilting_done: F32, blur: F32) {
   buffer = gpu.Buffer.of(patches)
   pass.draw_quads(
     buffer,
@@ -79,7 +79,7 @@ fn draw_patchwork(edit pass: RenderPass, patches: [Patch], blur: F32) {
     buffer,
     :alpha,
     patch => patch.quad(blur),
-    (pixel, patch) => patch.color_at(pixel.position_2d(), blur),
+    (pixel, patch) => patch.color_at(pixel.position_2d(), quilting_done, blur),
   )
 }
 
