@@ -87,4 +87,10 @@ dialog { background: var(--calico); }
   .accounts dl { column-gap: 0.5rem; }
   .caption { height: 3lh; }
   .total { width: 100%; }
+  .toolbar { column-gap: 0.4rem; }
+  .toolbar .segmented { order: -1; }
+  .toolbar > :is(select, label, button) { font-size: 0.8rem; }
+  .toolbar > select { width: 6.4rem; }
+  .toolbar > button { padding-inline: 0.5rem; }
+  .toolbar > button svg { display: none; }
 }

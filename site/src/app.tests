@@ -4,7 +4,7 @@ import ./tabs {
   brightness, brightness_near, color, colors_near, count_changed, difference, caption, figure, look,
   look_after, open_room,
 }
-import ./scene/floor_plan { wide }
+import ./scene/floor_plan { tall, wide }
 
 with test_tabs
 
@@ -20,13 +20,15 @@ test "a patch appears where the bed is tapped, and nowhere else" {
   expect difference(color(tab, elsewhere), far) < 20
 }
 
-test "the room has a wooden floor, white pillows, and the sketch chalked on the bed" {
+test "the room has a wooden floor, white pillows, a ginger cat, and the sketch chalked on the bed" {
   set_time_limit(5m)
   tab = open_room()
   look(tab)
   boards = color(tab, vec2(90, -8))
   expect boards.r > boards.g + 20 and boards.g > boards.b + 20
   expect brightness(color(tab, vec2(-17, 36))) > 200
+  fur = color(tab, wide.cat - 5)
+  expect fur.r > fur.b + 100
   expect brightness(color(tab, vec2(90, 122))) > 210
   expect brightness(color(tab, vec2(24, 108))) < 130
 }
@@ -198,4 +200,30 @@ test "the quilt covers the bed, and is then quilted" {
   look_after(tab, 3s)
   expect caption(tab).starts_with("It’s finished.")
   expect colors_near(tab, vec2(90.6, 90.6), 0.4).sum(brightness) < unquilted.sum(brightness) - 30
+}
+
+test "the page opens on a quilt that's growing by itself, until the bed is touched" {
+  set_time_limit(5m)
+  tab = tabs.open_page()
+  at_first = figure(tab, "shown")
+  wait(2s)
+  expect figure(tab, "shown") > at_first > 2000
+  expect tab.is_checked("By itself")
+  tabs.tap(tab, vec2(5, 5))
+  expect not tab.is_checked("By itself")
+  tabs.start_over(tab, "Star", "Plenty")
+  expect figure(tab, "shown") == 0
+  tab.click("By itself")
+  wait(1s)
+  expect figure(tab, "shown") > 0
+}
+
+test "on a phone everything fits, and the bag and the mat are below the bed" {
+  set_time_limit(5m)
+  tab = tabs.open_page(390, 780)
+  look(tab)
+  expect not tab.overflows_horizontally(css("html"))
+  expect brightness_near(tab, tall.bag + vec2(16, 0)) < 100
+  mat = color(tab, tall.mat + vec2(32, -22))
+  expect mat.g > mat.r + 30 and mat.g > mat.b
 }

@@ -3,64 +3,89 @@ import shading { Vec2 }
 import ./rules/bag { Scrap }
 import ./scene/floor_plan { bag_radius }
 import ./rules/block { Style }
-import ./rules/quilt { Piece }
-import ./rules/quilter { Quilter, full_bag }
-import ./rules/remnants { Palette }
-import ./rules/sketch { Design }
+import ./choices { Pace, Setup, armful }
+import ./rules/helper { Helper }
+import ./rules/quilt { Piece, bed }
+import ./rules/quilter { Quilter }
 import ./scene/bench { Bench }
-
-pub const armful = full_bag / 10
-
-pub table Supply | label: Str                  | area: Int {
-  just_enough    | "Barely enough"             | full_bag
-  plenty         | "Plenty"                    | full_bag + 3 * armful
-  nothing        | "None, I’ll fill it myself" | 0
-}
-
-pub data Setup { palette: Palette, design: Design, supply: Supply = :just_enough }
-
-// One piece is cut on each beat.
-pub table Pace | label: Str | beats_per_second: F32 {
-  paused       | "Pause"    | 0
-  slow         | "Slow"     | 0.7
-  steady       | "Steady"   | 3
-  fast         | "Fast"     | 20
-}
 
 const beats_to_quilt = 36.0
 
-// `time` is in seconds, `quilting_done` runs from 0 to 1, and `to_next_cut` is in beats.
+const seconds_on_show = 20.0
+
+// `time` and `admired_for` are in seconds, `quilting_done` runs from 0 to 1, and `to_next_cut` is
+// in beats. While the world `is_unattended`, the helper makes one quilt after another. Anything
+// that the person does to the bed or the bag ends that, so their own work is never cleared away.
 pub type World {
-  pub quilter: Quilter,
-  pub bench: Bench,
+  pub readonly quilter: Quilter,
+  pub bench: Bench = Bench(),
+  pub is_unattended: Bool = false,
   pub readonly time: F64 = 0.0,
   pub readonly quilting_done: F32 = 0,
+  setup: Setup,
+  helper: Helper,
+  seed: Int,
   to_next_cut: F32 = 0,
+  admired_for: F64 = 0.0,
 }
 
 pub fn World.new(seed: Int, setup: Setup) -> World {
-  var fresh = World { quilter: Quilter(seed, setup.palette, setup.design), bench: Bench() }
+  var fresh = World {
+    quilter: Quilter(seed, setup.palette, setup.design),
+    setup,
+    helper: Helper(seed),
+    seed,
+  }
+
   fresh.fill_bag(setup.supply.area)
   fresh
 }
 
-// A tap on the bed starts a block if there's room, and a tap on the bag adds to it.
-pub fn World.tap(edit self, at: Vec2, style: Style) {
-  if (at - @bench.plan.bag).length() < bag_radius { @fill_bag(armful) }
-  (x, y) = cell_of(at)
-  _ = @quilter.start_block(x, y, style)
+// The page opens on a quilt that's already under way.
+pub fn World.opening(seed: Int) -> World {
+  var first = World {
+    ..World(seed, Setup { palette: :farmhouse, design: :star }),
+    is_unattended: true,
+  }
+
+  first.step(20.0, :steady)
+  first
 }
 
-pub fn World.fill_bag(edit self, area: Int) {
-  already = @quilter.quilt.scraps.size
-  @quilter.fill_bag(area)
-  @bench.tosses.add(@quilter.quilt.scraps[already..])
+// ## What the person does
+
+// A tap on the bed starts a block if there's room, and a tap on the bag adds to it.
+pub fn World.tap(edit self, at: Vec2, style: Style) {
+  (x, y) = cell_of(at)
+  if bed.has(x, y) {
+    @is_unattended = false
+    _ = @quilter.start_block(x, y, style)
+  } else if (at - @bench.plan.bag).length() < bag_radius {
+    @add_armful()
+  }
+}
+
+pub fn World.brush(edit self, from: Vec2, to: Vec2, shade: F32) {
+  @is_unattended = false
+  @quilter.brush(from, to, shade)
+}
+
+pub fn World.add_armful(edit self) {
+  @is_unattended = false
+  @fill_bag(armful)
 }
 
 pub fn World.add_remnant(edit self, devised: Scrap) -> Scrap {
+  @is_unattended = false
   remnant = @quilter.add_remnant(devised)
   @bench.tosses.add([remnant])
   remnant
+}
+
+fn World.fill_bag(edit self, area: Int) {
+  already = @quilter.quilt.scraps.size
+  @quilter.fill_bag(area)
+  @bench.tosses.add(@quilter.quilt.scraps[already..])
 }
 
 // The piece that has landed at this point.
@@ -73,10 +98,16 @@ fn cell_of(at: Vec2) -> (Int, Int) {
   (at.x.floor().to_int_clamped(), at.y.floor().to_int_clamped())
 }
 
+// ## The passing of time
+
 pub fn World.step(edit self, seconds: F64, pace: Pace) {
   @time += seconds
   @bench.tosses.advance(F32(seconds))
   @work(F32(seconds) * pace.beats_per_second)
+  if @is_unattended and @quilting_done == 1 and pace != :paused { @admired_for += seconds }
+  if @admired_for > seconds_on_show {
+    self = World { ..World(@seed + 1, @setup.following()), is_unattended: true, time: @time }
+  }
 }
 
 fn World.work(edit self, beats: F32) {
@@ -84,7 +115,7 @@ fn World.work(edit self, beats: F32) {
   while left > @to_next_cut {
     left -= @to_next_cut
     @bench.advance(replace(edit @to_next_cut, 1))
-    if @quilter.sew_next() is some(piece) { @bench.begin(piece) }
+    @cut_next()
   }
 
   @bench.advance(left)
@@ -92,4 +123,14 @@ fn World.work(edit self, beats: F32) {
   if @quilter.stage() == :finished and @bench.journeys.is_empty() {
     @quilting_done = min(@quilting_done + beats / beats_to_quilt, 1)
   }
+}
+
+fn World.cut_next(edit self) {
+  if @is_unattended {
+    if @quilter.stage() == :out_of_cloth { @fill_bag(armful) }
+    if not @bench.tosses.have_landed() { return }
+    @helper.lend_a_hand(edit @quilter)
+  }
+
+  if @quilter.sew_next() is some(piece) { @bench.begin(piece) }
 }

@@ -4,7 +4,8 @@ import ../rules/fabric { tone_name }
 import ../rules/quilt { Piece }
 import ../rules/remnants { story }
 import ../scene/journey { reaches_mat }
-import ../world { Pace, World }
+import ../choices { Pace }
+import ../world { World }
 
 pub fn caption(shown: World, pace: Pace, inspected: Piece?) -> Text {
   if inspected is some(piece) { return describe(piece) }

@@ -2,7 +2,7 @@
 import widgets/dialog { Dialog }
 import ../rules/remnants { Palette }
 import ../rules/sketch { Design }
-import ../world { Setup, Supply }
+import ../choices { Setup, Supply }
 import ./studio
 
 var setup = Setup { palette: :farmhouse, design: :blank }

@@ -1,9 +1,10 @@
 // The controls along the top of the page.
 import icons { Icon }
 import ../rules/block { Style }
-import ../world { Pace }
+import ../choices { Pace }
 import ./new_quilt { NewQuilt }
 import ./remnant_maker { RemnantMaker }
+import ./studio
 
 // A tool that has a shade is a brush.
 pub table Tool | label: Str | tip: Str                                      | shade: F32? {
@@ -38,6 +39,15 @@ pub view Toolbar() {
       <PaceButton choice={:steady}><Icon name={icons.play}/></PaceButton>
       <PaceButton choice={:fast}><Icon name={icons.rabbit}/></PaceButton>
     </div>
+    <label data-tip="Tap patches, fill the bag and begin the next quilt without me">
+      <input
+        type="checkbox"
+        role="switch"
+        checked={studio.current.is_unattended}
+        on.change={studio.set_unattended(checked)}
+      />
+      "By itself"
+    </label>
     <button on.click={@is_making_remnant = true}><Icon name={icons.shirt}/>"Add cloth"</button>
     <button class="primary" on.click={@is_starting_over = true}>"New quilt"</button>
   </header>

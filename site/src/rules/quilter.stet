@@ -8,7 +8,8 @@ import ./quilt { Piece, Quilt, bed }
 import ./remnants { Attic, Palette }
 import ./sketch { Design, Sketch }
 
-// Seams and waste take their share, so this is only just enough to cover the bed.
+// Seams and waste take their share, so this is only just enough to cover the bed. With any less,
+// the strange prints run out too, and a quilt ends in crumbs.
 pub const full_bag = bed.area() * 160 / 100
 
 pub type Stage = needs_a_patch | sewing | out_of_cloth | finished

@@ -6,20 +6,22 @@ pub const basket_radius = 11.0
 pub const mat_size = vec2(74, 54)
 
 // `view` is the part of the room that has to be seen.
-pub data FloorPlan { view: Camera2d, bag: Vec2, mat: Vec2, basket: Vec2 }
+pub data FloorPlan { view: Camera2d, bag: Vec2, mat: Vec2, basket: Vec2, cat: Vec2 }
 
 pub const wide = FloorPlan {
   view: Camera2d { top_left: vec2(-44, -11), size: vec2(320, 162) },
   bag: vec2(232, 27),
   mat: vec2(232, 93),
   basket: vec2(209, 135),
+  cat: vec2(-18, 110),
 }
 
 pub const tall = FloorPlan {
   view: Camera2d { top_left: vec2(-7, -8), size: vec2(197, 234) },
   bag: vec2(33, 186),
   mat: vec2(112, 186),
-  basket: vec2(169, 170),
+  basket: vec2(169, 164),
+  cat: vec2(169, 195),
 }
 
 // The plan that shows the bed larger in a window of this size.

@@ -7,6 +7,7 @@ import ../rules/bag { Scrap }
 import ../rules/quilt { bed }
 import ../rules/sketch { Sketch, columns, rows }
 import ../world { World }
+import ./cat
 import ./chalk
 import ./patchwork { Patch }
 import ./marks { Mark }
@@ -22,7 +23,7 @@ pub fn draw(canvas: HTMLCanvasElement, world: World, camera: Camera2d, pointed_o
   (blur, time) = (camera.size.y / F32(frame.height), F32(world.time))
   frame.render_to_screen(black, (edit pass) => {
     pass.camera = camera
-    draw_room(edit pass, world.bench.plan, blur)
+    draw_room(edit pass, world.bench.plan, time, blur)
     draw_sketch(edit pass, world.quilter.sketch)
     draw_marks(edit pass, marks.on_bed(world.quilter.waiting, world.bench), blur)
     draw_patchwork(edit pass, world.bench.sewn, world.quilting_done, blur)
@@ -45,14 +46,16 @@ pub fn draw_remnant(canvas: HTMLCanvasElement, remnant: Scrap) {
   })
 }
 
-fn draw_room(edit pass: RenderPass, plan: FloorPlan, blur: F32) {
+fn draw_room(edit pass: RenderPass, plan: FloorPlan, time: F32, blur: F32) {
   pass.fill(pixel => {
     at = pixel.position_2d()
     var color = room.floorboards(at, blur)
     color = workplace.mat(color, at - plan.mat, blur)
     color = workplace.bag(color, at - plan.bag, blur)
     color = workplace.basket(color, at - plan.basket, blur)
-    room.pillows(room.bedstead(color, at, blur), at, blur)
+    color = room.bedstead(color, at, blur)
+    color = room.pillows(color, at, blur)
+    cat.asleep(color, at - plan.cat, time, blur)
   })
 }
 

@@ -24,6 +24,8 @@ pub fn Tosses.advance(edit self, seconds: F32) {
   @falling.retain(toss => toss.age < falling_seconds)
 }
 
+pub fn Tosses.have_landed(self) -> Bool { @falling.is_empty() }
+
 // Where one of the bag's scraps is, whether or not it has landed.
 pub fn Tosses.pose_of(self, scrap: Scrap, bag: Vec2) -> Pose {
   home = pose_in_bag(scrap, bag)
