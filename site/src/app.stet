@@ -2,11 +2,12 @@
 import widgets/toasts { ToastList }
 import widgets/tooltips { Tooltips }
 import ./page/accounts { Accounts }
+import ./page/keys
 import ./page/stage { Stage }
 import ./page/toolbar { Toolbar }
 
 view Page() {
-  <div class="page light">
+  <div class="page light" on.keydown={keys.press(event)}>
     <Toolbar/>
     <Stage/>
     <Accounts/>

@@ -160,6 +160,7 @@ test "a tap on the bag adds an armful" {
   total = figure(tab, "total")
   tabs.tap(tab, wide.mat)
   expect figure(tab, "total") == total
+  tab.click(each("Patch", "Dark"))
   tabs.tap(tab, wide.bag)
   expect 4000 < figure(tab, "total") - total < 5400
 }
@@ -226,4 +227,14 @@ test "on a phone everything fits, and the bag and the mat are below the bed" {
   expect brightness_near(tab, tall.bag + vec2(16, 0)) < 100
   mat = color(tab, tall.mat + vec2(32, -22))
   expect mat.g > mat.r + 30 and mat.g > mat.b
+}
+
+test "keys pick the tools, and start a block" {
+  set_time_limit(5m)
+  tab = open_room()
+  tab.press("d")
+  expect tab.attribute("Dark", "aria-pressed") == "true"
+  tab.press("b")
+  wait(1s)
+  expect figure(tab, "shown") >= 81
 }

@@ -1,7 +1,7 @@
 // The quilter at work, with the passing of time.
 import shading { Vec2 }
 import ./rules/bag { Scrap }
-import ./scene/floor_plan { bag_radius }
+
 import ./rules/block { Style }
 import ./choices { Pace, Setup, armful }
 import ./rules/helper { Helper }
@@ -54,15 +54,16 @@ pub fn World.opening(seed: Int) -> World {
 
 // ## What the person does
 
-// A tap on the bed starts a block if there's room, and a tap on the bag adds to it.
-pub fn World.tap(edit self, at: Vec2, style: Style) {
+// Starts a block at this point, if it's on the bed and free.
+pub fn World.start_block(edit self, at: Vec2, style: Style) {
   (x, y) = cell_of(at)
-  if bed.has(x, y) {
-    @is_unattended = false
-    _ = @quilter.start_block(x, y, style)
-  } else if (at - @bench.plan.bag).length() < bag_radius {
-    @add_armful()
-  }
+  if bed.has(x, y) { @is_unattended = false }
+  _ = @quilter.start_block(x, y, style)
+}
+
+pub fn World.start_block_anywhere(edit self, style: Style) {
+  @is_unattended = false
+  @helper.start_block(edit @quilter, style, 1)
 }
 
 pub fn World.brush(edit self, from: Vec2, to: Vec2, shade: F32) {

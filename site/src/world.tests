@@ -36,7 +36,7 @@ test "a quilt that the person has had a hand in is never cleared away" {
   var running = World.opening(1)
   running.fill_bag(full_bag)
   match each(0..4) {
-    0 => running.tap(shading.vec2(5, 5), :housetop)
+    0 => running.start_block(shading.vec2(5, 5), :housetop)
     1 => running.brush(Vec2.zero(), Vec2.zero(), 1)
     2 => running.add_armful()
     else => _ = running.add_remnant(copy running.quilter.quilt.scraps[0])

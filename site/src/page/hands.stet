@@ -2,6 +2,7 @@
 import shading { Vec2, vec2 }
 import extra/gestures { Pointers }
 import ../rules/sketch { brush_radius }
+import ../scene/floor_plan { bag_radius }
 import ../scene/marks { Mark }
 import ./lens
 import ./studio
@@ -61,7 +62,8 @@ pub fn turn_wheel(event: PointerEvent) {
 
 pub fn lift(event: PointerEvent) {
   (is_tap, at) = (@pointers.lift(event), lens.place_of(event))
-  if is_tap and toolbar.tool == :patch { studio.tap(at, toolbar.style) }
+  if is_tap and toolbar.tool == :patch { studio.start_block(at, toolbar.style) }
+  if is_tap and (at - lens.plan.bag).length() < bag_radius { studio.add_armful() }
   brush_to(at)
   @stroke_end = none
 }

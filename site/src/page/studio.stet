@@ -19,7 +19,9 @@ pub fn step(seconds: F64, pace: Pace, plan: FloorPlan) {
 
 pub fn set_unattended(is_on: Bool) { @current.is_unattended = is_on }
 
-pub fn tap(at: Vec2, style: Style) { @current.tap(at, style) }
+pub fn start_block(at: Vec2, style: Style) { @current.start_block(at, style) }
+
+pub fn start_block_anywhere(style: Style) { @current.start_block_anywhere(style) }
 
 pub fn brush(from: Vec2, to: Vec2, shade: F32) { @current.brush(from, to, shade) }
 

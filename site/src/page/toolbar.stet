@@ -7,16 +7,18 @@ import ./remnant_maker { RemnantMaker }
 import ./studio
 
 // A tool that has a shade is a brush.
-pub table Tool | label: Str | tip: Str                                      | shade: F32? {
-  patch        | "Patch"    | "Tap the bed to start a block"                | none
-  light        | "Light"    | "Brush an area for light cloth"               | 1
-  dark         | "Dark"     | "Brush an area for dark cloth"                | -1
-  rub_out      | "Rub out"  | "Leave the tones to each block’s own pattern" | 0
+pub table Tool | label: Str | shortcut: Str | shade: F32? | tip: Str {
+  patch        | "Patch"    | "p"           | none        | "Tap the bed to start a block, or press B"
+  light        | "Light"    | "l"           | 1           | "Brush an area for light cloth"
+  dark         | "Dark"     | "d"           | -1          | "Brush an area for dark cloth"
+  rub_out      | "Rub out"  | "r"           | 0           | "Leave the tones to each block’s pattern"
 }
 
 pub var tool = Tool.patch
 pub var style = Style.log_cabin
 pub var pace = Pace.steady
+
+pub fn pick(choice: Tool) { @tool = choice }
 
 pub view Toolbar() {
   var is_making_remnant = false
@@ -30,7 +32,11 @@ pub view Toolbar() {
       <ToolButton choice={:dark}><Icon name={icons.moon}/></ToolButton>
       <ToolButton choice={:rub_out}><Icon name={icons.eraser}/></ToolButton>
     </div>
-    <select aria-label="Kind of block" value={edit @style}>
+    <select
+      aria-label="Kind of block"
+      data-tip="The kind of block that your next patch starts"
+      value={edit @style}
+    >
       for choice in Style.all { <option value={choice.name}>{choice.label}</option> }
     </select>
     <div class="segmented" role="group" aria-label="Pace">
@@ -60,7 +66,8 @@ view ToolButton(choice: Tool, children: view()) {
     aria-label={choice.label}
     aria-pressed={@tool == choice}
     data-tip={choice.tip}
-    on.click={@tool = choice}
+    data-tip-keys={choice.shortcut.upper_ascii()}
+    on.click={pick(choice)}
   >
     children()
     <span class="roomy">{choice.label}</span>
