@@ -48,11 +48,23 @@ pub fn Cut.covers(self, place: Rect) -> Bool {
   across == place.width + seam_allowance and down == place.height + seam_allowance
 }
 
+// Cutting a corner of this size from the scrap wastes at least `waste`, whichever of the two cuts
+// runs right through.
+spec fn wastes_at_least(scrap: Rect, width: Cm, height: Cm, waste: Int) -> Bool {
+  if width > scrap.width or height > scrap.height { return true }
+  beside = Rect { width: scrap.width - width, height }
+  below = Rect { width, height: scrap.height - height }
+  waste <= wasted_area(Rect { ..beside, height: scrap.height }) + wasted_area(below)
+    and waste <= wasted_area(beside) + wasted_area(Rect { ..below, width: scrap.width })
+}
+
 // Cuts a piece for `place` in the way that wastes least.
 pub fn best_cut(scrap: Rect, place: Rect) -> Cut {
   require fits(scrap, place)
   claim result.divides(scrap) and result.covers(place)
   claim result.piece.area() == place.area() + seam_area(place)
+  claim wastes_at_least(scrap, result.piece.width, result.piece.height, result.waste())
+  claim wastes_at_least(scrap, result.piece.height, result.piece.width, result.waste())
 
   (width, height) = (place.width + seam_allowance, place.height + seam_allowance)
   if height > scrap.width or width > scrap.height { return cut_corner(scrap, width, height, false) }
@@ -65,6 +77,7 @@ fn cut_corner(scrap: Rect, width: Cm, height: Cm, is_turned: Bool) -> Cut {
   require width <= scrap.width and height <= scrap.height
   claim result.divides(scrap)
   claim result.piece == Rect { ..scrap, width, height } and result.is_turned == is_turned
+  claim wastes_at_least(scrap, width, height, result.waste())
 
   piece = Rect { ..scrap, width, height }
   beside = Rect { ..scrap, x: piece.right(), width: scrap.width - width }
@@ -81,3 +94,9 @@ fn thriftier(a: Cut, b: Cut) -> Cut {
 }
 
 fn Cut.largest_offcut(self) -> Int { max(@beside.area(), @below.area()) }
+
+// The search passes over a scrap that doesn't fit, so `fits` mustn't refuse one that could be cut.
+pub proof fn no_scrap_is_overlooked(scrap: Rect, place: Rect, other: Cut) {
+  require other.divides(scrap) and other.covers(place)
+  claim fits(scrap, place)
+}

@@ -83,6 +83,13 @@ pub fn Quilt.sew(edit self, wish: Wish) -> Piece? {
     (old @scraps).has(piece.source) and is_best(piece.source, old @scraps, wish)
   }
 
+  // Each offcut that's any use goes back in the bag.
+  claim if result is some(piece) {
+    every cloth in [piece.cut.beside, piece.cut.below] {
+      if is_worth_keeping(cloth) { @scraps.has(Scrap { ..piece.source, cloth }) }
+    }
+  }
+
   // What reaches the basket is just the waste that the scrap was chosen by.
   claim if result is some(piece) {
     area_of(@waste) == area_of(old @waste) + best_cut(piece.source.cloth, wish.place).waste()
