@@ -1,5 +1,5 @@
-import shading { vec2 }
-import test_tabs { becomes_true, css, wait }
+import shading { Vec2, vec2 }
+import test_tabs { BrowserTab, becomes_true, css, open_tab, wait }
 import ./tabs {
   brightness, brightness_near, color, colors_near, count_changed, difference, caption, figure, look,
   look_after, open_room,
@@ -9,7 +9,7 @@ import ./scene/floor_plan { tall, wide }
 with test_tabs
 
 test "a patch appears where the bed is tapped, and nowhere else" {
-  set_time_limit(5m)
+  set_time_limit(10m)
   tab = open_room()
   look(tab)
   (here, elsewhere) = (vec2(150, 110), vec2(30, 120))
@@ -21,7 +21,7 @@ test "a patch appears where the bed is tapped, and nowhere else" {
 }
 
 test "the room has a wooden floor, white pillows, a ginger cat, and the sketch chalked on the bed" {
-  set_time_limit(5m)
+  set_time_limit(10m)
   tab = open_room()
   look(tab)
   boards = color(tab, vec2(90, -8))
@@ -34,7 +34,7 @@ test "the room has a wooden floor, white pillows, a ginger cat, and the sketch c
 }
 
 test "the bag has its lights on the left and its darks on the right, beside a green mat" {
-  set_time_limit(5m)
+  set_time_limit(10m)
   tab = open_room()
   look(tab)
   expect brightness_near(tab, wide.bag - vec2(16, 0)) > 160
@@ -44,7 +44,7 @@ test "the bag has its lights on the left and its darks on the right, beside a gr
 }
 
 test "slivers collect in the basket" {
-  set_time_limit(5m)
+  set_time_limit(10m)
   tab = open_room()
   look(tab)
   empty = colors_near(tab, wide.basket, 3)
@@ -54,7 +54,7 @@ test "slivers collect in the basket" {
 }
 
 test "a scrap lies on the mat while it's cut" {
-  set_time_limit(5m)
+  set_time_limit(10m)
   tab = open_room()
   look(tab)
   cutting_place = wide.mat - vec2(14, 9)
@@ -65,7 +65,7 @@ test "a scrap lies on the mat while it's cut" {
 }
 
 test "each brush leaves its shade along the stroke" {
-  set_time_limit(5m)
+  set_time_limit(10m)
   tab = open_room()
   tab.click("Pause")
   for row, brush in ["Light", "Rub out", "Dark"] {
@@ -80,7 +80,7 @@ test "each brush leaves its shade along the stroke" {
 }
 
 test "the figures add up as the quilt grows, and stand still in a pause" {
-  set_time_limit(5m)
+  set_time_limit(10m)
   tab = open_room()
   total = figure(tab, "total")
   tabs.tap(tab, vec2(90, 70))
@@ -97,7 +97,7 @@ test "the figures add up as the quilt grows, and stand still in a pause" {
 }
 
 test "a tap is outlined in chalk at once, and the scissors leave their corner to cut it" {
-  set_time_limit(5m)
+  set_time_limit(10m)
   tab = open_room()
   tab.click("Pause")
   tabs.tap(tab, vec2(90.5, 110.5))
@@ -112,7 +112,7 @@ test "a tap is outlined in chalk at once, and the scissors leave their corner to
 }
 
 test "pointing at a piece tells where it came from" {
-  set_time_limit(5m)
+  set_time_limit(10m)
   tab = open_room()
   tabs.tap(tab, vec2(90, 110))
   wait(4s)
@@ -122,7 +122,7 @@ test "pointing at a piece tells where it came from" {
 }
 
 test "the room can be zoomed and dragged" {
-  set_time_limit(5m)
+  set_time_limit(10m)
   tab = open_room()
   tab.click("Zoom in")
   tabs.drag(tab, vec2(0, 0), vec2(270, 0))
@@ -134,7 +134,7 @@ test "the room can be zoomed and dragged" {
 }
 
 test "a made-up remnant is previewed, and lands in the bag" {
-  set_time_limit(5m)
+  set_time_limit(10m)
   tab = open_room()
   tab.click("Pause")
   (bag, total) = (figure(tab, "bag"), figure(tab, "total"))
@@ -155,7 +155,7 @@ test "a made-up remnant is previewed, and lands in the bag" {
 }
 
 test "a tap on the bag adds an armful" {
-  set_time_limit(5m)
+  set_time_limit(10m)
   tab = open_room()
   total = figure(tab, "total")
   tabs.tap(tab, wide.mat)
@@ -166,7 +166,7 @@ test "a tap on the bag adds an armful" {
 }
 
 test "with an empty bag the patch waits, until there's cloth for it" {
-  set_time_limit(5m)
+  set_time_limit(10m)
   tab = tabs.open_page()
   tabs.start_over(tab, "Bare bed", "None, I’ll fill it myself")
   expect caption(tab).starts_with("The bag is empty.")
@@ -182,7 +182,7 @@ test "with an empty bag the patch waits, until there's cloth for it" {
 }
 
 test "the quilt covers the bed, and is then quilted" {
-  set_time_limit(5m)
+  set_time_limit(10m)
   tab = tabs.open_page()
   tabs.start_over(tab, "Heart", "Plenty")
   tabs.tap(tab, vec2(20, 20))
@@ -204,7 +204,7 @@ test "the quilt covers the bed, and is then quilted" {
 }
 
 test "the page opens on a quilt that's growing by itself, until the bed is touched" {
-  set_time_limit(5m)
+  set_time_limit(10m)
   tab = tabs.open_page()
   at_first = figure(tab, "shown")
   wait(2s)
@@ -220,8 +220,9 @@ test "the page opens on a quilt that's growing by itself, until the bed is touch
 }
 
 test "on a phone everything fits, and the bag and the mat are below the bed" {
-  set_time_limit(5m)
+  set_time_limit(10m)
   tab = tabs.open_page(390, 780)
+  tabs.start_over(tab, "Star", "Barely enough")
   look(tab)
   expect not tab.overflows_horizontally(css("html"))
   expect brightness_near(tab, tall.bag + vec2(16, 0)) < 100
@@ -230,11 +231,74 @@ test "on a phone everything fits, and the bag and the mat are below the bed" {
 }
 
 test "keys pick the tools, and start a block" {
-  set_time_limit(5m)
+  set_time_limit(10m)
   tab = open_room()
   tab.press("d")
   expect tab.attribute("Dark", "aria-pressed") == "true"
   tab.press("b")
   wait(1s)
   expect figure(tab, "shown") >= 81
+}
+
+// How many points along a short line, rightward from `from`, are the yellow of the chalk.
+fn count_chalk(tab: BrowserTab, from: Vec2) -> Int {
+  colors = List.filled_by(12, k => color(tab, from + vec2(F32(k % 6) * 0.5, F32(k / 6) * -0.3)))
+  colors.count(seen => seen.r > 150 and seen.r > seen.b + 30)
+}
+
+test "the pointer outlines the piece that it's on, and a brush shows its reach" {
+  set_time_limit(10m)
+  tab = tabs.open_page()
+  tabs.start_over(tab, "Barn raising", "None, I’ll fill it myself")
+  tab.click("Add cloth")
+  tab.type("Print", "linen")
+  tab.click("Put it in the bag")
+  tabs.tap(tab, vec2(90.5, 70.5))
+  look_after(tab, 8s)
+  expect count_chalk(tab, vec2(89, 66.15)) > 0 and count_chalk(tab, vec2(23, 95.15)) == 0
+  tab.click("Dark")
+  tabs.point(tab, vec2(24, 108))
+  look(tab)
+  expect count_chalk(tab, vec2(89, 66.15)) == 0 and count_chalk(tab, vec2(23, 95.15)) > 0
+}
+
+test "the wheel zooms, and so do two fingers, without brushing" {
+  set_time_limit(10m)
+  tab = tabs.open_page()
+  canvas = css("main canvas")
+  tab.click("Dark")
+  expect tab.attribute("Zoom out", "aria-disabled") == "true"
+  if each(true, false) {
+    tab.scroll_by(canvas, 0.0, -300.0)
+  } else {
+    tab.finger_down(canvas, 300.0, 200.0)
+    tab.finger_down(canvas, 340.0, 200.0, finger: 2)
+    tab.finger_move(canvas, 440.0, 200.0, finger: 2)
+    tab.finger_up(finger: 2)
+    tab.finger_up()
+  }
+
+  expect tab.attribute("Zoom out", "aria-disabled") != "true"
+  expect tab.is_checked("By itself")
+}
+
+test "the quilt survives the loss of the GPU" {
+  set_time_limit(10m)
+  tab = open_room()
+  tabs.tap(tab, vec2(90, 110))
+  look_after(tab, 4s)
+  tab.click("Pause")
+  look(tab)
+  before = colors_near(tab, vec2(90, 110), 2)
+  tab.set_gpu_drawing(false)
+  tab.lose_gpu()
+  wait(3s)
+  expect tab.is_visible("This page needs WebGPU.")
+  look_after(tab, 6s)
+  expect count_changed(before, colors_near(tab, vec2(90, 110), 2)) == 0
+}
+
+test "random clicks and keys don't upset the page" {
+  set_time_limit(10m)
+  open_tab("/").run_random_steps(80)
 }

@@ -36,6 +36,7 @@ pub fn Mark.color_at(self, at: Vec2, blur: F32) -> Rgba {
     offset.x + offset.y
   }
 
-  dashes = line(edge, 0.35, blur) * stripes(along / 2, 0.6, blur / 2)
-  black.with_alpha(line(edge, 0.45, blur) * 0.7).mix(yellow_chalk.opaque(), dashes)
+  width = min(0.35, blur * 3)
+  dashes = line(edge, width, blur) * stripes(along / 2, 0.6, blur / 2)
+  black.with_alpha(line(edge, width * 1.3, blur) * 0.7).mix(yellow_chalk.opaque(), dashes)
 }
