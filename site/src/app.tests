@@ -116,6 +116,7 @@ test "pointing at a piece tells where it came from" {
   tab = open_room()
   tabs.tap(tab, vec2(90, 110))
   wait(4s)
+  tab.press(each("p", "l"))
   expect caption(tab).starts_with("9 × 9 cm of ")
   tabs.point(tab, vec2(-17, 104))
   expect caption(tab).starts_with("Tap the bare bed")
@@ -254,7 +255,8 @@ test "the pointer outlines the piece that it's on, and a brush shows its reach" 
   tab.type("Print", "linen")
   tab.click("Put it in the bag")
   tabs.tap(tab, vec2(90.5, 70.5))
-  look_after(tab, 8s)
+  look_after(tab, 30s)
+  expect caption(tab).starts_with("The bag is empty.")
   expect count_chalk(tab, vec2(89, 66.15)) > 0 and count_chalk(tab, vec2(23, 95.15)) == 0
   tab.click("Dark")
   tabs.point(tab, vec2(24, 108))

@@ -44,7 +44,7 @@ pub fn World.new(seed: Int, setup: Setup) -> World {
 // The page opens on a quilt that's already under way.
 pub fn World.opening(seed: Int) -> World {
   var first = World {
-    ..World(seed, Setup { palette: :farmhouse, design: :star }),
+    ..World(seed, Setup { palette: :farmhouse, design: :heart }),
     is_unattended: true,
   }
 

@@ -8,9 +8,13 @@ import ../choices { Pace }
 import ../world { World }
 
 pub fn caption(shown: World, pace: Pace, inspected: Piece?) -> Text {
-  if inspected is some(piece) { return describe(piece) }
-  match shown.quilter.stage() {
-    :needs_a_patch => "Brush light and dark onto the bed, and then tap starting patches."
+  stage = shown.quilter.stage()
+
+  // A pointer that's resting on the quilt mustn't hide the reason that the work has stopped.
+  if stage != :out_of_cloth and inspected is some(piece) { return describe(piece) }
+  match stage {
+    :needs_a_patch =>
+      "Brush light and dark onto the bed, and then pick Patch and tap where blocks should start."
     :out_of_cloth =>
       "The bag is empty. Tap it to toss in an armful of remnants, or make up your own."
     :finished if shown.quilting_done < 1 => "The bed is covered. Now for the quilting, in fans."

@@ -16,11 +16,7 @@ var stroke_end: Vec2? = none
 var pointing_at: Vec2? = none
 
 // The sewn piece that the pointer is on.
-pub live inspected = if toolbar.tool == :patch and @pointing_at is some(at) {
-  studio.current.piece_at(at)
-} else {
-  none
-}
+pub live inspected = if @pointing_at is some(at) { studio.current.piece_at(at) } else { none }
 
 // Outlines the brush, or else every piece that shares a remnant with the one under the pointer.
 pub fn outlines() -> List<Mark> {

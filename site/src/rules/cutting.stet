@@ -22,7 +22,7 @@ pub fn fits(scrap: Rect, place: Rect) -> Bool {
 // Anything smaller would be all seam, or too small to hold.
 pub fn is_worth_keeping(offcut: Rect) -> Bool { offcut.breadth() >= 2 and offcut.length() >= 5 }
 
-pub fn wasted_area(offcut: Rect) -> Int {
+fn wasted_area(offcut: Rect) -> Int {
   if is_worth_keeping(offcut) { 0 } else { offcut.area() }
 }
 

@@ -59,7 +59,7 @@ pub fn Sketch.brush(edit self, from: Vec2, to: Vec2, shade: F32) {
   }
 }
 
-pub fn distance_to_line(at: Vec2, from: Vec2, to: Vec2) -> F32 {
+fn distance_to_line(at: Vec2, from: Vec2, to: Vec2) -> F32 {
   along = shading.saturate((at - from).dot(to - from) / max((to - from).length_squared(), 0.0001))
   (at - from.mix(to, along)).length()
 }
