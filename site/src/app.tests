@@ -304,3 +304,15 @@ test "random clicks and keys don't upset the page" {
   set_time_limit(10m)
   open_tab("/").run_random_steps(80)
 }
+
+test "a block is of the kind that was chosen" {
+  set_time_limit(10m)
+  (kind, left_strip) = each(("Log cabin", "5 × 14 cm"), ("Courthouse steps", "5 × 9 cm"))
+  tab = tabs.open_page()
+  tabs.start_over(tab, "Bare bed", "Barely enough")
+  tab.type("Kind of block", kind)
+  tabs.tap(tab, vec2(90.5, 70.5))
+  wait(5s)
+  tabs.point(tab, vec2(84, 70))
+  expect caption(tab).starts_with(left_strip)
+}
