@@ -1,10 +1,10 @@
 import shading { Vec2, vec2 }
 import test_tabs { BrowserTab, becomes_true, css, open_tab, wait }
+import ./scene/floor_plan { tall, wide }
 import ./tabs {
   brightness, brightness_near, color, colors_near, count_changed, difference, caption, figure, look,
   look_after, open_room,
 }
-import ./scene/floor_plan { tall, wide }
 
 with test_tabs
 

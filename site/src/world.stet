@@ -1,9 +1,8 @@
 // The quilter at work, with the passing of time.
 import shading { Vec2 }
-import ./rules/bag { Scrap }
-
-import ./rules/block { Style }
 import ./choices { Pace, Setup, armful }
+import ./rules/bag { Scrap }
+import ./rules/block { Style }
 import ./rules/helper { Helper }
 import ./rules/quilt { Piece, bed }
 import ./rules/quilter { Quilter }

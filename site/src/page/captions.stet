@@ -1,10 +1,10 @@
 // The sentence under the picture.
+import ../choices { Pace }
 import ../rules/cutting { is_worth_keeping }
 import ../rules/fabric { tone_name }
 import ../rules/quilt { Piece }
 import ../rules/remnants { story }
 import ../scene/journey { reaches_mat }
-import ../choices { Pace }
 import ../world { World }
 
 pub fn caption(shown: World, pace: Pace, inspected: Piece?) -> Text {

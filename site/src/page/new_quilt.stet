@@ -1,8 +1,8 @@
 // The dialog that strips the bed and starts again.
 import widgets/dialog { Dialog }
+import ../choices { Setup, Supply }
 import ../rules/remnants { Palette }
 import ../rules/sketch { Design }
-import ../choices { Setup, Supply }
 import ./studio
 
 var setup = Setup { palette: :farmhouse, design: :blank }

@@ -1,10 +1,10 @@
 // The page's one World, and the ways in which the page may change it.
 import shading { Vec2 }
+import ../choices { Pace, Setup }
+import ../rules/bag { Scrap }
 import ../rules/block { Style }
 import ../scene/floor_plan { FloorPlan }
-import ../choices { Pace, Setup }
 import ../world { World }
-import ../rules/bag { Scrap }
 
 pub var current = World.opening(any_seed())
 

@@ -1,7 +1,7 @@
 // The controls along the top of the page.
 import icons { Icon }
-import ../rules/block { Style }
 import ../choices { Pace }
+import ../rules/block { Style }
 import ./new_quilt { NewQuilt }
 import ./remnant_maker { RemnantMaker }
 import ./studio

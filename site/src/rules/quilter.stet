@@ -1,7 +1,7 @@
 // The making of one quilt. The layout proposes a strip, and the Quilt cuts and sews it.
 import shading { Vec2 }
-import ./block { Strip, Style }
 import ./bag { Scrap }
+import ./block { Strip, Style }
 import ./layout { Layout }
 import ./piecing { next_wish, remainder, strip_breadth }
 import ./quilt { Piece, Quilt, bed }

@@ -5,12 +5,12 @@ import ../rules/bag { Scrap }
 import ../rules/quilt { Piece, Quilt }
 import ./floor_plan { FloorPlan }
 import ./heaps { pose_in_basket }
-import ./tosses { Tosses }
 import ./journey { Journey, cut_ends, lands }
 import ./patchwork { Patch }
 import ./scissors { Scissors }
 import ./shapes { center_of }
 import ./swatch { Swatch }
+import ./tosses { Tosses }
 
 // Scraps are laid at these two places on the mat in turn.
 const cutting_places = [vec2(-14, -9), vec2(14, 9)]

@@ -9,14 +9,14 @@ import ../rules/sketch { Sketch, columns, rows }
 import ../world { World }
 import ./cat
 import ./chalk
-import ./patchwork { Patch }
-import ./marks { Mark }
-import ./scissors { Scissors }
-import ./room
-import ./workplace
-import ./swatch { Pose, Swatch }
 import ./floor_plan { FloorPlan, mat_size }
+import ./marks { Mark }
+import ./patchwork { Patch }
+import ./room
+import ./scissors { Scissors }
 import ./shapes { center_of, size_of }
+import ./swatch { Pose, Swatch }
+import ./workplace
 
 pub fn draw(canvas: HTMLCanvasElement, world: World, camera: Camera2d, pointed_out: List<Mark>) {
   frame = Frame.new(canvas)
