@@ -11,7 +11,8 @@ pub data Wish { place: Rect, tone: Tone }
 
 pub fn Scrap.area(self) -> Int { @cloth.area() }
 
-// No scrap that's large enough has a better tone, and none with as good a tone wastes less.
+// No scrap that's large enough has a better tone, and none with as good a tone wastes less. None
+// that ties in both is smaller.
 pub spec fn is_best(chosen: Scrap, scraps: [Scrap], wish: Wish) -> Bool {
   fits(chosen.cloth, wish.place) and every other in scraps { not beats(other, chosen, wish) }
 }
@@ -22,7 +23,8 @@ spec fn beats(other: Scrap, chosen: Scrap, wish: Wish) -> Bool {
   if not fits(other.cloth, wish.place) { return false }
   (theirs, ours) = (other.fabric.mismatch(wish.tone), chosen.fabric.mismatch(wish.tone))
   if theirs != ours { return theirs < ours }
-  best_cut(other.cloth, wish.place).waste() < best_cut(chosen.cloth, wish.place).waste()
+  saving = best_cut(chosen.cloth, wish.place).waste() - best_cut(other.cloth, wish.place).waste()
+  saving > 0 or (saving == 0 and other.area() < chosen.area())
 }
 
 // Finds the best scrap for a wish, unless they're all too small.

@@ -11,6 +11,10 @@ test "the better tone wins, even if it wastes more" {
   expect search([scrap(21, 5, 2), scrap(22, 6, 1)], dark_strip) == 1
 }
 
+test "for a black strip, a medium scrap is better than a white one that would waste less" {
+  expect search([scrap(21, 5, 8), scrap(22, 6, 4)], Wish { ..dark_strip, tone: 0 }) == 1
+}
+
 test "among equally good tones, the least waste wins, even from a larger scrap" {
   expect search([scrap(22, 6, 0), scrap(40, 30, 2), scrap(21, 6, 2)], dark_strip) == 1
 }

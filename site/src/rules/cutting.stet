@@ -10,6 +10,9 @@ pub data Cut { piece: Rect, beside: Rect, below: Rect, is_turned: Bool }
 
 // The cloth that's hidden in the seams of a piece that shows as `place`.
 pub fn seam_area(place: Rect) -> Int {
+  // README.md's 1 cm is written out here, so that a change to `seam_allowance` is noticed.
+  claim result == (place.width + 1) * (place.height + 1) - place.width * place.height
+
   (place.width + place.height + seam_allowance) * seam_allowance
 }
 
@@ -20,9 +23,21 @@ pub fn fits(scrap: Rect, place: Rect) -> Bool {
 }
 
 // Anything smaller would be all seam, or too small to hold.
-pub fn is_worth_keeping(offcut: Rect) -> Bool { offcut.breadth() >= 2 and offcut.length() >= 5 }
+pub fn is_worth_keeping(offcut: Rect) -> Bool {
+  claim result != is_waste(offcut)
+
+  offcut.breadth() >= 2 and offcut.length() >= 5
+}
+
+// README.md's rule: under 2 cm broad, or under 5 cm long. It shares nothing with the code above, so
+// that one slip can't change both.
+spec fn is_waste(offcut: Rect) -> Bool {
+  offcut.width < 2 or offcut.height < 2 or (offcut.width < 5 and offcut.height < 5)
+}
 
 fn wasted_area(offcut: Rect) -> Int {
+  claim result == if is_waste(offcut) { offcut.width * offcut.height } else { 0 }
+
   if is_worth_keeping(offcut) { 0 } else { offcut.area() }
 }
 
@@ -94,6 +109,15 @@ fn thriftier(a: Cut, b: Cut) -> Cut {
 }
 
 fn Cut.largest_offcut(self) -> Int { max(@beside.area(), @below.area()) }
+
+// What `divides` is meant to say, put in terms of single spots of cloth.
+pub proof fn each_spot_goes_to_one_part(scrap: Rect, place: Rect, x: Int, y: Int) {
+  require fits(scrap, place)
+  claim if best_cut(scrap, place) returns cut {
+    [cut.piece, cut.beside, cut.below].count(part => part.has(x, y))
+      == if scrap.has(x, y) { 1 } else { 0 }
+  }
+}
 
 // The search passes over a scrap that doesn't fit, so `fits` mustn't refuse one that could be cut.
 pub proof fn no_scrap_is_overlooked(scrap: Rect, place: Rect, other: Cut) {

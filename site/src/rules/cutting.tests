@@ -27,3 +27,9 @@ test "a scrap that's just the strip's size has nothing for the seams" {
   expect fits(Rect { width: 21, height: 5 }, strip)
   expect seam_area(strip) == 25
 }
+
+test "an offcut is kept from 2 by 5 cm upward, whichever way it lies" {
+  (across, along, is_kept) = each((2, 5, true), (2, 4, false), (4, 4, false), (1, 1000, false))
+  expect is_worth_keeping(Rect { width: across, height: along }) == is_kept
+  expect is_worth_keeping(Rect { width: along, height: across }) == is_kept
+}

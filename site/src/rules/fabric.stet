@@ -46,9 +46,22 @@ pub data Fabric {
 pub fn Fabric.mismatch(self, wanted: Tone) -> Int {
   claim result >= 0
   claim (result == 0) == (@tone == wanted and @print.loudness == 0)
+  claim result == max(@tone, wanted) - min(@tone, wanted) + @print.loudness
 
   (@tone - wanted).abs() + Int(@print.loudness)
 }
 
+// However far off two fabrics both are, the nearer or the quieter one is still the better.
+pub proof fn nearer_or_quieter_is_better(a: Fabric, b: Fabric, wanted: Tone) {
+  claim if a.print == b.print and (wanted <= a.tone < b.tone or b.tone < a.tone <= wanted) {
+    a.mismatch(wanted) < b.mismatch(wanted)
+  }
+
+  claim if a.tone == b.tone and a.print.loudness < b.print.loudness {
+    a.mismatch(wanted) < b.mismatch(wanted)
+  }
+}
+
+expect Fabric { tone: 8 }.mismatch(0) == 8
 expect Fabric { tone: 2 }.mismatch(5) == 3
 expect Fabric { tone: 6, print: :eyes }.mismatch(5) == 4

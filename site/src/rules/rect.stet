@@ -29,6 +29,11 @@ pub fn Rect.overlaps(self, other: Rect) -> Bool {
 pub proof fn agrees_with_points(a: Rect, b: Rect, x: Int, y: Int) {
   claim if a.contains(b) and b.has(x, y) { a.has(x, y) }
   claim if a.has(x, y) and b.has(x, y) { a.overlaps(b) }
+
+  spec corner = (max(a.x, b.x), max(a.y, b.y))
+  claim if a.overlaps(b) { a.has(corner.0, corner.1) and b.has(corner.0, corner.1) }
+  claim if a.has(b.x, b.y) and a.has(b.right() - 1, b.bottom() - 1) { a.contains(b) }
+  claim a.has(x, y) == (0 <= x - a.x < a.width and 0 <= y - a.y < a.height)
 }
 
 expect Rect { width: 4, height: 4 }.overlaps(Rect { x: 3, y: 3, width: 4, height: 4 })
