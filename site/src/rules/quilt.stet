@@ -36,6 +36,21 @@ spec fn shown_area(pieces: [Piece]) -> Int { pieces.sum(piece => piece.place.are
 spec fn area_in_seams(pieces: [Piece]) -> Int { pieces.sum(piece => seam_area(piece.place)) }
 spec fn area_of(scraps: [Scrap]) -> Int { scraps.sum(scrap => scrap.area()) }
 
+spec fn offcuts(piece: Piece) -> [Scrap] {
+  [
+    Scrap { ..piece.source, cloth: piece.cut.beside },
+    Scrap { ..piece.source, cloth: piece.cut.below },
+  ]
+}
+
+spec fn kept_offcuts(piece: Piece) -> [Scrap] {
+  offcuts(piece).filter(offcut => is_worth_keeping(offcut.cloth))
+}
+
+spec fn wasted_offcuts(piece: Piece) -> [Scrap] {
+  offcuts(piece).filter(offcut => offcut.area() > 0 and not is_worth_keeping(offcut.cloth))
+}
+
 pub fn Quilt.new() -> Quilt {
   claim result.put_in == 0
 
@@ -82,6 +97,16 @@ pub fn Quilt.sew(edit self, wish: Wish) -> Piece? {
   claim if result is some(piece) {
     (old @scraps).has(piece.source) and is_best(piece.source, old @scraps, wish)
   }
+
+  // The scrap that was cut leaves the bag, and the rest stay as they were. Nothing but its offcuts
+  // goes in the bag or the basket.
+  claim if result is some(piece) {
+    any at, scrap in old @scraps {
+      scrap == piece.source and @scraps == (old @scraps).without(at) + kept_offcuts(piece)
+    }
+  }
+
+  claim if result is some(piece) { @waste == old @waste + wasted_offcuts(piece) }
 
   // Each offcut that's any use goes back in the bag.
   claim if result is some(piece) {

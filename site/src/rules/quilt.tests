@@ -22,6 +22,20 @@ test "an offcut goes back in the bag, and the next strip is cut from it" {
   expect second?.source.cloth == Rect { y: 5, width: 22, height: 10 }
 }
 
+test "the scrap that's cut leaves the bag, and the others stay as they were" {
+  var quilt = Quilt()
+  remnants = [(1, 0), (2, 3), (3, 8)].map(((number, tone)) => Scrap {
+    fabric: Fabric { remnant: u32(number), tone },
+    cloth: Rect { width: 22, height: 15 },
+  })
+
+  for remnant in remnants { quilt.add_remnant(remnant) }
+  _ = quilt.sew(strip)
+  offcut = Scrap { ..remnants[1], cloth: Rect { y: 5, width: 22, height: 10 } }
+  expect quilt.scraps == [remnants[0], remnants[2], offcut]
+  expect quilt.waste == [Scrap { ..remnants[1], cloth: Rect { x: 21, width: 1, height: 5 } }]
+}
+
 test "a place that's taken, off the bed or too large is refused" {
   var quilt = quilt_with_one_remnant()
   _ = quilt.sew(strip)
