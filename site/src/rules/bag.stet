@@ -9,7 +9,14 @@ pub data Scrap { fabric: Fabric, cloth: Rect }
 // A place on the bed that needs a piece, and the tone that would suit it.
 pub data Wish { place: Rect, tone: Tone }
 
+// One square centimeter of one remnant.
+pub data Spot { fabric: Fabric, x: Int, y: Int }
+
 pub fn Scrap.area(self) -> Int { @cloth.area() }
+
+pub spec fn Scrap.has(self, spot: Spot) -> Bool {
+  @fabric == spot.fabric and @cloth.has(spot.x, spot.y)
+}
 
 // No scrap that's large enough has a better tone, and none with as good a tone wastes less. None
 // that ties in both is smaller.

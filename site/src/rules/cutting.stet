@@ -52,6 +52,11 @@ pub fn Cut.divides(self, scrap: Rect) -> Bool {
     and @piece.area() + @beside.area() + @below.area() == scrap.area()
 }
 
+// This spot is in just one of the parts if it was in the scrap, and otherwise it's in none.
+pub spec fn Cut.shares_out(self, scrap: Rect, x: Int, y: Int) -> Bool {
+  [@piece, @beside, @below].count(part => part.has(x, y)) == if scrap.has(x, y) { 1 } else { 0 }
+}
+
 // The piece is just the size of `place` and its seams.
 pub fn Cut.covers(self, place: Rect) -> Bool {
   (across, down) = if @is_turned {
@@ -113,10 +118,7 @@ fn Cut.largest_offcut(self) -> Int { max(@beside.area(), @below.area()) }
 // What `divides` is meant to say, put in terms of single spots of cloth.
 pub proof fn each_spot_goes_to_one_part(scrap: Rect, place: Rect, x: Int, y: Int) {
   require fits(scrap, place)
-  claim if best_cut(scrap, place) returns cut {
-    [cut.piece, cut.beside, cut.below].count(part => part.has(x, y))
-      == if scrap.has(x, y) { 1 } else { 0 }
-  }
+  claim if best_cut(scrap, place) returns cut { cut.shares_out(scrap, x, y) }
 }
 
 // The search passes over a scrap that doesn't fit, so `fits` mustn't refuse one that could be cut.

@@ -1,8 +1,10 @@
 // All of the cloth: in the bag, on the bed and in the waste basket. Other modules can only change a
 // Quilt through these methods, so its rules hold whatever they ask for.
-import ./bag { Scrap, Wish, is_best, search }
+import ./bag { Scrap, Spot, Wish, is_best, search }
 import ./cutting { Cut, best_cut, fits, is_worth_keeping, seam_area }
 import ./rect { Rect }
+
+part proofs/quilt
 
 pub const bed = Rect { width: 180, height: 140 }
 
@@ -12,14 +14,23 @@ pub data Piece { place: Rect, source: Scrap, cut: Cut }
 // The areas that the cloth is now in, in square centimeters.
 pub data Ledger { shown: Int, seams: Int, bag: Int, waste: Int }
 
+// `remnants` has each remnant as it went into the bag. Only the proofs keep that.
 pub type Quilt {
   pub readonly scraps: List<Scrap> = [],
   pub readonly pieces: List<Piece> = [],
   pub readonly waste: List<Scrap> = [],
   pub readonly put_in: Int = 0,
+  pub readonly remnants: ProofOnly<List<Scrap>> = proof_only([]),
 }
   // No cloth is ever made or lost.
   claim @put_in == shown_area(@pieces) + area_in_seams(@pieces) + area_of(@scraps) + area_of(@waste)
+  claim @put_in == area_of(@remnants)
+  // Each spot of each remnant is in just one piece, scrap or sliver, and they have no other cloth.
+  claim every spot: Spot {
+    times_sewn(spot, @pieces) + times_in(spot, @scraps) + times_in(spot, @waste)
+      == times_in(spot, @remnants)
+  }
+  claim every spot: Spot { times_in(spot, @remnants) <= 1 }
   // Every piece fits, with its seams, within the scrap that it came from.
   claim every piece in @pieces {
     piece.cut.divides(piece.source.cloth) and piece.cut.covers(piece.place)
@@ -35,6 +46,14 @@ pub type Quilt {
 spec fn shown_area(pieces: [Piece]) -> Int { pieces.sum(piece => piece.place.area()) }
 spec fn area_in_seams(pieces: [Piece]) -> Int { pieces.sum(piece => seam_area(piece.place)) }
 spec fn area_of(scraps: [Scrap]) -> Int { scraps.sum(scrap => scrap.area()) }
+
+spec fn cloth_of(piece: Piece) -> Scrap { Scrap { ..piece.source, cloth: piece.cut.piece } }
+
+spec fn times_in(spot: Spot, scraps: [Scrap]) -> Int { scraps.count(scrap => scrap.has(spot)) }
+
+spec fn times_sewn(spot: Spot, pieces: [Piece]) -> Int {
+  pieces.count(piece => cloth_of(piece).has(spot))
+}
 
 spec fn offcuts(piece: Piece) -> [Scrap] {
   [
@@ -71,11 +90,14 @@ pub fn Quilt.ledger(self) -> Ledger {
 }
 
 pub fn Quilt.add_remnant(edit self, remnant: Scrap) {
-  claim identical(self, Quilt { ..old self, scraps: @scraps, put_in: @put_in })
+  proved require every earlier in @remnants { earlier.fabric.remnant != remnant.fabric.remnant }
+  claim identical(self, Quilt { ..old self, scraps: @scraps, put_in: @put_in, remnants: @remnants })
+  claim @remnants == old @remnants + [remnant]
   claim @scraps == old @scraps + [remnant] and @put_in == old @put_in + remnant.area()
 
   @scraps.push(remnant)
   @put_in += remnant.area()
+  @remnants = proof_only(@remnants + [remnant])
 }
 
 pub fn Quilt.has_room(self, place: Rect) -> Bool {
@@ -88,7 +110,7 @@ pub fn Quilt.sew(edit self, wish: Wish) -> Piece? {
   spec is_possible = old @has_room(wish.place)
     and any scrap in old @scraps { fits(scrap.cloth, wish.place) }
   claim (result is not none) == is_possible
-  claim @put_in == old @put_in
+  claim @put_in == old @put_in and @remnants == old @remnants
   claim if result is none { identical(self, old self) }
   claim if result is some(piece) {
     piece.place == wish.place and @pieces == old @pieces + [piece]
@@ -121,12 +143,24 @@ pub fn Quilt.sew(edit self, wish: Wish) -> Piece? {
   }
 
   if not @has_room(wish.place) { return none }
-  source = @scraps.remove(try search(@scraps, wish))
+  chosen = try search(@scraps, wish)
+  source = @scraps.remove(chosen)
   cut = best_cut(source.cloth, wish.place)
   piece = Piece { place: wish.place, source, cut }
   @pieces.push(piece)
   put_away(Scrap { ..source, cloth: cut.beside }, edit @scraps, edit @waste)
   put_away(Scrap { ..source, cloth: cut.below }, edit @scraps, edit @waste)
+  prove @scraps == (old @scraps).without(chosen) + kept_offcuts(piece)
+  prove @waste == old @waste + wasted_offcuts(piece)
+  proof cutting_keeps_the_area(old self, chosen, piece)
+  prove every spot: Spot {
+    times_sewn(spot, @pieces) + times_in(spot, @scraps) + times_in(spot, @waste)
+      == times_in(spot, @remnants)
+  } by {
+    cutting.each_spot_goes_to_one_part(source.cloth, wish.place, spot.x, spot.y)
+    cutting_keeps_each_spot(old self, chosen, piece, spot)
+  }
+
   piece
 }
 
@@ -136,4 +170,14 @@ fn put_away(offcut: Scrap, edit scraps: List<Scrap>, edit waste: List<Scrap>) {
   } else if offcut.area() > 0 {
     waste.push(offcut)
   }
+}
+
+// The harm that must never happen: the same cloth showing in two places on the bed.
+pub proof fn no_spot_is_sewn_twice(quilt: Quilt, earlier: Int, later: Int, spot: Spot) {
+  require 0 <= earlier < later < quilt.pieces.size
+  claim not (cloth_of(quilt.pieces[earlier]).has(spot) and cloth_of(quilt.pieces[later]).has(spot))
+
+  prove times_sewn(spot, quilt.pieces) <= 1
+  prove times_sewn(spot, quilt.pieces)
+    == times_sewn(spot, quilt.pieces[..later]) + times_sewn(spot, quilt.pieces[later..])
 }

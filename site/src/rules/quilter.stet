@@ -22,6 +22,8 @@ pub type Quilter {
   layout: Layout,
   attic: Attic,
 }
+  // The attic's next number is a new one.
+  claim every remnant in @quilt.remnants { remnant.fabric.remnant <= @attic.found }
 
 pub fn Quilter.new(seed: Int, palette: Palette, design: Design) -> Quilter {
   Quilter { quilt: Quilt(), sketch: Sketch(design), layout: Layout(), attic: Attic(seed, palette) }

@@ -32,7 +32,7 @@ pub fn story(fabric: Fabric) -> Text {
 }
 
 // The place where remnants are found. It gives each one its own number.
-pub type Attic { rng: Rng, palette: Palette, found: u32 = 0 }
+pub type Attic { rng: Rng, palette: Palette, pub readonly found: u32 = 0 }
 
 pub fn Attic.new(seed: Int, palette: Palette) -> Attic { Attic { rng: random.new(seed), palette } }
 
