@@ -1,6 +1,6 @@
 // A block grows outward from its starting patch, by a strip along one side after another.
 import ./quilt { bed }
-import ./rect { Cm, Rect }
+import ./rect { Cell, Cm, Rect }
 import ./space { Space }
 
 type Side = right | bottom | left | top
@@ -23,8 +23,21 @@ const most_meetings = 7
 
 pub data Block { bounds: Rect, style: Style, turns: Size = 0, meetings: Size = 0 }
 
+pub spec fn Block.is_on_bed(self) -> Bool { bed.contains(@bounds) and @bounds.breadth() > 0 }
+
 // Adds a strip along the next side that has any room, or returns none if the block is finished.
 pub fn Block.grow(edit self, space: Space, breadth: Cm) -> Strip? {
+  proved require @is_on_bed()
+  claim @is_on_bed()
+  claim if result is some(strip) { space.has_room(strip.place) and strip.place.breadth() > 0 }
+
+  // The strip runs the whole length of one side, so the block is still a rectangle.
+  claim if result is some(strip) {
+    not strip.place.overlaps(old @bounds) and every cell: Cell {
+      @bounds.covers(cell) == ((old @bounds).covers(cell) or strip.place.covers(cell))
+    }
+  }
+
   for _ in 0..4 {
     (side, round) = (side_order(@style)[@turns % 4], @turns / 4)
     @turns += 1
@@ -60,6 +73,14 @@ table is_light_side(style: Style, side: Side, is_even_round: Bool) -> Bool {
 
 // How broad a strip this side can take. Rather than leave a crack of 1 cm, it takes that too.
 fn Block.room_on(self, side: Side, space: Space, breadth: Cm) -> Cm {
+  claim result == 0 or space.is_free(beside(@bounds, side, result))
+  claim result <= breadth + 1
+
+  // Either the strip goes right up to what's in its way, or it's as broad as was asked and leaves
+  // room for 2 cm more.
+  claim not space.is_free(beside(@bounds, side, result + 1))
+    or (result == breadth and space.is_free(beside(@bounds, side, result + 2)))
+
   for depth in 1..=breadth + 2 {
     if not space.is_free(beside(@bounds, side, depth)) { return depth - 1 }
   }

@@ -1,18 +1,34 @@
 // Where each strip goes. The blocks take turns to grow, and then fillers close the gaps.
 import ./block { Block, Strip, Style }
 import ./quilt { bed }
-import ./rect { Cm, Rect }
+import ./rect { Cell, Cm, Rect }
 import ./space { Space }
 
 const patch_size = 9
 
 // `growing` has the blocks that may still have room, in the order of their turns.
-pub type Layout { space: Space, growing: List<Block> = [], filler_count: Size = 0 }
+pub type Layout { pub readonly space: Space, growing: List<Block> = [], filler_count: Size = 0 }
+  claim every started in @growing { started.is_on_bed() }
+
+// The strip was given a place that was open, and just that place is now taken.
+pub spec fn is_laid_out(strip: Strip, before: Space, after: Space) -> Bool {
+  strip.place.breadth() > 0
+    and before.has_room(strip.place)
+    and after.is_rest_of(before, strip.place)
+}
 
 pub fn Layout.new() -> Layout { Layout { space: Space() } }
 
 // Starts a block at this point, unless that's taken. In a tight spot its patch is smaller.
 pub fn Layout.start_block(edit self, x: Int, y: Int, style: Style) -> Strip? {
+  claim (result is not none) == (old @space).is_open(Cell { x, y })
+  claim if result is none { identical(self, old self) }
+  claim if result is some(patch) {
+    is_laid_out(patch, old @space, @space)
+      and patch.place.has(x, y)
+      and patch.role == :starting_patch
+  }
+
   if not bed.has(x, y) { return none }
   for size in reverse 1..=patch_size {
     place = square_on_bed(x, y, size)
@@ -39,6 +55,8 @@ fn square_on_bed(x: Int, y: Int, size: Cm) -> Rect {
 // Reserves the next strip, or returns none once the whole bed is spoken for.
 pub fn Layout.next_strip(edit self, breadth: Cm) -> Strip? {
   require breadth > 0
+  claim if result is some(strip) { is_laid_out(strip, old @space, @space) }
+  claim if result is none { @space.is_full() and identical(@space, old @space) }
 
   strip = @grow_a_block(breadth) else try @next_filler(breadth)
   @space.reserve(strip.place)
@@ -46,6 +64,9 @@ pub fn Layout.next_strip(edit self, breadth: Cm) -> Strip? {
 }
 
 fn Layout.grow_a_block(edit self, breadth: Cm) -> Strip? {
+  claim identical(self, Layout { ..old self, growing: @growing })
+  claim if result is some(strip) { @space.has_room(strip.place) and strip.place.breadth() > 0 }
+
   while not @growing.is_empty() {
     var next = @growing.remove(0)
     strip = next.grow(@space, breadth) else continue

@@ -43,6 +43,30 @@ test "fillers come only when no block can grow" {
   expect not roles[first_filler..].has(:log)
 }
 
+// The fillers for a gap of this size in the bed's corner, when they're meant to be 5 cm broad.
+fn filler_sizes(width: Cm, height: Cm) -> List<(Cm, Cm)> {
+  var layout = Layout(), sizes = List<(Cm, Cm)>()
+  layout.space.reserve(Rect { ..bed, x: width, width: bed.width - width })
+  layout.space.reserve(Rect { ..bed, y: height, height: bed.height - height })
+  while layout.next_strip(5) is some(strip) { sizes.push((strip.place.width, strip.place.height)) }
+  sizes
+}
+
+test "a narrow gap takes one filler, and a wider one is filled crosswise, leaving no crack" {
+  expect filler_sizes(40, 6) == [(40, 6)]
+  expect filler_sizes(16, 7) == [(5, 7), (5, 7), (6, 7)]
+  expect filler_sizes(7, 13) == [(7, 5), (7, 5), (7, 3)]
+}
+
+test "blocks take turns to grow" {
+  var layout = Layout()
+  _ = layout.start_block(30, 70, :housetop)
+  _ = layout.start_block(150, 70, :housetop)
+  is_on_the_left =
+    List.filled_by(4, _ => layout.next_strip(5) is some(strip) and strip.place.x < 90)
+  expect is_on_the_left == [true, false, true, false]
+}
+
 type Breadth = Int where 1 <= it <= 8
 data Tap { x: u8, y: u8, style: Style, strips_before_next: Breadth }
 

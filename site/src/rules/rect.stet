@@ -6,6 +6,9 @@ pub type Coordinate = Int where -2000 <= it <= 2000
 
 pub data Rect { x: Coordinate = 0, y: Coordinate = 0, width: Cm, height: Cm }
 
+// One square centimeter, by its top left corner.
+pub data Cell { x: Int, y: Int }
+
 pub fn Rect.right(self) -> Int { @x + @width }
 pub fn Rect.bottom(self) -> Int { @y + @height }
 pub fn Rect.area(self) -> Int { @width * @height }
@@ -15,6 +18,7 @@ pub fn Rect.breadth(self) -> Cm { min(@width, @height) }
 pub fn Rect.length(self) -> Cm { max(@width, @height) }
 
 pub fn Rect.has(self, x: Int, y: Int) -> Bool { @x <= x < @right() and @y <= y < @bottom() }
+pub spec fn Rect.covers(self, cell: Cell) -> Bool { @has(cell.x, cell.y) }
 
 pub fn Rect.contains(self, inner: Rect) -> Bool {
   @x <= inner.x and inner.right() <= @right() and @y <= inner.y and inner.bottom() <= @bottom()
