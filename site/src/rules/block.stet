@@ -13,9 +13,11 @@ pub table Style    | label: Str {
 
 pub type Role = starting_patch | log | filler
 
-// `lean` is 1 where the pattern calls for a lighter strip, and -1 where it calls for a darker.
+// 1 where the pattern calls for a lighter strip, and -1 where it calls for a darker.
+pub type Lean = Int where -1 <= it <= 1
+
 // `round` counts outward, so strips that lie side by side have different ones.
-pub data Strip { place: Rect, role: Role, lean: Int, round: Size = 0 }
+pub data Strip { place: Rect, role: Role, lean: Lean, round: Size = 0 }
 
 // A block that went on until all four sides were blocked would stretch out of shape. So it's
 // finished once its neighbors have been in its way this many times.

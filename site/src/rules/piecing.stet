@@ -1,9 +1,10 @@
 // A long strip is pieced from several scraps. This decides the size and tone of its next piece.
 import ./bag { Scrap, Wish }
 import ./block { Strip }
-import ./cutting { seam_allowance }
+import ./cutting { fits, seam_allowance }
 import ./fabric { Tone, lightest }
-import ./rect { Cm, Rect }
+import ./quilt { bed }
+import ./rect { Cell, Cm, Rect }
 import ./sketch { Sketch }
 
 // Pieces are at least this long, if the strip and the bag allow it.
@@ -22,8 +23,23 @@ pub fn strip_breadth(scraps: [Scrap]) -> Cm {
   ((typical + 2) / 4).clamp(2, 7)
 }
 
+// The part isn't empty, and lies in the top left corner of the whole.
+spec fn is_corner_of(part: Rect, whole: Rect) -> Bool {
+  part.x == whole.x and part.y == whole.y and whole.contains(part) and part.breadth() > 0
+}
+
 // What to ask the bag for, at the start of this strip. It's none if no scrap is any use.
 pub fn next_wish(strip: Strip, sketch: Sketch, scraps: [Scrap]) -> Wish? {
+  proved require bed.contains(strip.place) and strip.place.breadth() > 0
+  claim (result is none)
+    == every scrap in scraps { not fits(scrap.cloth, Rect { width: 1, height: 1 }) }
+  claim if result is some(wish) { is_corner_of(wish.place, strip.place) }
+  claim if result is some(wish) {
+    any scrap in scraps { fits(scrap.cloth, wish.place) }
+  }
+
+  claim if result is some(wish) and strip.role == :starting_patch { wish.tone == 4 }
+
   run = even_run(strip.place, sketch)
   tone = wanted_tone(sketch.mean_shade(run), strip)
   usable = scraps.filter(scrap => scrap.cloth.breadth() > seam_allowance)
@@ -44,6 +60,13 @@ pub fn next_wish(strip: Strip, sketch: Sketch, scraps: [Scrap]) -> Wish? {
 // Each round is a step off the last, so that neighbors come from different remnants. A starting
 // patch is medium, to stand out from both.
 fn wanted_tone(shade: F32, strip: Strip) -> Tone {
+  claim if strip.role == :starting_patch { result == 4 }
+  claim if strip.role != :starting_patch and shade > 0.15 { result >= 6 }
+  claim if strip.role != :starting_patch and shade < -0.15 { result <= 2 }
+  claim if strip.role != :starting_patch and -0.15 <= shade <= 0.15 {
+    (result >= 6) == (strip.lean == 1) and (result <= 2) == (strip.lean == -1)
+  }
+
   if strip.role == :starting_patch { return lightest / 2 }
   lean = if shade > faintest_shade { 1 } else if shade < -faintest_shade { -1 } else { strip.lean }
   lightest / 2 + lean * 3 + strip.round % 3 - 1
@@ -74,8 +97,25 @@ fn part_from(scrap: Scrap, place: Rect) -> Rect {
   Rect { ..place, width: min(place.width, width), height: min(place.height, height) }
 }
 
+pub spec fn strips_over(cell: Cell, strips: [Strip]) -> Int {
+  strips.count(strip => strip.place.covers(cell))
+}
+
 // What's left of a strip once a piece has been sewn in its top left corner.
 pub fn remainder(strip: Strip, sewn: Rect) -> List<Strip> {
+  proved require is_corner_of(sewn, strip.place)
+  claim every rest in result {
+    strip.place.contains(rest.place)
+      and rest.place.breadth() > 0
+      and rest == Strip { ..strip, place: rest.place }
+  }
+
+  // Each cell of the strip has either been sewn, or is in just one of these.
+  claim every cell: Cell {
+    strips_over(cell, result)
+      == if strip.place.covers(cell) and not sewn.covers(cell) { 1 } else { 0 }
+  }
+
   var beside = Rect { ..strip.place, x: sewn.right(), width: strip.place.width - sewn.width }
   var below = Rect { ..strip.place, y: sewn.bottom(), height: strip.place.height - sewn.height }
   if strip.place.width >= strip.place.height {

@@ -26,3 +26,34 @@ test "a sliver is used when there's nothing else, and the rest of the strip wait
   expect remainder(light_log, sewn).map(strip => strip.place)
     == [Rect { x: 9, y: 50, width: 51, height: 5 }, Rect { y: 52, width: 9, height: 3 }]
 }
+
+fn brushed(shade: F32) -> Sketch {
+  var sketch = Sketch(:blank)
+  sketch.brush(vec2(0, 52), vec2(60, 52), shade)
+  sketch
+}
+
+fn tone_asked_for(strip: Strip, shade: F32) -> Tone? {
+  next_wish(strip, brushed(shade), [scrap(90, 90, 0)])?.tone
+}
+
+test "a starting patch asks for a medium tone, whatever is brushed under it" {
+  patch = Strip { place: Rect { y: 48, width: 9, height: 9 }, role: :starting_patch, lean: 0 }
+  expect tone_asked_for(patch, each(-1, 0, 1)) == 4
+}
+
+test "the sketch overrules a block's pattern, unless it's faint" {
+  dark_log = Strip { ..light_log, lean: -1 }
+  expect tone_asked_for(light_log, -0.2) == 0 and tone_asked_for(light_log, -0.1) == 6
+  expect tone_asked_for(dark_log, 0.2) == 6 and tone_asked_for(dark_log, 0.1) == 0
+}
+
+test "each round is a step off the last" {
+  expect List.filled_by(4, round => tone_asked_for(Strip { ..light_log, round }, 0)) == [6, 7, 8, 6]
+}
+
+test "strips are about a quarter as broad as most of the cloth, from 2 to 7 cm" {
+  expect strip_breadth([]) == 2 and strip_breadth([scrap(40, 2, 0)]) == 2
+  expect strip_breadth([scrap(40, 20, 0), scrap(5, 2, 0), scrap(5, 2, 0)]) == 5
+  expect strip_breadth([scrap(90, 90, 0)]) == 7
+}

@@ -24,6 +24,7 @@ pub type Quilter {
 }
   // The attic's next number is a new one.
   claim every remnant in @quilt.remnants { remnant.fabric.remnant <= @attic.found }
+  claim every strip in @waiting { bed.contains(strip.place) and strip.place.breadth() > 0 }
 
 pub fn Quilter.new(seed: Int, palette: Palette, design: Design) -> Quilter {
   Quilter { quilt: Quilt(), sketch: Sketch(design), layout: Layout(), attic: Attic(seed, palette) }
