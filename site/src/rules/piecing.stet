@@ -23,6 +23,9 @@ pub fn strip_breadth(scraps: [Scrap]) -> Cm {
   ((typical + 2) / 4).clamp(2, 7)
 }
 
+// Whether a piece of any size could be cut from this scrap.
+pub fn is_usable(scrap: Scrap) -> Bool { scrap.cloth.breadth() > seam_allowance }
+
 // The part isn't empty, and lies in the top left corner of the whole.
 spec fn is_corner_of(part: Rect, whole: Rect) -> Bool {
   part.x == whole.x and part.y == whole.y and whole.contains(part) and part.breadth() > 0
@@ -42,7 +45,7 @@ pub fn next_wish(strip: Strip, sketch: Sketch, scraps: [Scrap]) -> Wish? {
 
   run = even_run(strip.place, sketch)
   tone = wanted_tone(sketch.mean_shade(run), strip)
-  usable = scraps.filter(scrap => scrap.cloth.breadth() > seam_allowance)
+  usable = scraps.filter(is_usable)
 
   // A shorter piece of the right tone is better than a long one of the wrong tone, but a stub or a
   // sliver is a last resort.

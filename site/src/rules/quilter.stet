@@ -3,8 +3,9 @@ import shading { Vec2 }
 import ./bag { Scrap }
 import ./block { Strip, Style }
 import ./layout { Layout }
-import ./piecing { next_wish, remainder, strip_breadth }
+import ./piecing { is_usable, next_wish, remainder, strip_breadth, strips_over }
 import ./quilt { Piece, Quilt, bed }
+import ./rect { Cell }
 import ./remnants { Attic, Palette }
 import ./sketch { Design, Sketch }
 
@@ -25,6 +26,17 @@ pub type Quilter {
   // The attic's next number is a new one.
   claim every remnant in @quilt.remnants { remnant.fabric.remnant <= @attic.found }
   claim every strip in @waiting { bed.contains(strip.place) and strip.place.breadth() > 0 }
+  // Each cell of the bed is under just one piece, or in just one waiting strip, or still open.
+  claim every cell: Cell {
+    pieces_over(cell, @quilt.pieces) + strips_over(cell, @waiting)
+      == if bed.covers(cell) and not @layout.space.is_open(cell) { 1 } else { 0 }
+  }
+  // Once it's begun, there's always a next strip until the whole bed has been laid out.
+  claim if @waiting.is_empty() and not @quilt.pieces.is_empty() { @layout.space.is_full() }
+
+spec fn pieces_over(cell: Cell, pieces: [Piece]) -> Int {
+  pieces.count(piece => piece.place.covers(cell))
+}
 
 pub fn Quilter.new(seed: Int, palette: Palette, design: Design) -> Quilter {
   Quilter { quilt: Quilt(), sketch: Sketch(design), layout: Layout(), attic: Attic(seed, palette) }
@@ -53,13 +65,30 @@ pub fn Quilter.start_block(edit self, x: Int, y: Int, style: Style) -> Bool {
 }
 
 pub fn Quilter.stage(self) -> Stage {
+  claim if result == :needs_a_patch { @quilt.pieces.is_empty() and @waiting.is_empty() }
+  claim if result == :out_of_cloth {
+    every scrap in @quilt.scraps { scrap.cloth.breadth() < 2 }
+  }
+
+  claim if result == :finished {
+    every cell: Cell {
+      if bed.covers(cell) { pieces_over(cell, @quilt.pieces) == 1 }
+    }
+  }
+
   if @waiting.is_empty() and not @quilt.pieces.is_empty() { return :finished }
-  if @quilt.scraps.is_empty() { return :out_of_cloth }
+  if not @quilt.scraps.any(is_usable) { return :out_of_cloth }
   if @waiting.is_empty() { :needs_a_patch } else { :sewing }
 }
 
 // Sews one piece, if there's a strip that needs it and cloth to cut it from.
 pub fn Quilter.sew_next(edit self) -> Piece? {
+  claim (result is not none) == (old @stage() == :sewing)
+  claim if result is none { identical(self, old self) }
+  claim if result is some(piece) {
+    @quilt.pieces == old @quilt.pieces + [piece] and piece.place.breadth() > 0
+  }
+
   wish = try next_wish(try @waiting.first(), @sketch, @quilt.scraps)
   piece = @quilt.sew(wish) else panic("a wish is for a free place, and sized to fit a scrap")
   strip = @waiting.remove(0)

@@ -1,4 +1,5 @@
 import random
+import ./fabric { Fabric }
 import ./rect { Rect }
 
 fn begun(seed: Int, design: Design, cloth: Int = full_bag) -> Quilter {
@@ -26,6 +27,18 @@ test "nothing is sewn until a patch is tapped" {
   expect quilter.start_block(30, 30, :log_cabin)
   expect quilter.sew_next()?.place == Rect { x: 26, y: 26, width: 9, height: 9 }
   expect quilter.stage() == :sewing
+}
+
+test "a bag that has only a ribbon, too narrow for its seams, is out of cloth" {
+  var quilter = begun(1, :blank, cloth: 0)
+  _ = quilter.add_remnant(Scrap {
+    fabric: Fabric { tone: 4 },
+    cloth: Rect { width: 40, height: 1 },
+  })
+
+  expect quilter.sew_next() is none and quilter.stage() == :out_of_cloth
+  _ = quilter.add_remnant(Scrap { fabric: Fabric { tone: 4 }, cloth: Rect { width: 2, height: 2 } })
+  expect quilter.stage() == :sewing and quilter.sew_next()?.place.area() == 1
 }
 
 test "strips get narrower and stranger as the bag empties" {
