@@ -25,12 +25,19 @@ const most_meetings = 7
 
 pub data Block { bounds: Rect, style: Style, turns: Size = 0, meetings: Size = 0 }
 
-pub spec fn Block.is_on_bed(self) -> Bool { bed.contains(@bounds) and @bounds.breadth() > 0 }
+// What holds of a block until it's finished. At least one turn in four makes it larger.
+pub spec fn Block.is_growing(self) -> Bool {
+  bed.contains(@bounds)
+    and @bounds.breadth() > 0
+    and @meetings < most_meetings
+    and @turns <= 4 * (@bounds.width + @bounds.height)
+}
 
 // Adds a strip along the next side that has any room, or returns none if the block is finished.
 pub fn Block.grow(edit self, space: Space, breadth: Cm) -> Strip? {
-  proved require @is_on_bed()
-  claim @is_on_bed()
+  proved require @is_growing()
+  claim never panics
+  claim if result is not none { @is_growing() }
   claim if result is some(strip) { space.has_room(strip.place) and strip.place.breadth() > 0 }
 
   // The strip runs the whole length of one side, so the block is still a rectangle.

@@ -7,8 +7,12 @@ import ./space { Space }
 const patch_size = 9
 
 // `growing` has the blocks that may still have room, in the order of their turns.
-pub type Layout { pub readonly space: Space, growing: List<Block> = [], filler_count: Size = 0 }
-  claim every started in @growing { started.is_on_bed() }
+pub type Layout {
+  pub readonly space: Space,
+  growing: List<Block> = [],
+  pub readonly filler_count: Size = 0,
+}
+  claim every started in @growing { started.is_growing() }
 
 // The strip was given a place that was open, and just that place is now taken.
 pub spec fn is_laid_out(strip: Strip, before: Space, after: Space) -> Bool {
@@ -55,6 +59,9 @@ fn square_on_bed(x: Int, y: Int, size: Cm) -> Rect {
 // Reserves the next strip, or returns none once the whole bed is spoken for.
 pub fn Layout.next_strip(edit self, breadth: Cm) -> Strip? {
   require breadth > 0
+  proved require @filler_count < Size.largest()
+  claim never panics
+  claim @filler_count <= old @filler_count + 1
   claim if result is some(strip) { is_laid_out(strip, old @space, @space) }
   claim if result is none { @space.is_full() and identical(@space, old @space) }
 

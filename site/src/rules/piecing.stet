@@ -18,7 +18,18 @@ const faintest_shade = 0.15
 
 // How broad to make new strips. It follows the scraps, so strips narrow as the bag is used up.
 pub fn strip_breadth(scraps: [Scrap]) -> Cm {
+  proved require scraps.sum(scrap => scrap.area()) <= Int.max_value() / 2000
+  claim never panics
+  claim 2 <= result <= 7
+
   area = scraps.sum(scrap => scrap.area())
+  prove every n in 0..=scraps.size {
+    0
+      <= scraps[..n].sum(scrap => scrap.area() * scrap.cloth.breadth())
+      <= 1000 * scraps[..n].sum(scrap => scrap.area())
+  }
+
+  prove every n in 0..=scraps.size { scraps[..n].sum(scrap => scrap.area()) <= area }
   typical = scraps.sum(scrap => scrap.area() * scrap.cloth.breadth()) / max(area, 1)
   ((typical + 2) / 4).clamp(2, 7)
 }
@@ -34,6 +45,7 @@ spec fn is_corner_of(part: Rect, whole: Rect) -> Bool {
 // What to ask the bag for, at the start of this strip. It's none if no scrap is any use.
 pub fn next_wish(strip: Strip, sketch: Sketch, scraps: [Scrap]) -> Wish? {
   proved require bed.contains(strip.place) and strip.place.breadth() > 0
+  claim never panics
   claim (result is none)
     == every scrap in scraps { not fits(scrap.cloth, Rect { width: 1, height: 1 }) }
   claim if result is some(wish) { is_corner_of(wish.place, strip.place) }
@@ -106,7 +118,8 @@ pub spec fn strips_over(cell: Cell, strips: [Strip]) -> Int {
 
 // What's left of a strip once a piece has been sewn in its top left corner.
 pub fn remainder(strip: Strip, sewn: Rect) -> List<Strip> {
-  proved require is_corner_of(sewn, strip.place)
+  proved require bed.contains(strip.place) and is_corner_of(sewn, strip.place)
+  claim never panics
   claim every rest in result {
     strip.place.contains(rest.place)
       and rest.place.breadth() > 0

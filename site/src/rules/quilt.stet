@@ -8,6 +8,9 @@ part proofs/quilt
 
 pub const bed = Rect { width: 180, height: 140 }
 
+// A remnant is measured from its own corner, so every scrap of it lies within this.
+const largest_remnant = Rect { width: 1000, height: 1000 }
+
 // `source` is the scrap that the piece came from, as it was before the cut.
 pub data Piece { place: Rect, source: Scrap, cut: Cut }
 
@@ -42,6 +45,7 @@ pub type Quilt {
   }
   // Nothing that could have been used is thrown away.
   claim every sliver in @waste { not is_worth_keeping(sliver.cloth) }
+  claim every scrap in @scraps { largest_remnant.contains(scrap.cloth) }
 
 spec fn shown_area(pieces: [Piece]) -> Int { pieces.sum(piece => piece.place.area()) }
 spec fn area_in_seams(pieces: [Piece]) -> Int { pieces.sum(piece => seam_area(piece.place)) }
@@ -90,6 +94,7 @@ pub fn Quilt.ledger(self) -> Ledger {
 }
 
 pub fn Quilt.add_remnant(edit self, remnant: Scrap) {
+  proved require remnant.cloth.x == 0 and remnant.cloth.y == 0
   proved require every earlier in @remnants { earlier.fabric.remnant != remnant.fabric.remnant }
   claim identical(self, Quilt { ..old self, scraps: @scraps, put_in: @put_in, remnants: @remnants })
   claim @remnants == old @remnants + [remnant]
@@ -109,6 +114,7 @@ pub fn Quilt.has_room(self, place: Rect) -> Bool {
 pub fn Quilt.sew(edit self, wish: Wish) -> Piece? {
   spec is_possible = old @has_room(wish.place)
     and any scrap in old @scraps { fits(scrap.cloth, wish.place) }
+  claim never panics
   claim (result is not none) == is_possible
   claim @put_in == old @put_in and @remnants == old @remnants
   claim if result is none { identical(self, old self) }
@@ -145,6 +151,7 @@ pub fn Quilt.sew(edit self, wish: Wish) -> Piece? {
   if not @has_room(wish.place) { return none }
   chosen = try search(@scraps, wish)
   source = @scraps.remove(chosen)
+  prove largest_remnant.contains(source.cloth)
   cut = best_cut(source.cloth, wish.place)
   piece = Piece { place: wish.place, source, cut }
   @pieces.push(piece)

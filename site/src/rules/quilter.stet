@@ -33,6 +33,9 @@ pub type Quilter {
   }
   // Once it's begun, there's always a next strip until the whole bed has been laid out.
   claim if @waiting.is_empty() and not @quilt.pieces.is_empty() { @layout.space.is_full() }
+  // These keep the sums and counts from overflowing.
+  claim @quilt.put_in <= @attic.found * 1000 * 1000
+  claim @layout.filler_count <= @quilt.pieces.size
 
 spec fn pieces_over(cell: Cell, pieces: [Piece]) -> Int {
   pieces.count(piece => piece.place.covers(cell))
@@ -83,6 +86,8 @@ pub fn Quilter.stage(self) -> Stage {
 
 // Sews one piece, if there's a strip that needs it and cloth to cut it from.
 pub fn Quilter.sew_next(edit self) -> Piece? {
+  claim never panics
+  claim terminates
   claim (result is not none) == (old @stage() == :sewing)
   claim if result is none { identical(self, old self) }
   claim if result is some(piece) {
@@ -90,6 +95,12 @@ pub fn Quilter.sew_next(edit self) -> Piece? {
   }
 
   wish = try next_wish(try @waiting.first(), @sketch, @quilt.scraps)
+  prove every sewn in @quilt.pieces { not sewn.place.overlaps(wish.place) } by {
+    spec corner = Cell { x: max(sewn.place.x, wish.place.x), y: max(sewn.place.y, wish.place.y) }
+    prove pieces_over(corner, @quilt.pieces) + strips_over(corner, @waiting) <= 1
+    prove not (sewn.place.covers(corner) and @waiting[0].place.covers(corner))
+  }
+
   piece = @quilt.sew(wish) else panic("a wish is for a free place, and sized to fit a scrap")
   strip = @waiting.remove(0)
   @waiting = remainder(strip, piece.place) + @waiting

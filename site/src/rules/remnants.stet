@@ -36,10 +36,10 @@ pub type Attic { rng: Rng, palette: Palette, pub readonly found: u32 = 0 }
 
 pub fn Attic.new(seed: Int, palette: Palette) -> Attic { Attic { rng: random.new(seed), palette } }
 
-// A remnant of the quilter's own devising.
+// A remnant of the quilter's own devising, measured from its own corner.
 pub fn Attic.make(edit self, fabric: Fabric, cloth: Rect) -> Scrap {
   @found += 1
-  Scrap { fabric: Fabric { ..fabric, remnant: @found }, cloth }
+  Scrap { fabric: Fabric { ..fabric, remnant: @found }, cloth: Rect { ..cloth, x: 0, y: 0 } }
 }
 
 // Loudnesses and tones are dealt in turn, so that chance never leaves a bag without its darks, or a

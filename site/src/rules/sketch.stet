@@ -20,6 +20,7 @@ pub table Design | label: Str {
 
 // Each cell's shade runs from -1 for dark, through 0 for bare, to 1 for light.
 pub type Sketch { pub readonly shades: List<F32> }
+  claim @shades.size == columns * rows
 
 pub fn Sketch.new(design: Design) -> Sketch {
   middle = vec2(F32(bed.width), F32(bed.height)) / 2
