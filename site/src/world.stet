@@ -7,6 +7,7 @@ import ./rules/helper { Helper }
 import ./rules/quilt { Piece, bed }
 import ./rules/quilter { Quilter }
 import ./scene/bench { Bench }
+import ./scene/floor_plan { FloorPlan }
 
 const beats_to_quilt = 36.0
 
@@ -17,7 +18,7 @@ const seconds_on_show = 20.0
 // that the person does to the bed or the bag ends that, so their own work is never cleared away.
 pub type World {
   pub readonly quilter: Quilter,
-  pub bench: Bench = Bench(),
+  pub readonly bench: Bench = Bench(),
   pub is_unattended: Bool = false,
   pub readonly time: F64 = 0.0,
   pub readonly quilting_done: F32 = 0,
@@ -27,6 +28,10 @@ pub type World {
   to_next_cut: F32 = 0,
   admired_for: F64 = 0.0,
 }
+  // Each piece has either landed in the picture, or is on its way.
+  claim @bench.sewn.size + @bench.journeys.size == @quilter.quilt.pieces.size
+  // A quilt is replaced as soon as its time on show is up, so none is ever overdue.
+  claim not (@admired_for > seconds_on_show)
 
 pub fn World.new(seed: Int, setup: Setup) -> World {
   var fresh = World {
@@ -55,32 +60,45 @@ pub fn World.opening(seed: Int) -> World {
 
 // Starts a block at this point, if it's on the bed and free.
 pub fn World.start_block(edit self, at: Vec2, style: Style) {
+  claim never panics
+  claim if @quilter.waiting != old @quilter.waiting { not @is_unattended }
+
   (x, y) = cell_of(at)
   if bed.has(x, y) { @is_unattended = false }
   _ = @quilter.start_block(x, y, style)
 }
 
 pub fn World.start_block_anywhere(edit self, style: Style) {
+  claim not @is_unattended
+
   @is_unattended = false
   @helper.start_block(edit @quilter, style, 1)
 }
 
 pub fn World.brush(edit self, from: Vec2, to: Vec2, shade: F32) {
+  claim not @is_unattended
+
   @is_unattended = false
   @quilter.brush(from, to, shade)
 }
 
 pub fn World.add_armful(edit self) {
+  claim not @is_unattended
+
   @is_unattended = false
   @fill_bag(armful)
 }
 
 pub fn World.add_remnant(edit self, devised: Scrap) -> Scrap {
+  claim not @is_unattended
+
   @is_unattended = false
   remnant = @quilter.add_remnant(devised)
   @bench.tosses.add([remnant])
   remnant
 }
+
+pub fn World.rearrange(edit self, plan: FloorPlan) { @bench.plan = plan }
 
 fn World.fill_bag(edit self, area: Int) {
   already = @quilter.quilt.scraps.size
@@ -90,6 +108,8 @@ fn World.fill_bag(edit self, area: Int) {
 
 // The piece that has landed at this point.
 pub fn World.piece_at(self, at: Vec2) -> Piece? {
+  claim never panics
+
   (x, y) = cell_of(at)
   @quilter.quilt.pieces[..@bench.sewn.size].first_where(piece => piece.place.has(x, y))
 }
@@ -101,6 +121,13 @@ fn cell_of(at: Vec2) -> (Int, Int) {
 // ## The passing of time
 
 pub fn World.step(edit self, seconds: F64, pace: Pace) {
+  // Unless it's left by itself, the world never clears a piece away or adds cloth.
+  claim if not old @is_unattended {
+    not @is_unattended
+      and (old @quilter.quilt.pieces).is_prefix_of(@quilter.quilt.pieces)
+      and @quilter.quilt.put_in == old @quilter.quilt.put_in
+  }
+
   @time += seconds
   @bench.tosses.advance(F32(seconds))
   @work(F32(seconds) * pace.beats_per_second)

@@ -14,7 +14,7 @@ pub fn start_over(setup: Setup) { @current = World(any_seed(), setup) }
 
 pub fn step(seconds: F64, pace: Pace, plan: FloorPlan) {
   @current.step(seconds, pace)
-  @current.bench.plan = plan
+  @current.rearrange(plan)
 }
 
 pub fn set_unattended(is_on: Bool) { @current.is_unattended = is_on }

@@ -1,11 +1,12 @@
 // The making of one quilt. The layout proposes a strip, and the Quilt cuts and sews it.
 import shading { Vec2 }
-import ./bag { Scrap }
+import ./bag { Scrap, is_best }
 import ./block { Strip, Style }
+import ./fabric { Fabric }
 import ./layout { Layout }
 import ./piecing { is_usable, next_wish, remainder, strip_breadth, strips_over }
 import ./quilt { Piece, Quilt, bed }
-import ./rect { Cell }
+import ./rect { Cell, Rect }
 import ./remnants { Attic, Palette }
 import ./sketch { Design, Sketch }
 
@@ -47,12 +48,21 @@ pub fn Quilter.new(seed: Int, palette: Palette, design: Design) -> Quilter {
 
 // Adds remnants at random until they come to this area, with lights and darks to suit the sketch.
 pub fn Quilter.fill_bag(edit self, area: Int) {
+  claim terminates
+  claim @quilt.put_in >= old @quilt.put_in + area
+  claim (old @quilt.scraps).is_prefix_of(@quilt.scraps) and @quilt.pieces == old @quilt.pieces
+
   (goal, light_share) = (@quilt.put_in + area, @sketch.light_share())
   while @quilt.put_in < goal { @quilt.add_remnant(@attic.rummage(light_share)) }
 }
 
 // Returns the remnant as it went into the bag, with its own number.
 pub fn Quilter.add_remnant(edit self, devised: Scrap) -> Scrap {
+  claim result.fabric == Fabric { ..devised.fabric, remnant: result.fabric.remnant }
+  claim result.cloth == Rect { width: devised.cloth.width, height: devised.cloth.height }
+  claim @quilt.scraps == old @quilt.scraps + [result] and @quilt.pieces == old @quilt.pieces
+  claim @quilt.put_in == old @quilt.put_in + devised.cloth.width * devised.cloth.height
+
   remnant = @attic.make(devised.fabric, devised.cloth)
   @quilt.add_remnant(remnant)
   remnant
@@ -62,6 +72,18 @@ pub fn Quilter.brush(edit self, from: Vec2, to: Vec2, shade: F32) { @sketch.brus
 
 // Returns false if that spot isn't free. Otherwise its patch is the next thing to be sewn.
 pub fn Quilter.start_block(edit self, x: Int, y: Int, style: Style) -> Bool {
+  spec cell = Cell { x, y }
+  spec is_taken = pieces_over(cell, old @quilt.pieces) + strips_over(cell, old @waiting) > 0
+  claim never panics
+  claim result == (bed.covers(cell) and not is_taken)
+  claim if result {
+    @waiting.first() is some(patch) and patch.role == :starting_patch and patch.place.covers(cell)
+  } else {
+    identical(self, old self)
+  }
+
+  claim identical(@quilt, old @quilt)
+
   patch = @layout.start_block(x, y, style) else return false
   @waiting.insert(0, patch)
   true
@@ -92,6 +114,13 @@ pub fn Quilter.sew_next(edit self) -> Piece? {
   claim if result is none { identical(self, old self) }
   claim if result is some(piece) {
     @quilt.pieces == old @quilt.pieces + [piece] and piece.place.breadth() > 0
+  }
+
+  claim @quilt.put_in == old @quilt.put_in
+  claim if result is some(piece) {
+    next_wish((old @waiting)[0], @sketch, old @quilt.scraps) is some(wanted)
+      and piece.place == wanted.place
+      and is_best(piece.source, old @quilt.scraps, wanted)
   }
 
   wish = try next_wish(try @waiting.first(), @sketch, @quilt.scraps)
