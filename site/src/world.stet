@@ -6,6 +6,7 @@ import ./rules/block { Style }
 import ./rules/helper { Helper }
 import ./rules/quilt { Piece, bed }
 import ./rules/quilter { Quilter }
+import ./rules/remnants { out_of_numbers }
 import ./scene/bench { Bench }
 import ./scene/floor_plan { FloorPlan }
 
@@ -34,6 +35,9 @@ pub type World {
   claim not (@admired_for > seconds_on_show)
 
 pub fn World.new(seed: Int, setup: Setup) -> World {
+  claim never panics except [out_of_numbers]
+  claim not result.is_unattended
+
   var fresh = World {
     quilter: Quilter(seed, setup.palette, setup.design),
     setup,
@@ -69,6 +73,7 @@ pub fn World.start_block(edit self, at: Vec2, style: Style) {
 }
 
 pub fn World.start_block_anywhere(edit self, style: Style) {
+  claim never panics
   claim not @is_unattended
 
   @is_unattended = false
@@ -76,6 +81,7 @@ pub fn World.start_block_anywhere(edit self, style: Style) {
 }
 
 pub fn World.brush(edit self, from: Vec2, to: Vec2, shade: F32) {
+  claim never panics
   claim not @is_unattended
 
   @is_unattended = false
@@ -83,6 +89,7 @@ pub fn World.brush(edit self, from: Vec2, to: Vec2, shade: F32) {
 }
 
 pub fn World.add_armful(edit self) {
+  claim never panics except [out_of_numbers]
   claim not @is_unattended
 
   @is_unattended = false
@@ -90,6 +97,7 @@ pub fn World.add_armful(edit self) {
 }
 
 pub fn World.add_remnant(edit self, devised: Scrap) -> Scrap {
+  claim never panics except [out_of_numbers]
   claim not @is_unattended
 
   @is_unattended = false
@@ -121,6 +129,8 @@ fn cell_of(at: Vec2) -> (Int, Int) {
 // ## The passing of time
 
 pub fn World.step(edit self, seconds: F64, pace: Pace) {
+  claim never panics except [out_of_numbers]
+
   // Unless it's left by itself, the world never clears a piece away or adds cloth.
   claim if not old @is_unattended {
     not @is_unattended
@@ -133,7 +143,7 @@ pub fn World.step(edit self, seconds: F64, pace: Pace) {
   @work(F32(seconds) * pace.beats_per_second)
   if @is_unattended and @quilting_done == 1 and pace != :paused { @admired_for += seconds }
   if @admired_for > seconds_on_show {
-    self = World { ..World(@seed + 1, @setup.following()), is_unattended: true, time: @time }
+    self = World { ..World(@seed +% 1, @setup.following()), is_unattended: true, time: @time }
   }
 }
 

@@ -7,7 +7,7 @@ import ./layout { Layout }
 import ./piecing { is_usable, next_wish, remainder, strip_breadth, strips_over }
 import ./quilt { Piece, Quilt, bed }
 import ./rect { Cell, Rect }
-import ./remnants { Attic, Palette }
+import ./remnants { Attic, Palette, out_of_numbers }
 import ./sketch { Design, Sketch }
 
 // Seams and waste take their share, so this is only just enough to cover the bed. With any less,
@@ -47,7 +47,8 @@ pub fn Quilter.new(seed: Int, palette: Palette, design: Design) -> Quilter {
 }
 
 // Adds remnants at random until they come to this area, with lights and darks to suit the sketch.
-pub fn Quilter.fill_bag(edit self, area: Int) {
+pub fn Quilter.fill_bag(edit self, area: Size) {
+  claim never panics except [out_of_numbers]
   claim terminates
   claim @quilt.put_in >= old @quilt.put_in + area
   claim (old @quilt.scraps).is_prefix_of(@quilt.scraps) and @quilt.pieces == old @quilt.pieces

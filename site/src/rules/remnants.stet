@@ -38,9 +38,12 @@ pub fn Attic.new(seed: Int, palette: Palette) -> Attic { Attic { rng: random.new
 
 // A remnant of the quilter's own devising, measured from its own corner.
 pub fn Attic.make(edit self, fabric: Fabric, cloth: Rect) -> Scrap {
-  @found += 1
+  @found = @found.checked_add(1) else out_of_numbers()
   Scrap { fabric: Fabric { ..fabric, remnant: @found }, cloth: Rect { ..cloth, x: 0, y: 0 } }
 }
+
+// The one panic that the world's claims allow.
+pub fn out_of_numbers() -> never { panic("one quilt has had four billion remnants") }
 
 // Loudnesses and tones are dealt in turn, so that chance never leaves a bag without its darks, or a
 // tone without its quiet prints.
