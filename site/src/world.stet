@@ -75,9 +75,10 @@ pub fn World.start_block(edit self, at: Vec2, style: Style) {
 pub fn World.start_block_anywhere(edit self, style: Style) {
   claim never panics
   claim not @is_unattended
+  claim if old @quilter.has_bare_bed() { @quilter.waiting.size == old @quilter.waiting.size + 1 }
 
   @is_unattended = false
-  @helper.start_block(edit @quilter, style, 1)
+  if not @helper.start_block(edit @quilter, style, 1) { @quilter.start_block_in_gap(style) }
 }
 
 pub fn World.brush(edit self, from: Vec2, to: Vec2, shade: F32) {

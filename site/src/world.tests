@@ -53,3 +53,11 @@ test "a pause keeps a finished quilt on the bed" {
   running.step(seconds_on_show * 2.0, :paused)
   expect running.quilting_done == 1
 }
+
+test "a block can be started anywhere, even when only a little of the bed is free" {
+  var running = World.opening(each(1..=4))
+  while running.quilter.quilt.ledger().shown < bed.area() * 98 / 100 { running.step(0.05, :fast) }
+  waiting = running.quilter.waiting.size
+  running.start_block_anywhere(:housetop)
+  expect running.quilter.waiting.size == waiting + 1
+}

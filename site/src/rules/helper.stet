@@ -19,15 +19,15 @@ pub fn Helper.new(seed: Int) -> Helper { Helper { rng: random.new(seed) } }
 pub fn Helper.lend_a_hand(edit self, edit maker: Quilter) {
   sewn = maker.quilt.pieces.size
   if sewn >= first_blocks and sewn % pieces_between_blocks != 0 { return }
-  @start_block(edit maker, Style.all[@rng.below(Style.all.size)], elbow_room)
+  _ = @start_block(edit maker, Style.all[@rng.below(Style.all.size)], elbow_room)
 }
 
-// Starts a block at the roomiest of a few spots, if that one has enough room.
-pub fn Helper.start_block(edit self, edit maker: Quilter, style: Style, least_room: Int) {
+// Starts a block at the roomiest of a few spots. Returns false if that one hasn't enough room.
+pub fn Helper.start_block(edit self, edit maker: Quilter, style: Style, least_room: Int) -> Bool {
   taken = maker.quilt.pieces.map(piece => piece.place) + maker.waiting.map(strip => strip.place)
   spots = List.filled_by(12, _ => (@rng.below(bed.width), @rng.below(bed.height)))
-  (x, y) = spots.max_by(spot => room_around(spot.0, spot.1, taken)) else return
-  if room_around(x, y, taken) >= least_room { _ = maker.start_block(x, y, style) }
+  (x, y) = spots.max_by(spot => room_around(spot.0, spot.1, taken)) else return false
+  room_around(x, y, taken) >= least_room and maker.start_block(x, y, style)
 }
 
 // The bed's edge doesn't grow toward a block as a neighbor does, so it can be nearer.

@@ -42,6 +42,14 @@ spec fn pieces_over(cell: Cell, pieces: [Piece]) -> Int {
   pieces.count(piece => piece.place.covers(cell))
 }
 
+spec fn Quilter.is_bare(self, cell: Cell) -> Bool {
+  bed.covers(cell) and pieces_over(cell, @quilt.pieces) == 0 and strips_over(cell, @waiting) == 0
+}
+
+pub spec fn Quilter.has_bare_bed(self) -> Bool {
+  any cell: Cell { @is_bare(cell) }
+}
+
 pub fn Quilter.new(seed: Int, palette: Palette, design: Design) -> Quilter {
   Quilter { quilt: Quilt(), sketch: Sketch(design), layout: Layout(), attic: Attic(seed, palette) }
 }
@@ -74,9 +82,8 @@ pub fn Quilter.brush(edit self, from: Vec2, to: Vec2, shade: F32) { @sketch.brus
 // Returns false if that spot isn't free. Otherwise its patch is the next thing to be sewn.
 pub fn Quilter.start_block(edit self, x: Int, y: Int, style: Style) -> Bool {
   spec cell = Cell { x, y }
-  spec is_taken = pieces_over(cell, old @quilt.pieces) + strips_over(cell, old @waiting) > 0
   claim never panics
-  claim result == (bed.covers(cell) and not is_taken)
+  claim result == (old self).is_bare(cell)
   claim if result {
     @waiting.first() is some(patch) and patch.role == :starting_patch and patch.place.covers(cell)
   } else {
@@ -88,6 +95,15 @@ pub fn Quilter.start_block(edit self, x: Int, y: Int, style: Style) -> Bool {
   patch = @layout.start_block(x, y, style) else return false
   @waiting.insert(0, patch)
   true
+}
+
+// Starts a block in the gap that's nearest the top, if there is one.
+pub fn Quilter.start_block_in_gap(edit self, style: Style) {
+  claim if old @has_bare_bed() { @waiting.size == old @waiting.size + 1 }
+
+  gap = @layout.space.first_gap() else return
+  (x, y) = (gap.x + gap.width / 2, gap.y + gap.height / 2)
+  _ = @start_block(x, y, style)
 }
 
 pub fn Quilter.stage(self) -> Stage {
