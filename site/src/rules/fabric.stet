@@ -62,6 +62,8 @@ pub proof fn nearer_or_quieter_is_better(a: Fabric, b: Fabric, wanted: Tone) {
   }
 }
 
+expect [2, 3, 5, 6].map(tone => tone_name(tone)) == ["dark", "medium", "medium", "light"]
+expect Print.all.filter(kind => kind.loudness == 3) == [:fish, :eyes]
 expect Fabric { tone: 8 }.mismatch(0) == 8
 expect Fabric { tone: 2 }.mismatch(5) == 3
 expect Fabric { tone: 6, print: :eyes }.mismatch(5) == 4

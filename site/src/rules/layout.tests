@@ -23,6 +23,10 @@ test "each style has its own pattern of light and dark" {
   expect first_strips(:housetop, 6).map(strip => strip.lean) == [1, 1, 1, 1, -1, -1]
 }
 
+test "a new round begins after every four strips" {
+  expect first_strips(:log_cabin, 9).map(strip => strip.round) == [0, 0, 0, 0, 1, 1, 1, 1, 2]
+}
+
 test "a patch stays on the bed, and can't be started on another or on the floor" {
   var layout = Layout()
   expect layout.start_block(0, 139, :housetop)?.place == Rect { y: 131, width: 9, height: 9 }

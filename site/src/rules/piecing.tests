@@ -14,6 +14,30 @@ test "a piece ends where the sketch turns from dark to bare" {
   expect wish == Wish { place: Rect { ..light_log.place, width: 32 }, tone: 0 }
 }
 
+test "an upright strip follows the sketch too" {
+  var sketch = Sketch(:blank)
+  sketch.brush(vec2(52, 0), vec2(52, 20), -1)
+  upright = Strip { ..light_log, place: Rect { x: 50, width: 5, height: 60 } }
+  wish = next_wish(upright, sketch, [scrap(90, 90, 4)])
+  expect wish == Wish { place: Rect { ..upright.place, height: 32 }, tone: 0 }
+}
+
+test "a piece runs on through a slighter change of shade" {
+  var sketch = Sketch(:blank)
+  sketch.brush(vec2(0, 52), vec2(20, 52), -0.8)
+  expect next_wish(light_log, sketch, [scrap(90, 90, 4)])?.place == light_log.place
+}
+
+test "of two scraps with the same tone, the longer sets the piece's size" {
+  expect next_wish(light_log, Sketch(:blank), [scrap(6, 21, 7), scrap(6, 31, 7)])?.place.width == 30
+}
+
+test "the right tone wins only if it gives 8 cm at the strip's full breadth" {
+  (width, height, length) = each((6, 9, 8), (6, 8, 60), (5, 40, 60))
+  wish = next_wish(light_log, Sketch(:blank), [scrap(90, 90, 0), scrap(width, height, 7)])
+  expect wish?.place == Rect { ..light_log.place, width: length }
+}
+
 test "a short piece of the right tone is chosen over a long one, but a stub isn't" {
   (sketch, wrong_tone) = (Sketch(:blank), scrap(90, 90, 0))
   expect next_wish(light_log, sketch, [wrong_tone, scrap(6, 21, 7)])?.place.width == 20

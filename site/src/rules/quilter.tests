@@ -1,4 +1,5 @@
 import random
+import shading { vec2 }
 import ./fabric { Fabric }
 import ./rect { Rect }
 
@@ -27,6 +28,38 @@ test "nothing is sewn until a patch is tapped" {
   expect quilter.start_block(30, 30, :log_cabin)
   expect quilter.sew_next()?.place == Rect { x: 26, y: 26, width: 9, height: 9 }
   expect quilter.stage() == :sewing
+}
+
+test "a patch is finished before the one that was tapped earlier is begun" {
+  var quilter = Quilter(1, :farmhouse, :blank)
+  for _ in 0..2 {
+    _ = quilter.add_remnant(Scrap {
+      fabric: Fabric { tone: 4 },
+      cloth: Rect { width: 10, height: 6 },
+    })
+  }
+
+  expect quilter.start_block(30, 30, :log_cabin) and quilter.start_block(90, 70, :log_cabin)
+  expect quilter.sew_next()?.place == Rect { x: 86, y: 66, width: 9, height: 5 }
+  expect quilter.sew_next()?.place == Rect { x: 86, y: 71, width: 9, height: 4 }
+}
+
+test "a stroke sets the tone of a strip that has already been laid out" {
+  var quilter = Quilter(1, :farmhouse, :blank)
+  quilter.fill_bag(full_bag)
+  _ = quilter.start_block(90, 70, :log_cabin)
+  _ = quilter.sew_next()
+  is_light = each(true, false)
+  quilter.brush(vec2(80, 70), vec2(100, 70), if is_light { 1 } else { -1 })
+  piece = quilter.sew_next() else panic("the bag is full")
+  expect if is_light { piece.source.fabric.tone >= 6 } else { piece.source.fabric.tone <= 2 }
+}
+
+test "a full bag is enough to cover the bed, with little to spare" {
+  var quilter = begun(each(1..5), each(Design.blank, Design.star))
+  sew_all(edit quilter)
+  expect quilter.stage() == :finished
+  expect quilter.quilt.ledger().bag < quilter.quilt.put_in / 5
 }
 
 test "a bag that has only a ribbon, too narrow for its seams, is out of cloth" {
