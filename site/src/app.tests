@@ -96,6 +96,25 @@ test "the figures add up as the quilt grows, and stand still in a pause" {
   expect figure(tab, "shown") == shown
 }
 
+test "each figure is what a hand count gives" {
+  set_time_limit(10m)
+  tab = tabs.open_page()
+  tabs.start_over(tab, "Bare bed", "None, I’ll fill it myself")
+  tab.click("Add cloth")
+  tab.type("Length", "13")
+  tab.type("Breadth", "4")
+  tab.click("Put it in the bag")
+  tabs.tap(tab, vec2(90, 70))
+  wait(1s)
+  tab.click("Pause")
+  tab.click("Add cloth")
+  tab.click("Put it in the bag")
+
+  // The first remnant gave a piece of 9 × 3, cut 10 × 4, and left 3 × 4. The second is still whole.
+  expect tab.texts(css(".accounts dt")) == ["Quilt", "Seams", "Bag", "Waste", "= All the cloth"]
+  expect tab.texts(css(".accounts dd")) == ["27", "13", "52", "12", "104 cm²"]
+}
+
 test "a tap is outlined in chalk at once, and the scissors leave their corner to cut it" {
   set_time_limit(10m)
   tab = open_room()

@@ -1,4 +1,7 @@
+import shading { vec2 }
 import ./rules/quilter { full_bag }
+import ./rules/remnants { Palette }
+import ./rules/sketch { Design }
 
 fn run_until(edit running: World, is_done: fn(World) -> Bool) {
   for _ in 0..600 {
@@ -36,7 +39,7 @@ test "a quilt that the person has had a hand in is never cleared away" {
   var running = World.opening(1)
   running.fill_bag(full_bag)
   match each(0..4) {
-    0 => running.start_block(shading.vec2(5, 5), :housetop)
+    0 => running.start_block(vec2(5, 5), :housetop)
     1 => running.brush(Vec2.zero(), Vec2.zero(), 1)
     2 => running.add_armful()
     else => _ = running.add_remnant(copy running.quilter.quilt.scraps[0])
@@ -60,4 +63,54 @@ test "a block can be started anywhere, even when only a little of the bed is fre
   waiting = running.quilter.waiting.size
   running.start_block_anywhere(:housetop)
   expect running.quilter.waiting.size == waiting + 1
+}
+
+// A full bag, and one patch that has been tapped at (86, 66) to (95, 75) but not yet cut.
+fn just_tapped() -> World {
+  var running = World(1, Setup { palette: :harvest, design: :blank })
+  running.start_block(vec2(90.9, 70.9), :log_cabin)
+  running
+}
+
+test "one piece is cut on each beat, however the time is divided into frames" {
+  var running = just_tapped()
+  (pace, pieces) = each((Pace.paused, 0), (Pace.slow, 2), (Pace.steady, 7), (Pace.fast, 43))
+  frames = each(1, 17, 128)
+  for _ in 0..frames { running.step(2.125 / F64(frames), pace) }
+  expect running.quilter.quilt.pieces.size == pieces
+}
+
+test "a piece can be pointed at once it has landed, right up to its edges" {
+  var running = just_tapped()
+  running.step(1.9, :steady)
+  expect running.piece_at(vec2(90, 70)) is none
+  running.step(0.2, :steady)
+  expect running.piece_at(each(vec2(86, 66), vec2(94.9, 74.9))) == running.quilter.quilt.pieces[0]
+  expect running.piece_at(each(vec2(85.9, 70), vec2(95, 70))) is none
+}
+
+test "a tap on the floor leaves the world quilting by itself, and a tap on a sewn piece doesn't" {
+  var running = World.opening(1)
+  running.start_block(each(vec2(-0.5, 70), vec2(90, 140), vec2(1e30, -1e30)), :housetop)
+  expect running.is_unattended
+  running.start_block(running.bench.sewn[0].center, :housetop)
+  expect not running.is_unattended
+}
+
+test "an armful is 4,000 cm², to the next whole remnant" {
+  var running = World(1, Setup { palette: :harvest, design: :blank, supply: :nothing })
+  running.add_armful()
+  remnants = running.quilter.quilt.scraps
+  expect remnants[..remnants.size - 1].sum(remnant => remnant.area()) < 4000
+  expect running.quilter.quilt.put_in >= 4000
+}
+
+test "every design comes round in every palette" {
+  var next = Setup { palette: :farmhouse, design: :heart }, seen = Set<Setup>()
+  while not seen.has(next) {
+    seen.add(next)
+    next = next.following()
+  }
+
+  expect seen.size == Palette.all.size * Design.all.size
 }

@@ -1,3 +1,5 @@
+import shading { vec2 }
+import ../choices { Setup }
 import ../rules/bag { Scrap }
 import ../rules/cutting { best_cut }
 import ../rules/fabric { Fabric }
@@ -13,4 +15,23 @@ test "a piece's story has its size, its scrap and what that left" {
   })
     == "4 × 20 cm of Aunt Ida’s work shirt, in dark indigo gingham. "
       + "Its scrap was 15 × 22, and left 1 offcut and 5 cm² of waste."
+}
+
+test "each cut is described only when there's time to read about it" {
+  var shown = World(1, Setup { palette: :harvest, design: :blank })
+  shown.start_block(vec2(90, 70), :log_cabin)
+  shown.step(3.0, :slow)
+  expect caption(shown, each(:paused, :slow), none).starts_with("9 × 9 cm of ")
+  expect caption(shown, each(:steady, :fast), none).starts_with("Tap the bare bed")
+}
+
+test "pointing at a piece doesn't hide that the bag is empty" {
+  var shown = World(1, Setup { palette: :harvest, design: :blank, supply: :nothing })
+  _ = shown.add_remnant(Scrap { fabric: Fabric { tone: 4 }, cloth: Rect { width: 10, height: 10 } })
+  shown.start_block(vec2(90, 70), :log_cabin)
+  shown.step(3.0, :steady)
+  patch = shown.piece_at(vec2(90, 70))
+  expect caption(shown, :steady, patch).starts_with("The bag is empty.")
+  shown.add_armful()
+  expect caption(shown, :steady, patch).starts_with("9 × 9 cm of ")
 }

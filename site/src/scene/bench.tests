@@ -35,3 +35,14 @@ test "a piece goes from the bag, by way of the mat, to its place" {
   bench.advance(0.02)
   expect bench.sewn.size == 1 and bench.traveling().is_empty()
 }
+
+test "pieces that are under way together land in the order that they were sewn" {
+  var maker = at_work(), bench = Bench()
+  for _ in 0..12 {
+    bench.begin(maker.sew_next() else panic("the bag is full"))
+    bench.advance(1)
+  }
+
+  bench.advance(lands)
+  expect bench.sewn == maker.quilt.pieces.map(piece => Patch(piece))
+}
