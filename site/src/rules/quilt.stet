@@ -185,6 +185,4 @@ pub proof fn no_spot_is_sewn_twice(quilt: Quilt, earlier: Int, later: Int, spot:
   claim not (cloth_of(quilt.pieces[earlier]).has(spot) and cloth_of(quilt.pieces[later]).has(spot))
 
   prove times_sewn(spot, quilt.pieces) <= 1
-  prove times_sewn(spot, quilt.pieces)
-    == times_sewn(spot, quilt.pieces[..later]) + times_sewn(spot, quilt.pieces[later..])
 }

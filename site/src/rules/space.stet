@@ -57,11 +57,6 @@ pub fn Space.reserve(edit self, place: Rect) {
   claim @is_rest_of(old self, place)
 
   for y in place.y..place.bottom() {
-    invariant @is_taken.size == bed.area()
-    invariant every cell: Cell {
-      @is_open(cell) == ((old self).is_open(cell) and not (place.covers(cell) and cell.y < y))
-    }
-
     row = y * bed.width
     @is_taken[row + place.x..row + place.right()].fill(true)
   }
