@@ -51,6 +51,8 @@ pub fn World.new(seed: Int, setup: Setup) -> World {
 
 // The page opens on a quilt that's already under way.
 pub fn World.opening(seed: Int) -> World {
+  claim never panics except [out_of_numbers]
+
   var first = World {
     ..World(seed, Setup { palette: :farmhouse, design: :heart }),
     is_unattended: true,

@@ -23,6 +23,8 @@ pub fn strip_breadth(scraps: [Scrap]) -> Cm {
   claim 2 <= result <= 7
 
   area = scraps.sum(scrap => scrap.area())
+
+  // No scrap is over 1,000 cm broad, so the next sum can't overflow.
   prove every n in 0..=scraps.size {
     0
       <= scraps[..n].sum(scrap => scrap.area() * scrap.cloth.breadth())

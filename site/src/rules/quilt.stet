@@ -106,6 +106,9 @@ pub fn Quilt.add_remnant(edit self, remnant: Scrap) {
 }
 
 pub fn Quilt.has_room(self, place: Rect) -> Bool {
+  // `sew` is worded with this, so it mustn't refuse a place that's free.
+  claim result or not bed.contains(place) or any piece in @pieces { place.overlaps(piece.place) }
+
   bed.contains(place) and @pieces.all(piece => not piece.place.overlaps(place))
 }
 
@@ -157,6 +160,8 @@ pub fn Quilt.sew(edit self, wish: Wish) -> Piece? {
   @pieces.push(piece)
   put_away(Scrap { ..source, cloth: cut.beside }, edit @scraps, edit @waste)
   put_away(Scrap { ..source, cloth: cut.below }, edit @scraps, edit @waste)
+
+  // The cloth has only been moved about.
   prove @scraps == (old @scraps).without(chosen) + kept_offcuts(piece)
   prove @waste == old @waste + wasted_offcuts(piece)
   proof cutting_keeps_the_area(old self, chosen, piece)

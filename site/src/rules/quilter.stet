@@ -34,6 +34,8 @@ pub type Quilter {
   }
   // Once it's begun, there's always a next strip until the whole bed has been laid out.
   claim if @waiting.is_empty() and not @quilt.pieces.is_empty() { @layout.space.is_full() }
+  // Nothing is ever unpicked.
+  claim every method { (old @quilt.pieces).is_prefix_of(@quilt.pieces) }
   // These keep the sums and counts from overflowing.
   claim @quilt.put_in <= @attic.found * 1000 * 1000
   claim @layout.filler_count <= @quilt.pieces.size
@@ -141,6 +143,8 @@ pub fn Quilter.sew_next(edit self) -> Piece? {
   }
 
   wish = try next_wish(try @waiting.first(), @sketch, @quilt.scraps)
+
+  // A cell that's in a waiting strip is under no piece, so the place is free.
   prove every sewn in @quilt.pieces { not sewn.place.overlaps(wish.place) } by {
     spec corner = Cell { x: max(sewn.place.x, wish.place.x), y: max(sewn.place.y, wish.place.y) }
     prove pieces_over(corner, @quilt.pieces) + strips_over(corner, @waiting) <= 1
