@@ -28,6 +28,15 @@ test "a piece runs on through a slighter change of shade" {
   expect next_wish(light_log, sketch, [scrap(90, 90, 4)])?.place == light_log.place
 }
 
+test "a short piece goes by the shade that it lies on, and not by the rest of its strip" {
+  var sketch = Sketch(:blank)
+  sketch.brush(vec2(0, 43), vec2(22, 43), -1)
+  across_the_bed = Strip { ..light_log, place: Rect { ..light_log.place, width: 180 } }
+  wish = next_wish(across_the_bed, sketch, [scrap(21, 6, 7), scrap(16, 6, 0)])
+  expect sketch.mean_shade(Rect { ..light_log.place, width: 20 }) < -0.7
+  expect wish == Wish { place: Rect { ..light_log.place, width: 15 }, tone: 0 }
+}
+
 test "of two scraps with the same tone, the longer sets the piece's size" {
   expect next_wish(light_log, Sketch(:blank), [scrap(6, 21, 7), scrap(6, 31, 7)])?.place.width == 30
 }
