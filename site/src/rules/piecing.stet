@@ -55,6 +55,8 @@ pub fn next_wish(strip: Strip, sketch: Sketch, scraps: [Scrap]) -> Wish? {
     any scrap in scraps { fits(scrap.cloth, wish.place) }
   }
 
+  // The tone goes by the shade under the piece itself, however little of the strip that is.
+  claim if result is some(wish) { wish.tone == wanted_tone(sketch.mean_shade(wish.place), strip) }
   claim if result is some(wish) and strip.role == :starting_patch { wish.tone == 4 }
 
   run = even_run(strip.place, sketch)
