@@ -56,23 +56,36 @@ pub fn next_wish(strip: Strip, sketch: Sketch, scraps: [Scrap]) -> Wish? {
   }
 
   // The tone goes by the shade under the piece itself, however little of the strip that is.
-  claim if result is some(wish) { wish.tone == wanted_tone(sketch.mean_shade(wish.place), strip) }
+  claim if result is some(wish) {
+    wish.tone == wanted_tone(sketch.mean_shade(wish.place), strip)
+  }
+
   claim if result is some(wish) and strip.role == :starting_patch { wish.tone == 4 }
 
-  run = even_run(strip.place, sketch)
-  tone = wanted_tone(sketch.mean_shade(run), strip)
   usable = scraps.filter(is_usable)
+  var run = even_run(strip.place, sketch)
+  loop {
+    invariant is_corner_of(run, strip.place)
+    decreases run.width + run.height
 
-  // A shorter piece of the right tone is better than a long one of the wrong tone, but a stub or a
-  // sliver is a last resort.
-  likeliest = try usable.min_by(scrap => {
+    tone = wanted_tone(sketch.mean_shade(run), strip)
+    place = part_from(try likeliest(usable, run, tone), run)
+    if wanted_tone(sketch.mean_shade(place), strip) == tone { return Wish { place, tone } }
+
+    // The part that one scrap covers is shaded differently from the whole, so size it afresh.
+    run = place
+  }
+}
+
+// The scrap that sets a piece's size. A shorter piece of the right tone is better than a long one
+// of the wrong tone, but a stub or a sliver is a last resort.
+fn likeliest(usable: [Scrap], run: Rect, tone: Tone) -> Scrap? {
+  usable.min_by(scrap => {
     part = part_from(scrap, run)
     is_skimpy = part.breadth() < min(run.breadth(), shortest_piece)
       or part.length() < min(run.length(), shortest_piece)
     (is_skimpy, scrap.fabric.mismatch(tone), -part.area())
   })
-
-  Wish { place: part_from(likeliest, run), tone }
 }
 
 // The sketch says whether a strip is light or dark, and on a bare bed the block's own pattern does.
