@@ -50,6 +50,15 @@ test "a quilt that the person has had a hand in is never cleared away" {
   expect running.quilting_done == 1
 }
 
+test "the helper finishes a quilt that the person began, and leaves it on the bed" {
+  var running = World(1, Setup { palette: :harvest, design: :blank })
+  running.brush(vec2(20, 20), vec2(160, 120), 1)
+  running.is_unattended = true
+  run_until(edit running, now => now.quilting_done == 1)
+  for _ in 0..3 { running.step(seconds_on_show, :steady) }
+  expect running.quilting_done == 1
+}
+
 test "a pause keeps a finished quilt on the bed" {
   var running = World.opening(1)
   run_until(edit running, now => now.quilting_done == 1)
