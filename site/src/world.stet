@@ -16,11 +16,13 @@ const seconds_on_show = 20.0
 
 // `time` and `admired_for` are in seconds, `quilting_done` runs from 0 to 1, and `to_next_cut` is
 // in beats. While the world `is_unattended`, the helper makes one quilt after another. Anything
-// that the person does to the bed or the bag ends that, so their own work is never cleared away.
+// that the person does to the bed or the bag ends that. A quilt `is_personal` once they've started
+// a block, brushed or added cloth.
 pub type World {
   pub readonly quilter: Quilter,
   pub readonly bench: Bench = Bench(),
   pub is_unattended: Bool = false,
+  pub readonly is_personal: Bool = false,
   pub readonly time: F64 = 0.0,
   pub readonly quilting_done: F32 = 0,
   setup: Setup,
@@ -33,10 +35,19 @@ pub type World {
   claim @bench.sewn.size + @bench.journeys.size == @quilter.quilt.pieces.size
   // A quilt is replaced as soon as its time on show is up, so none is ever overdue.
   claim not (@admired_for > seconds_on_show)
+  // The person's own work is never cleared away, even if they leave the rest to the helper.
+  claim every method {
+    if old @is_personal {
+      @is_personal and (old @quilter.quilt.pieces).is_prefix_of(@quilter.quilt.pieces)
+    }
+  }
+  claim every method except [brush] {
+    if old @is_personal { identical(@quilter.sketch, old @quilter.sketch) }
+  }
 
 pub fn World.new(seed: Int, setup: Setup) -> World {
   claim never panics except [out_of_numbers]
-  claim not result.is_unattended
+  claim not result.is_unattended and not result.is_personal
 
   var fresh = World {
     quilter: Quilter(seed, setup.palette, setup.design),
@@ -67,46 +78,51 @@ pub fn World.opening(seed: Int) -> World {
 // Starts a block at this point, if it's on the bed and free.
 pub fn World.start_block(edit self, at: Vec2, style: Style) {
   claim never panics
-  claim if @quilter.waiting != old @quilter.waiting { not @is_unattended }
+  claim if @quilter.waiting != old @quilter.waiting { @is_personal and not @is_unattended }
 
   (x, y) = cell_of(at)
   if bed.has(x, y) { @is_unattended = false }
-  _ = @quilter.start_block(x, y, style)
+  if @quilter.start_block(x, y, style) { @take_over() }
 }
 
 pub fn World.start_block_anywhere(edit self, style: Style) {
   claim never panics
-  claim not @is_unattended
+  claim @is_personal and not @is_unattended
   claim if old @quilter.has_bare_bed() { @quilter.waiting.size == old @quilter.waiting.size + 1 }
 
-  @is_unattended = false
+  @take_over()
   if not @helper.start_block(edit @quilter, style, 1) { @quilter.start_block_in_gap(style) }
 }
 
 pub fn World.brush(edit self, from: Vec2, to: Vec2, shade: F32) {
   claim never panics
-  claim not @is_unattended
+  claim @is_personal and not @is_unattended
 
-  @is_unattended = false
+  @take_over()
   @quilter.brush(from, to, shade)
 }
 
 pub fn World.add_armful(edit self) {
   claim never panics except [out_of_numbers]
-  claim not @is_unattended
+  claim @is_personal and not @is_unattended
 
-  @is_unattended = false
+  @take_over()
   @fill_bag(armful)
 }
 
 pub fn World.add_remnant(edit self, devised: Scrap) -> Scrap {
   claim never panics except [out_of_numbers]
-  claim not @is_unattended
+  claim @is_personal and not @is_unattended
 
-  @is_unattended = false
+  @take_over()
   remnant = @quilter.add_remnant(devised)
   @bench.tosses.add([remnant])
   remnant
+}
+
+fn World.take_over(edit self) {
+  @is_personal = true
+  @is_unattended = false
 }
 
 pub fn World.rearrange(edit self, plan: FloorPlan) { @bench.plan = plan }
