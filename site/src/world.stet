@@ -160,7 +160,8 @@ pub fn World.step(edit self, seconds: F64, pace: Pace) {
   @time += seconds
   @bench.tosses.advance(F32(seconds))
   @work(F32(seconds) * pace.beats_per_second)
-  if @is_unattended and @quilting_done == 1 and pace != :paused { @admired_for += seconds }
+  if @is_personal or not @is_unattended { return }
+  if @quilting_done == 1 and pace != :paused { @admired_for += seconds }
   if @admired_for > seconds_on_show {
     self = World { ..World(@seed +% 1, @setup.following()), is_unattended: true, time: @time }
   }
@@ -169,6 +170,8 @@ pub fn World.step(edit self, seconds: F64, pace: Pace) {
 fn World.work(edit self, beats: F32) {
   var left = beats
   while left > @to_next_cut {
+    invariant if not @is_unattended { @quilter.quilt.put_in == old @quilter.quilt.put_in }
+
     left -= @to_next_cut
     @bench.advance(replace(edit @to_next_cut, 1))
     @cut_next()

@@ -38,13 +38,15 @@ test "the helper fills an empty bag" {
 test "a quilt that the person has had a hand in is never cleared away" {
   var running = World.opening(1)
   running.fill_bag(full_bag)
-  match each(0..4) {
+  match each(0..5) {
     0 => running.start_block(vec2(5, 5), :housetop)
     1 => running.brush(Vec2.zero(), Vec2.zero(), 1)
     2 => running.add_armful()
+    3 => running.start_block_anywhere(:housetop)
     else => _ = running.add_remnant(copy running.quilter.quilt.scraps[0])
   }
 
+  running.is_unattended = each(false, true)
   run_until(edit running, now => now.quilting_done == 1)
   for _ in 0..10 { running.step(seconds_on_show, :steady) }
   expect running.quilting_done == 1
@@ -104,6 +106,9 @@ test "a tap on the floor leaves the world quilting by itself, and a tap on a sew
   expect running.is_unattended
   running.start_block(running.bench.sewn[0].center, :housetop)
   expect not running.is_unattended
+
+  // That's how a finger asks for a piece's story, and it doesn't make the quilt theirs.
+  expect not running.is_personal
 }
 
 test "an armful is 4,000 cm², to the next whole remnant" {

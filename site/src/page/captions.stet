@@ -18,6 +18,8 @@ pub fn caption(shown: World, pace: Pace, inspected: Piece?) -> Text {
     :out_of_cloth =>
       "The bag is empty. Tap it to toss in an armful of remnants, or make up your own."
     :finished if shown.quilting_done < 1 => "The bed is covered. Now for the quilting, in fans."
+    :finished if shown.is_personal and shown.is_unattended =>
+      "It’s finished. Since you had a hand in it, it stays until you start a new quilt."
     :finished => "It’s finished. Zoom in on the stitches, or point at any piece for its story."
     :sewing => sewing_caption(shown, pace)
   }

@@ -35,3 +35,13 @@ test "pointing at a piece doesn't hide that the bag is empty" {
   shown.add_armful()
   expect caption(shown, :steady, patch).starts_with("9 × 9 cm of ")
 }
+
+test "if the helper is leaving a finished quilt on the bed, the caption says why" {
+  var shown = World.opening(1)
+  is_joined_in = each(false, true)
+  if is_joined_in { shown.add_armful() }
+  shown.is_unattended = true
+  while shown.quilting_done < 1 { shown.step(0.25, :fast) }
+  expect caption(shown, :fast, none).starts_with("It’s finished.")
+  expect caption(shown, :fast, none).contains("it stays until") == is_joined_in
+}

@@ -45,7 +45,7 @@ pub view Toolbar() {
       <PaceButton choice={:steady}><Icon name={icons.play}/></PaceButton>
       <PaceButton choice={:fast}><Icon name={icons.rabbit}/></PaceButton>
     </div>
-    <label data-tip="Tap patches, fill the bag and begin the next quilt without me">
+    <label data-tip="Tap patches and fill the bag for me. Begin another quilt, unless this one is mine">
       <input
         type="checkbox"
         role="switch"
