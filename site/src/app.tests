@@ -239,6 +239,16 @@ test "the page opens on a quilt that's growing by itself, until the bed is touch
   expect figure(tab, "shown") > 0
 }
 
+test "the browser asks before a reload loses the person's quilt, and only then" {
+  set_time_limit(10m)
+  tab = tabs.open_page()
+  (has_joined_in, has_started_over) = each((false, false), (true, false), (true, true))
+  if has_joined_in { tab.press("b") }
+  if has_started_over { tabs.start_over(tab, "Star", "Plenty") }
+  tab.reload()
+  expect tab.browser_messages().has("Leave site?") == (has_joined_in and not has_started_over)
+}
+
 test "on a phone everything fits, and the bag and the mat are below the bed" {
   set_time_limit(10m)
   tab = tabs.open_page(390, 780)
