@@ -1,4 +1,5 @@
 // The page's one World, and the ways in which the page may change it.
+import router
 import shading { Vec2 }
 import ../choices { Pace, Setup }
 import ../rules/bag { Scrap }
@@ -7,6 +8,13 @@ import ../scene/floor_plan { FloorPlan }
 import ../world { World }
 
 pub var current = World.opening(any_seed())
+
+// The quilt isn't saved anywhere, so it goes when the page does.
+task warn_of_loss {
+  run while @current.is_personal
+
+  await router.ask_before_leaving("Leave, and lose your quilt?")
+}
 
 fn any_seed() -> Int { Random.below(1_000_000) }
 
