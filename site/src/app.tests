@@ -270,6 +270,20 @@ test "keys pick the tools, and start a block" {
   expect figure(tab, "shown") >= 81
 }
 
+test "Tab reaches the bed and shows a cursor, where Enter starts a block" {
+  set_time_limit(10m)
+  tab = open_room()
+  tab.press_in("New quilt", "tab")
+  expect tab.is_focused(css("main canvas")) and tab.is_visible(css(".key-help"))
+  look(tab)
+  expect count_chalk(tab, vec2(91.5, 70.65)) > 0
+  tab.press("enter")
+  look_after(tab, 3s)
+  expect caption(tab).starts_with("9 × 9 cm of ")
+  tab.press("tab")
+  expect caption(tab).starts_with("Tap the bare bed") and not tab.is_visible(css(".key-help"))
+}
+
 // How many points along a short line, rightward from `from`, are the yellow of the chalk.
 fn count_chalk(tab: BrowserTab, from: Vec2) -> Int {
   colors = List.filled_by(12, k => color(tab, from + vec2(F32(k % 6) * 0.5, F32(k / 6) * -0.3)))
