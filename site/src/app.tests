@@ -2,8 +2,8 @@ import shading { Vec2, vec2 }
 import test_tabs { BrowserTab, becomes_true, css, open_tab, wait }
 import ./scene/floor_plan { tall, wide }
 import ./tabs {
-  brightness, brightness_near, color, colors_near, count_changed, difference, caption, figure, look,
-  look_after, open_room,
+  Device, Hand, brightness, brightness_near, color, colors_near, count_changed, difference, caption,
+  figure, look, look_after, open_room,
 }
 
 with test_tabs
@@ -282,6 +282,56 @@ test "Tab reaches the bed and shows a cursor, where Enter starts a block" {
   expect caption(tab).starts_with("9 × 9 cm of ")
   tab.press("tab")
   expect caption(tab).starts_with("Tap the bare bed") and not tab.is_visible(css(".key-help"))
+}
+
+test "either device can brush a stroke, and stops when it's lifted" {
+  set_time_limit(10m)
+  tab = open_room()
+  var hand = Hand(tab, each(Device.mouse, Device.keyboard))
+  tab.press("l")
+  hand.move_to(24, 32)
+  hand.put_down()
+  hand.move_to(24, 108)
+  hand.lift()
+  hand.move_to(175, 108)
+  look(tab)
+  for y in [32, 90, 108] { expect brightness_near(tab, vec2(24, F32(y))) > 200 }
+  expect brightness_near(tab, vec2(156, 108)) < 140
+}
+
+test "either device can start a block on any spot, ask for a story and tap the bag" {
+  set_time_limit(10m)
+  tab = open_room()
+  var hand = Hand(tab, each(Device.mouse, Device.keyboard))
+  hand.tap(43, 107)
+  wait(4s)
+
+  // The patch runs from 39 to 48 across, and from 103 to 112 down.
+  for (x, y, is_on_patch) in [
+    (39, 103, true), (38, 103, false), (47, 111, true), (47, 112, false),
+  ] {
+    hand.move_to(x, y)
+    expect caption(tab).starts_with("9 × 9 cm of ") == is_on_patch
+  }
+
+  total = figure(tab, "total")
+  hand.tap(232, 27)
+  expect 4000 < figure(tab, "total") - total < 5400
+}
+
+test "the keys zoom, and the view follows the cursor to the room's edge" {
+  set_time_limit(10m)
+  tab = open_room()
+  var hand = Hand(tab, :keyboard)
+  tab.press("+")
+  hand.move_to(-60, 70)
+  look(tab)
+
+  // At twice the size, with the room's left edge at the window's, a pillow reaches this far.
+  pillow = color(tab, vec2(10, 110))
+  expect brightness(pillow) > 200 and pillow.r > pillow.b
+  tab.press("0")
+  expect tab.attribute("Zoom out", "aria-disabled") == "true"
 }
 
 // How many points along a short line, rightward from `from`, are the yellow of the chalk.

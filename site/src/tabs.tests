@@ -66,6 +66,49 @@ pub fn drag(tab: BrowserTab, from: Vec2, to: Vec2) {
   tab.pointer_up()
 }
 
+pub type Device = mouse | keyboard
+
+// Works the room by either device, so that one test can ask the same of both. `x` and `y` are the
+// square centimeter that it's on.
+pub type Hand { tab: BrowserTab, device: Device, x: Int = 90, y: Int = 70 }
+
+pub fn Hand.new(tab: BrowserTab, device: Device) -> Hand {
+  if device == :keyboard { tab.press_in("New quilt", "tab") }
+  Hand { tab, device }
+}
+
+pub fn Hand.move_to(edit self, x: Int, y: Int) {
+  match @device {
+    :mouse => point(@tab, vec2(F32(x), F32(y)) + 0.5)
+    :keyboard => {
+      press_arrows(@tab, x - @x, "left", "right")
+      press_arrows(@tab, y - @y, "up", "down")
+    }
+  }
+
+  (@x, @y) = (x, y)
+}
+
+fn press_arrows(tab: BrowserTab, distance: Int, back: Str, forward: Str) {
+  arrow = if distance < 0 { back } else { forward }
+  for _ in 0..distance.abs() / 5 { tab.press(arrow) }
+  for _ in 0..distance.abs() % 5 { tab.press("shift+{arrow}") }
+}
+
+pub fn Hand.put_down(self) {
+  if @device == :mouse { @tab.pointer_down() } else { @tab.key_down("space") }
+}
+
+pub fn Hand.lift(self) {
+  if @device == :mouse { @tab.pointer_up() } else { @tab.key_up("space") }
+}
+
+pub fn Hand.tap(edit self, x: Int, y: Int) {
+  @move_to(x, y)
+  @put_down()
+  @lift()
+}
+
 pub fn color(tab: BrowserTab, place: Vec2) -> TestColor {
   (x, y) = pixel_of(tab, place)
   tab.color_at(css("main canvas"), x, y)
