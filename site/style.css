@@ -14,7 +14,23 @@ html, body { height: 100%; overflow: hidden; }
 
 main { position: relative; background: #b98a58; }
 main canvas { display: block; width: 100%; height: 100%; touch-action: none; cursor: crosshair; }
+main canvas:focus-visible { outline: 3px solid var(--thread); outline-offset: -3px; }
 main .alert { position: absolute; inset: 1rem 1rem auto; }
+
+/* The keys are explained only to someone who's using them. */
+.key-help {
+  position: absolute;
+  inset: auto 8rem 0.5rem 0.5rem;
+  width: fit-content;
+  margin: 0;
+  padding: 0.2rem 0.6rem;
+  border-radius: var(--radius);
+  background: var(--calico);
+  font-size: 0.8rem;
+  pointer-events: none;
+}
+
+canvas:not(:focus-visible) + .key-help { display: none; }
 
 /* The bars are strips of calico, each with a running stitch along the edge that meets the room. */
 .toolbar, .accounts {

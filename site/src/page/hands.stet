@@ -13,7 +13,7 @@ var pointers = Pointers.new()
 // Where the brush last was, while it's down.
 var stroke_end: Vec2? = none
 
-var pointing_at: Vec2? = none
+pub var pointing_at: Vec2? = none
 
 // The sewn piece that the pointer is on.
 pub live inspected = if @pointing_at is some(at) { studio.current.piece_at(at) } else { none }
@@ -30,6 +30,13 @@ pub fn outlines() -> List<Mark> {
     piece => piece.source.fabric == chosen.source.fabric
   )
   kin.map(piece => Mark.around(piece.place))
+}
+
+pub fn point_at(at: Vec2?) { @pointing_at = at }
+
+pub fn tap(at: Vec2) {
+  if toolbar.tool == :patch { studio.start_block(at, toolbar.style) }
+  if (at - lens.plan.bag).length() < bag_radius { studio.add_armful() }
 }
 
 pub fn press(event: PointerEvent) {
@@ -57,9 +64,8 @@ pub fn turn_wheel(event: PointerEvent) {
 }
 
 pub fn lift(event: PointerEvent) {
-  (is_tap, at) = (@pointers.lift(event), lens.place_of(event))
-  if is_tap and toolbar.tool == :patch { studio.start_block(at, toolbar.style) }
-  if is_tap and (at - lens.plan.bag).length() < bag_radius { studio.add_armful() }
+  at = lens.place_of(event)
+  if @pointers.lift(event) { tap(at) }
   brush_to(at)
   @stroke_end = none
 }

@@ -33,6 +33,13 @@ pub fn follow(motion: Motion) {
   @framing.follow(motion, Extent(@window.x, @window.x), Extent(@window.y, @window.y), closest)
 }
 
+// Pans until this place is well inside the window, and zooms about it.
+pub fn keep_in_sight(place: Vec2, scale: F64 = 1.0) {
+  pixel = (place - @camera.top_left) / @camera.size * @window
+  inside = pixel.max(@window * 0.15).min(@window * 0.85)
+  follow(Motion { x: inside.x, y: inside.y, dx: inside.x - pixel.x, dy: inside.y - pixel.y, scale })
+}
+
 pub view ZoomButtons() {
   <Buttons
     can_zoom_in={@framing.scale < closest}

@@ -3,6 +3,7 @@ import browser
 import gpu
 import graphics
 import ../scene/picture
+import ./cursor
 import ./hands
 import ./lens
 import ./studio
@@ -37,14 +38,16 @@ task play {
     studio.step(min((now - last_frame) / 1000.0, 0.25), toolbar.pace, lens.plan)
     last_frame = now
     graphics.resize_to_display(canvas)
-    picture.draw(canvas, studio.current, lens.camera, hands.outlines())
+    picture.draw(canvas, studio.current, lens.camera, hands.outlines() + cursor.crosshairs())
   }
 }
 
 pub view Stage() {
   <main>
     <canvas
-      role="img"
+      role="application"
+      tabindex="0"
+      aria-describedby="key-help"
       aria-label="A bed on which a patchwork quilt grows, beside a bag of scraps and a cutting mat"
       on.mount={@screen = element}
       on.pointerdown={hands.press(event)}
@@ -53,7 +56,13 @@ pub view Stage() {
       on.pointercancel={hands.cancel(event)}
       on.pointerleave={hands.leave(event)}
       on.wheel={hands.turn_wheel(event)}
+      on.keydown={cursor.press(event)}
+      on.keyup={cursor.release(event)}
+      on.blur={cursor.put_away()}
     ></canvas>
+    <p id="key-help" class="key-help">
+      "Arrows move, and with Shift by 1 cm. Space taps, or brushes while it’s held. + and − zoom."
+    </p>
     <lens.ZoomButtons/>
     if @has_gpu == false { <p class="alert warning">"This page needs WebGPU."</p> }
   </main>

@@ -1,0 +1,76 @@
+// The keyboard's pointer. The arrows move it about the room, and Space or Enter presses it.
+import shading { Vec2, vec2 }
+import extra/gestures
+import ../rules/quilt { bed }
+import ../scene/marks { Mark }
+import ../scene/shapes { center_of }
+import ./hands
+import ./lens
+import ./studio
+import ./toolbar
+
+// How many centimeters an arrow moves. With Shift it's one, since a piece can be that narrow.
+const stride = 5
+
+// It's always in the middle of a square centimeter, so it's never on a seam.
+var at = center_of(bed) + 0.5
+var is_down = false
+
+// It shows until the mouse or a finger points somewhere else.
+live is_shown = hands.pointing_at == @at
+
+pub fn crosshairs() -> List<Mark> {
+  if not @is_shown { return [] }
+  [Mark { center: @at, size: vec2(12, 0) }, Mark { center: @at, size: vec2(0, 12) }]
+}
+
+table direction_of(key: Str) -> Vec2? {
+  "ArrowLeft"  => vec2(-1, 0)
+  "ArrowRight" => vec2(1, 0)
+  "ArrowUp"    => vec2(0, -1)
+  "ArrowDown"  => vec2(0, 1)
+  else         => none
+}
+
+fn is_button(key: Str) -> Bool { key is " " | "Enter" }
+
+pub fn press(event: KeyEvent) {
+  if event.ctrl or event.alt or event.meta { return }
+  if direction_of(event.key) is some(direction) {
+    move_to(@at + direction * (if event.shift { 1 } else { stride }))
+  } else if is_button(event.key) {
+    if not event.repeat { put_down() }
+  } else {
+    zoom = gestures.key(event, 1, 1) else return
+    lens.keep_in_sight(@at, scale: zoom.scale)
+  }
+
+  event.prevent_default()
+}
+
+pub fn release(event: KeyEvent) {
+  if is_button(event.key) { @is_down = false }
+
+  // A click gives the canvas the focus too, and only Tab should bring out the cursor.
+  if event.key == "Tab" { move_to(@at) }
+}
+
+pub fn put_away() {
+  @is_down = false
+  if @is_shown { hands.point_at(none) }
+}
+
+// While it's hidden, a press only shows where it is.
+fn put_down() {
+  @is_down = @is_shown
+  if @is_down { hands.tap(@at) }
+  move_to(@at)
+}
+
+fn move_to(goal: Vec2) {
+  (from, room) = (@at, lens.plan.view)
+  @at = goal.max(room.top_left + 0.5).min(room.top_left + room.size - 0.5)
+  hands.point_at(@at)
+  lens.keep_in_sight(@at)
+  if @is_down and toolbar.tool.shade is some(shade) { studio.brush(from, @at, shade) }
+}
