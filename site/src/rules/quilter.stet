@@ -44,7 +44,7 @@ spec fn pieces_over(cell: Cell, pieces: [Piece]) -> Int {
   pieces.count(piece => piece.place.covers(cell))
 }
 
-spec fn Quilter.is_bare(self, cell: Cell) -> Bool {
+pub spec fn Quilter.is_bare(self, cell: Cell) -> Bool {
   bed.covers(cell) and pieces_over(cell, @quilt.pieces) == 0 and strips_over(cell, @waiting) == 0
 }
 
@@ -114,13 +114,15 @@ pub fn Quilter.stage(self) -> Stage {
     every scrap in @quilt.scraps { scrap.cloth.breadth() < 2 }
   }
 
-  claim if result == :finished {
-    every cell: Cell {
-      if bed.covers(cell) { pieces_over(cell, @quilt.pieces) == 1 }
-    }
+  claim (result == :finished) == every cell: Cell {
+    if bed.covers(cell) { pieces_over(cell, @quilt.pieces) == 1 }
   }
 
   if @waiting.is_empty() and not @quilt.pieces.is_empty() { return :finished }
+
+  // Otherwise the corner of the next strip, or of the whole bed, is under no piece.
+  spec unsewn = if @waiting.first() is some(next) { next.place } else { bed }
+  prove pieces_over(Cell { x: unsewn.x, y: unsewn.y }, @quilt.pieces) == 0
   if not @quilt.scraps.any(is_usable) { return :out_of_cloth }
   if @waiting.is_empty() { :needs_a_patch } else { :sewing }
 }

@@ -74,6 +74,17 @@ test "a bag that has only a ribbon, too narrow for its seams, is out of cloth" {
   expect quilter.stage() == :sewing and quilter.sew_next()?.place.area() == 1
 }
 
+test "a quilt that takes the very last scrap is finished, and not out of cloth" {
+  var quilter = begun(1, :blank, cloth: 0)
+  while quilter.waiting.first() is some(next) {
+    cloth = Rect { width: next.place.width + 1, height: next.place.height + 1 }
+    _ = quilter.add_remnant(Scrap { fabric: Fabric { tone: 4 }, cloth })
+    _ = quilter.sew_next()
+  }
+
+  expect quilter.quilt.scraps.is_empty() and quilter.stage() == :finished
+}
+
 test "strips get narrower and stranger as the bag empties" {
   var quilter = begun(each(1..5), each(Design.blank, Design.star))
   sew_all(edit quilter)
