@@ -6,6 +6,7 @@ import ./rules/block { Style }
 import ./rules/helper { Helper }
 import ./rules/quilt { Piece, bed }
 import ./rules/quilter { Quilter }
+import ./rules/rect { Cell }
 import ./rules/remnants { out_of_numbers }
 import ./scene/bench { Bench }
 import ./scene/floor_plan { FloorPlan }
@@ -77,7 +78,16 @@ pub fn World.opening(seed: Int) -> World {
 
 // Starts a block at this point, if it's on the bed and free.
 pub fn World.start_block(edit self, at: Vec2, style: Style) {
+  spec cell = Cell { x: cell_of(at).0, y: cell_of(at).1 }
   claim never panics
+  claim if (old @quilter).is_bare(cell) {
+    @quilter.waiting.first() is some(patch)
+      and patch.role == :starting_patch
+      and patch.place.covers(cell)
+  } else {
+    identical(@quilter, old @quilter)
+  }
+
   claim if @quilter.waiting != old @quilter.waiting { @is_personal and not @is_unattended }
 
   (x, y) = cell_of(at)
