@@ -26,7 +26,7 @@ pub fn Helper.lend_a_hand(edit self, edit maker: Quilter) {
 pub fn Helper.start_block(edit self, edit maker: Quilter, style: Style, least_room: Int) -> Bool {
   taken = maker.quilt.pieces.map(piece => piece.place) + maker.waiting.map(strip => strip.place)
   spots = List.filled_by(12, _ => (@rng.below(bed.width), @rng.below(bed.height)))
-  (x, y) = spots.max_by(spot => room_around(spot.0, spot.1, taken)) else return false
+  (x, y) = spots.max_by(spot => room_around(spot.0, spot.1, taken)) else panic("twelve were drawn")
   room_around(x, y, taken) >= least_room and maker.start_block(x, y, style)
 }
 
