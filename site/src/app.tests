@@ -239,6 +239,18 @@ test "the page opens on a quilt that's growing by itself, until the bed is touch
   expect figure(tab, "shown") > 0
 }
 
+test "backing out of a new quilt keeps the old one" {
+  set_time_limit(10m)
+  tab = tabs.open_page()
+  tab.click("Pause")
+  shown = figure(tab, "shown")
+  tab.click("New quilt")
+  tab.click("Keep this one")
+  tab.click("New quilt")
+  tab.press("escape")
+  expect figure(tab, "shown") == shown and shown > 0 and not tab.is_visible("Strip the bed")
+}
+
 test "the browser asks before a reload loses the person's quilt, and only then" {
   set_time_limit(10m)
   tab = tabs.open_page()
