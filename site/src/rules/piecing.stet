@@ -7,7 +7,7 @@ import ./quilt { bed }
 import ./rect { Cell, Cm, Rect }
 import ./sketch { Sketch }
 
-// Pieces are at least this long, if the strip and the bag allow it.
+// Pieces are at least this long, if the bag and what's left of the strip allow it.
 const shortest_piece = 8
 
 // A piece ends where the sketch has changed by this much since its start.
