@@ -239,6 +239,30 @@ test "the page opens on a quilt that's growing by itself, until the bed is touch
   expect figure(tab, "shown") > 0
 }
 
+test "a stroke over the pillows or the floor doesn't make the quilt mine" {
+  set_time_limit(10m)
+  tab = tabs.open_page()
+  tab.click("Dark")
+  tabs.drag(tab, vec2(-30, 20), vec2(-30, 120))
+  tabs.drag(tab, vec2(225, 130), vec2(260, 140))
+  expect tab.is_checked("By itself")
+  tab.click("Fast")
+  expect becomes_true(90s, () => caption(tab).starts_with("It’s finished."))
+  expect becomes_true(25s, () => figure(tab, "shown") < 180 * 140)
+  tab.reload()
+  expect not tab.browser_messages().has("Leave site?")
+}
+
+test "a stroke from the pillows onto the sketch makes the quilt mine" {
+  set_time_limit(10m)
+  tab = tabs.open_page()
+  tab.click("Light")
+  tabs.drag(tab, vec2(-30, 20), vec2(10, 10))
+  expect not tab.is_checked("By itself")
+  tab.reload()
+  expect tab.browser_messages().has("Leave site?")
+}
+
 test "backing out of a new quilt keeps the old one" {
   set_time_limit(10m)
   tab = tabs.open_page()
