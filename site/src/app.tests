@@ -335,6 +335,26 @@ test "either device can brush a stroke, and stops when it's lifted" {
   expect brightness_near(tab, vec2(156, 108)) < 140
 }
 
+test "by any device, a stroke that leaves the sketch alone changes nothing, though a tap may" {
+  set_time_limit(10m)
+  tab = tabs.open_page()
+  tab.click("Pause")
+  tab.click("Dark")
+  total = figure(tab, "total")
+  var hand = Hand(tab, each(Device.mouse, Device.finger, Device.keyboard))
+
+  // These are over the pillows, dark on dark, onto the bag, and off it again.
+  for (from, to) in [
+    ((-30, 40), (-30, 10)), ((-5, 5), (5, 5)), ((232, 67), (232, 27)), ((232, 27), (232, 67)),
+  ] {
+    hand.stroke(from, to)
+    expect (from, figure(tab, "total"), tab.is_checked("By itself")) == (from, total, true)
+  }
+
+  hand.tap(232, 27)
+  expect 4000 <= figure(tab, "total") - total < 5400 and not tab.is_checked("By itself")
+}
+
 test "either device can start a block on any spot, ask for a story and tap the bag" {
   set_time_limit(10m)
   tab = open_room()

@@ -66,11 +66,11 @@ pub fn drag(tab: BrowserTab, from: Vec2, to: Vec2) {
   tab.pointer_up()
 }
 
-pub type Device = mouse | keyboard
+pub type Device = mouse | finger | keyboard
 
-// Works the room by either device, so that one test can ask the same of both. `x` and `y` are the
+// Works the room by any device, so that one test can ask the same of each. `x` and `y` are the
 // square centimeter that it's on.
-pub type Hand { tab: BrowserTab, device: Device, x: Int = 90, y: Int = 70 }
+pub type Hand { tab: BrowserTab, device: Device, x: Int = 90, y: Int = 70, is_down: Bool = false }
 
 pub fn Hand.new(tab: BrowserTab, device: Device) -> Hand {
   if device == :keyboard { tab.press_in("New quilt", "tab") }
@@ -79,7 +79,11 @@ pub fn Hand.new(tab: BrowserTab, device: Device) -> Hand {
 
 pub fn Hand.move_to(edit self, x: Int, y: Int) {
   match @device {
-    :mouse => point(@tab, vec2(F32(x), F32(y)) + 0.5)
+    :mouse => point(@tab, middle_of(x, y))
+    :finger => {
+      (across, down) = pixel_of(@tab, middle_of(x, y))
+      if @is_down { @tab.finger_move(css("main canvas"), across, down) }
+    }
     :keyboard => {
       press_arrows(@tab, x - @x, "left", "right")
       press_arrows(@tab, y - @y, "up", "down")
@@ -89,18 +93,40 @@ pub fn Hand.move_to(edit self, x: Int, y: Int) {
   (@x, @y) = (x, y)
 }
 
+fn middle_of(x: Int, y: Int) -> Vec2 { vec2(F32(x), F32(y)) + 0.5 }
+
 fn press_arrows(tab: BrowserTab, distance: Int, back: Str, forward: Str) {
   arrow = if distance < 0 { back } else { forward }
   for _ in 0..distance.abs() / 5 { tab.press(arrow) }
   for _ in 0..distance.abs() % 5 { tab.press("shift+{arrow}") }
 }
 
-pub fn Hand.put_down(self) {
-  if @device == :mouse { @tab.pointer_down() } else { @tab.key_down("space") }
+pub fn Hand.put_down(edit self) {
+  @is_down = true
+  match @device {
+    :mouse => @tab.pointer_down()
+    :finger => {
+      (across, down) = pixel_of(@tab, middle_of(@x, @y))
+      @tab.finger_down(css("main canvas"), across, down)
+    }
+    :keyboard => @tab.key_down("space")
+  }
 }
 
-pub fn Hand.lift(self) {
-  if @device == :mouse { @tab.pointer_up() } else { @tab.key_up("space") }
+pub fn Hand.lift(edit self) {
+  @is_down = false
+  match @device {
+    :mouse => @tab.pointer_up()
+    :finger => @tab.finger_up()
+    :keyboard => @tab.key_up("space")
+  }
+}
+
+pub fn Hand.stroke(edit self, from: (Int, Int), to: (Int, Int)) {
+  @move_to(from.0, from.1)
+  @put_down()
+  @move_to(to.0, to.1)
+  @lift()
 }
 
 pub fn Hand.tap(edit self, x: Int, y: Int) {

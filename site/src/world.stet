@@ -104,9 +104,14 @@ pub fn World.start_block_anywhere(edit self, style: Style) {
   if not @helper.start_block(edit @quilter, style, 1) { @quilter.start_block_in_gap(style) }
 }
 
+// A stroke counts as joining in just when it changes the sketch.
 pub fn World.brush(edit self, from: Vec2, to: Vec2, shade: F32) {
   claim never panics
-  claim @is_personal and not @is_unattended
+  claim if @quilter.sketch == old @quilter.sketch {
+    identical(self, old self)
+  } else {
+    @is_personal and not @is_unattended
+  }
 
   @take_over()
   @quilter.brush(from, to, shade)
