@@ -113,8 +113,7 @@ pub fn World.brush(edit self, from: Vec2, to: Vec2, shade: F32) {
     @is_personal and not @is_unattended
   }
 
-  @take_over()
-  @quilter.brush(from, to, shade)
+  if @quilter.brush(from, to, shade) { @take_over() }
 }
 
 pub fn World.add_armful(edit self) {

@@ -79,7 +79,10 @@ pub fn Quilter.add_remnant(edit self, devised: Scrap) -> Scrap {
   remnant
 }
 
-pub fn Quilter.brush(edit self, from: Vec2, to: Vec2, shade: F32) { @sketch.brush(from, to, shade) }
+// Returns false if the stroke changed nothing.
+pub fn Quilter.brush(edit self, from: Vec2, to: Vec2, shade: F32) -> ignorable Bool {
+  @sketch.brush(from, to, shade)
+}
 
 // Returns false if that spot isn't free. Otherwise its patch is the next thing to be sewn.
 pub fn Quilter.start_block(edit self, x: Int, y: Int, style: Style) -> Bool {

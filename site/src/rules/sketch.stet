@@ -51,13 +51,19 @@ fn shade_of(design: Design, at: Vec2) -> F32 {
 // The quilter's sawtooth star: a square, with two points on each side.
 fn eight_pointed_star(far: F32, near: F32) -> F32 { min(33 - near, (33 + near - far) * 0.7) }
 
-// Brushes a soft-edged stroke of a shade.
-pub fn Sketch.brush(edit self, from: Vec2, to: Vec2, shade: F32) {
-  for cell in 0..@shades.size {
+// Brushes a soft-edged stroke of a shade. Returns false if that changed nothing.
+pub fn Sketch.brush(edit self, from: Vec2, to: Vec2, shade: F32) -> ignorable Bool {
+  claim result == (self != old self)
+  claim result or identical(self, old self)
+
+  brushed = List.filled_by(@shades.size, cell => {
     distance = distance_to_line(center_of(cell), from, to)
-    @shades[cell] =
-      mix(@shades[cell], shade, smoothstep(brush_radius, brush_radius * 0.7, distance))
-  }
+    mix(@shades[cell], shade, smoothstep(brush_radius, brush_radius * 0.7, distance))
+  })
+
+  if brushed == @shades { return false }
+  @shades = brushed
+  true
 }
 
 fn distance_to_line(at: Vec2, from: Vec2, to: Vec2) -> F32 {
