@@ -18,7 +18,7 @@ const seconds_on_show = 20.0
 // `time` and `admired_for` are in seconds, `quilting_done` runs from 0 to 1, and `to_next_cut` is
 // in beats. While the world `is_unattended`, the helper makes one quilt after another. Anything
 // that the person does to the bed or the bag ends that. A quilt `is_personal` once they've started
-// a block, brushed or added cloth.
+// a block, changed the sketch or added cloth.
 pub type World {
   pub readonly quilter: Quilter,
   pub readonly bench: Bench = Bench(),

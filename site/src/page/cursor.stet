@@ -16,6 +16,9 @@ const stride = 5
 var at = center_of(bed) + 0.5
 var is_down = false
 
+// A brush that has been put down only taps if it's lifted without moving, as the mouse does.
+var may_be_tap = false
+
 // It shows until the mouse or a finger points somewhere else.
 live is_shown = hands.pointing_at == @at
 
@@ -37,6 +40,7 @@ fn is_button(key: Str) -> Bool { key is " " | "Enter" }
 pub fn press(event: KeyEvent) {
   if event.ctrl or event.alt or event.meta { return }
   if direction_of(event.key) is some(direction) {
+    @may_be_tap = false
     move_to(@at + direction * (if event.shift { 1 } else { stride }))
   } else if is_button(event.key) {
     if not event.repeat { put_down() }
@@ -49,7 +53,7 @@ pub fn press(event: KeyEvent) {
 }
 
 pub fn release(event: KeyEvent) {
-  if is_button(event.key) { @is_down = false }
+  if is_button(event.key) { lift() }
 
   // A click gives the canvas the focus too, and only Tab should bring out the cursor.
   if event.key == "Tab" { move_to(@at) }
@@ -57,14 +61,22 @@ pub fn release(event: KeyEvent) {
 
 pub fn put_away() {
   @is_down = false
+  @may_be_tap = false
   if @is_shown { hands.point_at(none) }
 }
 
 // While it's hidden, a press only shows where it is.
 fn put_down() {
   @is_down = @is_shown
-  if @is_down { hands.tap(@at) }
+  @may_be_tap = @is_down and toolbar.tool.shade is not none
+  if @is_down and not @may_be_tap { hands.tap(@at) }
   move_to(@at)
+}
+
+fn lift() {
+  if @may_be_tap { hands.tap(@at) }
+  @is_down = false
+  @may_be_tap = false
 }
 
 fn move_to(goal: Vec2) {
