@@ -1,6 +1,8 @@
 import shading { vec2 }
+import ./rules/fabric { Fabric, Print }
 import ./rules/quilter { full_bag }
-import ./rules/remnants { Palette }
+import ./rules/rect { Rect }
+import ./rules/remnants { Palette, story }
 import ./rules/sketch { Design }
 
 fn run_until(edit running: World, is_done: fn(World) -> Bool) {
@@ -117,6 +119,31 @@ test "an armful is 4,000 cm², to the next whole remnant" {
   remnants = running.quilter.quilt.scraps
   expect remnants[..remnants.size - 1].sum(remnant => remnant.area()) < 4000
   expect running.quilter.quilt.put_in >= 4000
+}
+
+fn names_in_bag(running: World) -> List<Text> {
+  running.quilter.quilt.scraps.map(scrap => story(scrap.fabric))
+}
+
+fn has_number(name: Str) -> Bool { name.bytes.any(byte => byte.is_digit()) }
+
+test "no two of a thousand remnants share a name, and the first 150 have no number" {
+  var running = World(each(1, 2), Setup { palette: :harvest, design: :blank, supply: :plenty })
+  dealt = names_in_bag(running)
+  expect Set.of(dealt).size == dealt.size and not dealt.any(has_number)
+
+  while running.quilter.quilt.scraps.size < 1000 {
+    for print in Print.all {
+      cloth = Rect { width: 40, height: 25 }
+      _ = running.add_remnant(Scrap { fabric: Fabric { print, tone: 0 }, cloth })
+    }
+
+    running.add_armful()
+  }
+
+  names = names_in_bag(running)
+  expect Set.of(names).size == names.size and not names[..150].any(has_number)
+  expect names[..dealt.size] == dealt
 }
 
 test "every design comes round in every palette" {
