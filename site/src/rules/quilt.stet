@@ -3,6 +3,7 @@
 import ./bag { Scrap, Spot, Wish, is_best, search }
 import ./cutting { Cut, best_cut, fits, is_worth_keeping, seam_area }
 import ./rect { Rect }
+import ./remnants { story }
 
 part proofs/quilt
 
@@ -34,6 +35,12 @@ pub type Quilt {
       == times_in(spot, @remnants)
   }
   claim every spot: Spot { times_in(spot, @remnants) <= 1 }
+  // Each remnant has its own number.
+  claim every later in 0..@remnants.size {
+    every earlier in 0..later {
+      @remnants[earlier].fabric.remnant != @remnants[later].fabric.remnant
+    }
+  }
   // Every piece fits, with its seams, within the scrap that it came from.
   claim every piece in @pieces {
     piece.cut.divides(piece.source.cloth) and piece.cut.covers(piece.place)
@@ -190,4 +197,37 @@ pub proof fn no_spot_is_sewn_twice(quilt: Quilt, earlier: Int, later: Int, spot:
   claim not (cloth_of(quilt.pieces[earlier]).has(spot) and cloth_of(quilt.pieces[later]).has(spot))
 
   prove times_sewn(spot, quilt.pieces) <= 1
+}
+
+// This is the remnant, counted from the first that went in the bag, that held the piece's cloth.
+spec fn Quilt.is_cut_from(self, piece: Piece, at: Int) -> Bool {
+  0 <= at < @remnants.size and @remnants[at].has(corner_of(piece))
+}
+
+spec fn corner_of(piece: Piece) -> Spot {
+  Spot { fabric: piece.source.fabric, x: piece.cut.piece.x, y: piece.cut.piece.y }
+}
+
+// No two remnants share a name.
+pub proof fn each_remnant_has_its_own_name(quilt: Quilt, a: Int, b: Int) {
+  require 0 <= a < quilt.remnants.size and 0 <= b < quilt.remnants.size
+  claim (story(quilt.remnants[a].fabric) == story(quilt.remnants[b].fabric)) == (a == b)
+
+  remnants.a_name_has_one_number(quilt.remnants[a].fabric, quilt.remnants[b].fabric)
+}
+
+pub proof fn each_piece_has_a_remnant(quilt: Quilt, piece: Piece) {
+  require quilt.pieces.has(piece)
+  claim any at in 0..quilt.remnants.size { quilt.is_cut_from(piece, at) }
+
+  prove times_sewn(corner_of(piece), quilt.pieces) >= 1
+  prove times_in(corner_of(piece), quilt.remnants) >= 1
+}
+
+// Two pieces bear the same name just when they were cut from the same remnant.
+pub proof fn a_name_tells_the_remnant(quilt: Quilt, a: Piece, a_from: Int, b: Piece, b_from: Int) {
+  require quilt.is_cut_from(a, a_from) and quilt.is_cut_from(b, b_from)
+  claim (story(a.source.fabric) == story(b.source.fabric)) == (a_from == b_from)
+
+  each_remnant_has_its_own_name(quilt, a_from, b_from)
 }

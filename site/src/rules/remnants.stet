@@ -31,6 +31,11 @@ pub fn story(fabric: Fabric) -> Text {
   "{owners[number % owners.size]}’s {things[number % things.size]}"
 }
 
+// Whatever their prints, remnants that have different numbers have different names.
+pub proof fn a_name_has_one_number(a: Fabric, b: Fabric) {
+  claim if story(a) == story(b) { a.remnant == b.remnant }
+}
+
 // The place where remnants are found. It gives each one its own number.
 pub type Attic { rng: Rng, palette: Palette, pub readonly found: u32 = 0 }
 
