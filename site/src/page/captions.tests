@@ -13,7 +13,7 @@ test "a piece's story has its size, its scrap and what that left" {
     source: Scrap { fabric: gingham, cloth },
     cut: best_cut(cloth, place),
   })
-    == "4 × 20 cm of Aunt Ida’s work shirt, in dark indigo gingham. "
+    == "4 × 20 cm of Granny Mae’s smock, in dark indigo gingham. "
       + "Its scrap was 15 × 22, and left 1 offcut and 5 cm² of waste."
 }
 

@@ -4,6 +4,8 @@ import ./bag { Scrap }
 import ./fabric { Dye, Fabric, Print, Tone, lightest }
 import ./rect { Rect }
 
+part proofs/remnants
+
 // A dye that's listed twice turns up twice as often.
 pub table Palette | label: Str       | dyes: [Dye; 6] {
   farmhouse       | "Farmhouse"      | [:madder, :madder, :indigo, :indigo, :gold, :teal]
@@ -13,27 +15,52 @@ pub table Palette | label: Str       | dyes: [Dye; 6] {
   peacock         | "Peacock"        | [:teal, :teal, :plum, :plum, :indigo, :gold]
 }
 
-const owners: [Str] = [
+// There are 17 owners and 9 things of each kind. Those have no common factor, so every pairing
+// comes round before any is repeated.
+const pairings = 17 * 9
+
+const owners: [Str; 17] = [
   "Aunt Ida", "Grandpa Joe", "Cousin Pearl", "Mrs. Okafor", "Uncle Bram", "Little Wren",
-  "Father Tom",
+  "Father Tom", "Granny Mae", "Doctor Lin", "Miss Delia", "Captain Roy", "Sister Agnes",
+  "Mr. Alvarez", "Nurse Ruth", "Old Silas", "Widow Hale", "Farmer Ames",
 ]
 
-const wide_things: [Str] = [
-  "apron", "work shirt", "Sunday coat", "curtains", "nightgown", "tablecloth",
+const wide_things: [Str; 9] = [
+  "apron", "work shirt", "Sunday coat", "curtains", "nightgown", "tablecloth", "pajamas", "smock",
+  "bedspread",
 ]
 
-const narrow_things: [Str] = ["necktie", "hatband", "scarf", "sash", "trouser cuffs"]
+const narrow_things: [Str; 9] = [
+  "necktie", "hatband", "scarf", "sash", "trouser cuffs", "bow tie", "collar", "ribbon", "belt",
+]
 
-// What a remnant used to be, such as "Aunt Ida's apron".
+fn things_in(print: Print) -> [Str; 9] {
+  if print.loudness < 2 { wide_things } else { narrow_things }
+}
+
+// What a remnant used to be, such as "Aunt Ida's apron". Once the pairings have all been used,
+// they're numbered.
 pub fn story(fabric: Fabric) -> Text {
-  things = if fabric.print.loudness < 2 { wide_things } else { narrow_things }
-  number = Int(fabric.remnant)
-  "{owners[number % owners.size]}’s {things[number % things.size]}"
+  (number, things) = (Int(fabric.remnant), things_in(fabric.print))
+  name = "{owners[number % owners.size]}’s {things[number % things.size]}"
+  if number < pairings { name } else { "{name} #{number / pairings + 1}" }
 }
 
 // Whatever their prints, remnants that have different numbers have different names.
 pub proof fn a_name_has_one_number(a: Fabric, b: Fabric) {
   claim if story(a) == story(b) { a.remnant == b.remnant }
+
+  spec (m, n) = (Int(a.remnant), Int(b.remnant))
+  owners_differ(m % 17, n % 17)
+  things_differ(a.print, m % 9, b.print, n % 9)
+  a_name_gives_its_parts(
+    owners[m % 17],
+    owners[n % 17],
+    things_in(a.print)[m % 9],
+    things_in(b.print)[n % 9],
+    m / pairings + 1,
+    n / pairings + 1,
+  )
 }
 
 // The place where remnants are found. It gives each one its own number.

@@ -7,5 +7,19 @@ test "an armful has its share of lights, only its palette's dyes, and no number 
   expect fabrics.all(found => found.dye is :indigo | :teal | :ash)
 }
 
-expect story(Fabric { remnant: 7, tone: 0 }) == "Aunt Ida’s work shirt"
-expect story(Fabric { remnant: 7, tone: 0, print: :fish }) == "Aunt Ida’s scarf"
+expect story(Fabric { remnant: 7, tone: 0 }) == "Granny Mae’s smock"
+expect story(Fabric { remnant: 7, tone: 0, print: :fish }) == "Granny Mae’s ribbon"
+expect story(Fabric { remnant: 160, tone: 0, print: :fish }) == "Granny Mae’s ribbon #2"
+
+test "the first 150 names have no number, and a loud print is always from something narrow" {
+  for number in 1..=1000 {
+    for print in Print.all {
+      name = story(Fabric { remnant: u32(number), print, tone: 0 })
+      if number <= 150 {
+        expect not name.bytes.any(byte => byte.is_digit() or byte == '#')
+      }
+
+      expect narrow_things.any(thing => name.contains("’s {thing}")) == (print.loudness >= 2)
+    }
+  }
+}
