@@ -3,7 +3,7 @@ import test_tabs { BrowserTab, becomes_true, css, open_tab, wait }
 import ./scene/floor_plan { tall, wide }
 import ./tabs {
   Device, Hand, brightness, brightness_near, color, colors_near, count_changed, difference, caption,
-  figure, look, look_after, open_room,
+  figure, look, look_after, notice, open_room,
 }
 
 with test_tabs
@@ -199,6 +199,36 @@ test "with an empty bag the patch waits, until there's cloth for it" {
   tab.click("Add an armful at random")
   wait(1s)
   expect figure(tab, "shown") >= 81
+}
+
+test "the notice says how far short the bag is, as cloth is added and the bed is brushed" {
+  set_time_limit(10m)
+  tab = tabs.open_page()
+  tab.click("Pause")
+  tabs.start_over(tab, "Bare bed", "None, I’ll fill it myself")
+  expect notice(tab)
+    == "The bag is 15,750 cm² short of darks and 15,750 cm² of lights. Try adding cloth."
+
+  both = "The bag is 14,750 cm² short of darks and 15,750 cm² of lights. Try adding cloth."
+  for tone in ["0", "4"] {
+    tab.click("Add cloth")
+    for (field, choice) in [
+      ("Print", "fish"),
+      ("Dark to light", tone),
+      ("Length", "40"),
+      ("Breadth", "25"),
+    ] {
+      tab.type(field, choice)
+    }
+
+    tab.click("Put it in the bag")
+    expect notice(tab) == both
+  }
+
+  tabs.brush_down_to(tab, "Dark", 140)
+  expect notice(tab) == "The bag is 30,500 cm² short of darks. Try adding cloth."
+  tabs.brush_down_to(tab, "Rub out", 140)
+  expect notice(tab) == both
 }
 
 test "the quilt covers the bed, and is then quilted" {

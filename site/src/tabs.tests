@@ -66,6 +66,12 @@ pub fn drag(tab: BrowserTab, from: Vec2, to: Vec2) {
   tab.pointer_up()
 }
 
+// Brushes the whole width of the bed, from its top edge down.
+pub fn brush_down_to(tab: BrowserTab, brush: Str, bottom: Int) {
+  tab.click(brush)
+  for y in 8..bottom by 16 { drag(tab, vec2(-3, F32(y)), vec2(183, F32(y))) }
+}
+
 pub type Device = mouse | finger | keyboard
 
 // Works the room by any device, so that one test can ask the same of each. `x` and `y` are the
@@ -166,3 +172,6 @@ pub fn figure(tab: BrowserTab, name: Str) -> Int {
 }
 
 pub fn caption(tab: BrowserTab) -> Text { tab.texts(css(".caption"))[0] }
+
+// This is empty if there's no notice.
+pub fn notice(tab: BrowserTab) -> Text { tab.texts(css(".shortage")).join("") }
