@@ -14,7 +14,7 @@ const shortest_piece = 8
 const shade_tolerance = 0.9
 
 // Anything fainter counts as bare bed.
-const faintest_shade = 0.15
+pub const faintest_shade = 0.15
 
 // How broad to make new strips. It follows the scraps, so strips narrow as the bag is used up.
 pub fn strip_breadth(scraps: [Scrap]) -> Cm {

@@ -159,6 +159,16 @@ pub fn Quilter.sew_next(edit self) -> Piece? {
   piece = @quilt.sew(wish) else panic("a wish is for a free place, and sized to fit a scrap")
   strip = @waiting.remove(0)
   @waiting = remainder(strip, piece.place) + @waiting
+
+  // The piece and the rest of its strip cover just what the strip did.
+  prove every cell: Cell {
+    pieces_over(cell, @quilt.pieces) + strips_over(cell, @waiting)
+      == pieces_over(cell, old @quilt.pieces) + strips_over(cell, old @waiting)
+  } by {
+    prove strips_over(cell, old @waiting) == strips_over(cell, [strip]) + strips_over(cell, (old @waiting)[1..])
+    prove pieces_over(cell, @quilt.pieces) == pieces_over(cell, old @quilt.pieces) + pieces_over(cell, [piece])
+  }
+
   if @waiting.is_empty() and @layout.next_strip(strip_breadth(@quilt.scraps)) is some(next) {
     @waiting.push(next)
   }

@@ -71,12 +71,15 @@ fn distance_to_line(at: Vec2, from: Vec2, to: Vec2) -> F32 {
   (at - from.mix(to, along)).length()
 }
 
+// The shade of one square centimeter of the bed.
+pub fn Sketch.shade_at(self, x: Int, y: Int) -> F32 { @shades[y / cell_size * columns + x / cell_size] }
+
 pub fn Sketch.mean_shade(self, place: Rect) -> F32 {
   require bed.contains(place) and place.area() > 0
 
   var total: F32 = 0
   for y in place.y..place.bottom() {
-    for x in place.x..place.right() { total += @shades[y / cell_size * columns + x / cell_size] }
+    for x in place.x..place.right() { total += @shade_at(x, y) }
   }
 
   total / F32(place.area())

@@ -6,8 +6,8 @@ pub type Space { is_taken: List<Bool> }
   claim @is_taken.size == bed.area()
 
 // The cell is on the bed, and hasn't been promised.
-pub spec fn Space.is_open(self, cell: Cell) -> Bool {
-  bed.covers(cell) and not @is_taken[cell.y * bed.width + cell.x]
+pub fn Space.is_open(self, cell: Cell) -> Bool {
+  bed.has(cell.x, cell.y) and not @is_taken[cell.y * bed.width + cell.x]
 }
 
 // The place is on the bed, and all of it is open.
