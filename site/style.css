@@ -75,6 +75,10 @@ canvas:not(:focus-visible) + .key-help { display: none; }
 /* The caption's height is fixed, so that the picture doesn't jump when its words change. */
 .caption { grid-column: 1 / -1; height: 1lh; overflow: hidden; font: italic 0.95rem/1.3 var(--font-heading); }
 
+/* The notice's line is kept for it, so that the picture doesn't jump as it comes and goes. */
+.notice { grid-column: 1 / -1; height: 1lh; font-size: 0.8rem; line-height: 1.3; }
+.accounts .shortage { color: #96261f; font-weight: 600; }
+
 .tape { grid-column: 1 / -1; display: flex; height: 7px; border-radius: 4px; overflow: hidden; background: #e6dac2; }
 .tape span { background: var(--share); }
 .shown { --share: #33508f; }
@@ -85,7 +89,7 @@ canvas:not(:focus-visible) + .key-help { display: none; }
 dialog { background: var(--calico); }
 .preview { width: 100%; aspect-ratio: 2; border-radius: var(--radius); }
 .fields { display: grid; grid-template-columns: repeat(3, minmax(0, 1fr)); gap: 0.8rem; }
-.toasts { --toasts-inset: auto 4rem 6.5rem auto; }
+.toasts { --toasts-inset: auto 4rem 8rem auto; }
 
 @media (width < 1260px) {
   .roomy { display: none; }
@@ -98,10 +102,15 @@ dialog { background: var(--calico); }
   .tally { display: none; }
 }
 
+@media (width < 42em) {
+  .notice { height: 2lh; }
+}
+
 @media (width < 680px) {
   .accounts { font-size: 0.7rem; }
   .accounts dl { column-gap: 0.5rem; }
   .caption { height: 3lh; }
+  .toasts { --toasts-inset: auto 4rem 11rem auto; }
   .total { width: 100%; }
   .toolbar { column-gap: 0.4rem; }
   .toolbar .segmented { order: -1; }
@@ -109,4 +118,9 @@ dialog { background: var(--calico); }
   .toolbar > select { width: 6.4rem; }
   .toolbar > button { padding-inline: 0.5rem; }
   .toolbar > button svg { display: none; }
+}
+
+/* Here the last figure may wrap, so it shares the total's line rather than move the picture. */
+@media (width < 380px) {
+  .total { width: auto; }
 }

@@ -231,6 +231,55 @@ test "the notice says how far short the bag is, as cloth is added and the bed is
   expect notice(tab) == both
 }
 
+test "the notice keeps up with the cutting" {
+  set_time_limit(10m)
+  tab = tabs.open_page()
+  tabs.start_over(tab, "Bare bed", "None, I’ll fill it myself")
+  tab.click("Add cloth")
+  tab.type("Length", "10")
+  tab.type("Breadth", "10")
+  tab.click("Put it in the bag")
+  expect notice(tab).starts_with("The bag is 15,650 cm² short of darks and 15,750 cm² of lights.")
+
+  // The patch takes all of that dark remnant, and leaves 25,119 cm² of the bed.
+  tabs.tap(tab, vec2(90, 70))
+  wait(1s)
+  expect notice(tab).starts_with("The bag is 15,700 cm² short of darks and 15,700 cm² of lights.")
+}
+
+test "brushing a full bag short brings the notice before any tap, and armfuls send it away" {
+  set_time_limit(10m)
+  tab = tabs.open_page()
+  tabs.start_over(tab, "Bare bed", "Barely enough")
+  expect notice(tab) == ""
+  tabs.brush_down_to(tab, "Dark", 93)
+  expect notice(tab).ends_with(" cm² short of darks. Try adding cloth.")
+  for _ in 0..4 { tabs.tap(tab, wide.bag) }
+  expect notice(tab) == ""
+}
+
+test "on any screen the notice fits, covers nothing, and doesn't move the picture" {
+  set_time_limit(10m)
+  (width, height) = each((320, 640), (390, 780), (680, 360), (1280, 760))
+  tab = tabs.open_page(width, height)
+  expect notice(tab) == ""
+  picture = tab.bounding_box(css("main canvas"))
+  tabs.start_over(tab, "Bare bed", "None, I’ll fill it myself")
+  expect tab.bounding_box(css("main canvas")) == picture
+
+  words = tab.bounding_box(css(".shortage"))
+  expect words.x >= 0.0 and words.x + words.width <= F64(width)
+  expect words.y + words.height <= F64(height)
+  for other in ["main canvas", ".caption", ".tape", ".accounts dl"] {
+    expect not words.overlaps(tab.bounding_box(css(other)))
+  }
+
+  // Adding cloth brings a toast, just when the figures are wanted.
+  tab.click("Add cloth")
+  tab.click("Put it in the bag")
+  expect not tab.bounding_box(css(".toast")).overlaps(tab.bounding_box(css(".accounts")))
+}
+
 test "the quilt covers the bed, and is then quilted" {
   set_time_limit(10m)
   tab = tabs.open_page()
@@ -238,7 +287,7 @@ test "the quilt covers the bed, and is then quilted" {
   tabs.tap(tab, vec2(20, 20))
   tab.click("Fast")
   expect becomes_true(60s, () => caption(tab).starts_with("The bed is covered."))
-  expect figure(tab, "shown") == 180 * 140
+  expect figure(tab, "shown") == 180 * 140 and notice(tab) == ""
   expect tab.has_text(css(".tally"), " pieces, 100% of the bed")
   tab.click("Pause")
   look(tab)

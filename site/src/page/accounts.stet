@@ -1,6 +1,7 @@
 // The bar along the bottom, which says what's going on and where all of the cloth is.
 import ../rules/quilt { bed }
-import ./captions { caption }
+import ../rules/shortfall { Shortfall }
+import ./captions { caption, notice }
 import ./hands
 import ./studio
 import ./toolbar
@@ -9,9 +10,13 @@ pub view Accounts() {
   live ledger = studio.current.quilter.quilt.ledger()
   live put_in = studio.current.quilter.quilt.put_in
   live piece_count = studio.current.quilter.quilt.pieces.size
+  live shortfall = Shortfall(studio.current.quilter.quilt, studio.current.quilter.sketch)
 
   <footer class="accounts">
     <p class="caption">{caption(studio.current, toolbar.pace, hands.inspected)}</p>
+    <div class="notice">
+      if notice(@shortfall) is some(words) { <p class="shortage">{words}</p> }
+    </div>
     <div class="tape" aria-hidden="true">
       <span class="shown" style.flex-grow={@ledger.shown}></span>
       <span class="seams" style.flex-grow={@ledger.seams}></span>

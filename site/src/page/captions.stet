@@ -1,9 +1,10 @@
-// The sentence under the picture.
+// The sentences under the picture.
 import ../choices { Pace }
 import ../rules/cutting { is_worth_keeping }
 import ../rules/fabric { tone_name }
 import ../rules/quilt { Piece }
 import ../rules/remnants { story }
+import ../rules/shortfall { Shortfall }
 import ../scene/journey { reaches_mat }
 import ../world { World }
 
@@ -43,4 +44,19 @@ pub fn describe(piece: Piece) -> Text {
   "{place.breadth()} × {place.length()} cm of {story(source.fabric)}, in {look}. "
     + "Its scrap was {source.cloth.breadth()} × {source.cloth.length()}, "
     + "and left {kept} and {cut.waste()} cm² of waste."
+}
+
+// Names each tone that the bag is short of, if there are any.
+pub fn notice(short: Shortfall) -> Text? {
+  claim (result is not none) == (short.darks > 0 or short.lights > 0)
+
+  (darks, lights) = (short.darks.with_commas(), short.lights.with_commas())
+  lack = match (short.darks > 0, short.lights > 0) {
+    (true, true) => "{darks} cm² short of darks and {lights} cm² of lights"
+    (true, false) => "{darks} cm² short of darks"
+    (false, true) => "{lights} cm² short of lights"
+    (false, false) => return none
+  }
+
+  "The bag is {lack}. Try adding cloth."
 }

@@ -45,3 +45,11 @@ test "if the helper is leaving a finished quilt on the bed, the caption says why
   expect caption(shown, :fast, none).starts_with("It’s finished.")
   expect caption(shown, :fast, none).contains("it stays until") == is_joined_in
 }
+
+expect notice(Shortfall { darks: 0, lights: -5 }) is none
+
+expect notice(Shortfall { darks: 1, lights: 0 })
+  == "The bag is 1 cm² short of darks. Try adding cloth."
+
+expect notice(Shortfall { darks: 0, lights: 1200 })
+  == "The bag is 1,200 cm² short of lights. Try adding cloth."

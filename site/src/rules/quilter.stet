@@ -165,8 +165,10 @@ pub fn Quilter.sew_next(edit self) -> Piece? {
     pieces_over(cell, @quilt.pieces) + strips_over(cell, @waiting)
       == pieces_over(cell, old @quilt.pieces) + strips_over(cell, old @waiting)
   } by {
-    prove strips_over(cell, old @waiting) == strips_over(cell, [strip]) + strips_over(cell, (old @waiting)[1..])
-    prove pieces_over(cell, @quilt.pieces) == pieces_over(cell, old @quilt.pieces) + pieces_over(cell, [piece])
+    prove strips_over(cell, old @waiting)
+      == strips_over(cell, [strip]) + strips_over(cell, (old @waiting)[1..])
+    prove pieces_over(cell, @quilt.pieces)
+      == pieces_over(cell, old @quilt.pieces) + pieces_over(cell, [piece])
   }
 
   if @waiting.is_empty() and @layout.next_strip(strip_breadth(@quilt.scraps)) is some(next) {

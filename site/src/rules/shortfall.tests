@@ -2,7 +2,6 @@ import shading { vec2 }
 import ./fabric { Fabric, Print, Tone }
 import ./quilter { full_bag }
 import ./rect { Rect }
-import ./sketch { Design }
 
 fn shortfall_of(quilter: Quilter) -> Shortfall { Shortfall(quilter.quilt, quilter.sketch) }
 

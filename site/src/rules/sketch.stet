@@ -1,7 +1,7 @@
 // The light and dark areas that are brushed onto the bed.
 import shading { Vec2, abs, cos, mix, sin, smoothstep, sqrt, vec2 }
 import ./quilt { bed }
-import ./rect { Rect }
+import ./rect { Cm, Rect }
 
 const cell_size = 2
 pub const columns = bed.width / cell_size
@@ -72,7 +72,9 @@ fn distance_to_line(at: Vec2, from: Vec2, to: Vec2) -> F32 {
 }
 
 // The shade of one square centimeter of the bed.
-pub fn Sketch.shade_at(self, x: Int, y: Int) -> F32 { @shades[y / cell_size * columns + x / cell_size] }
+pub fn Sketch.shade_at(self, x: Cm, y: Cm) -> F32 {
+  @shades[y / cell_size * columns + x / cell_size]
+}
 
 pub fn Sketch.mean_shade(self, place: Rect) -> F32 {
   require bed.contains(place) and place.area() > 0
