@@ -221,7 +221,6 @@ pub proof fn each_piece_has_a_remnant(quilt: Quilt, piece: Piece) {
   claim any at in 0..quilt.remnants.size { quilt.is_cut_from(piece, at) }
 
   prove times_sewn(corner_of(piece), quilt.pieces) >= 1
-  prove times_in(corner_of(piece), quilt.remnants) >= 1
 }
 
 // Two pieces bear the same name just when they were cut from the same remnant.

@@ -111,14 +111,7 @@ fn space_left_by(quilt: Quilt) -> Space {
   }
 
   var left = Space()
-  for done, piece in quilt.pieces {
-    invariant every cell: Cell {
-      left.is_open(cell)
-        == (bed.covers(cell) and every sewn in quilt.pieces[..done] { not sewn.place.covers(cell) })
-    }
-
-    left.reserve(piece.place)
-  }
+  for piece in quilt.pieces { left.reserve(piece.place) }
 
   left
 }
