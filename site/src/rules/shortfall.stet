@@ -11,8 +11,8 @@ import ./space { Space }
 // These are in square centimeters. The bag is only short of a tone if its figure is above zero.
 pub data Shortfall { darks: Int, lights: Int }
 
-// The spec functions here are README.md's rule. They write out its numbers and share nothing with
-// the code, so that one slip can't change both.
+// The spec functions here are README.md's rule. They write out its numbers, so that one slip in a
+// constant can't change both them and the code.
 spec fn cell_at(at: Int) -> Cell { Cell { x: at % 180, y: at / 180 } }
 
 spec fn is_unsewn(at: Int, pieces: [Piece]) -> Bool {
@@ -112,7 +112,6 @@ fn space_left_by(quilt: Quilt) -> Space {
 
   var left = Space()
   for piece in quilt.pieces { left.reserve(piece.place) }
-
   left
 }
 
