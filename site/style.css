@@ -110,7 +110,7 @@ dialog { background: var(--calico); }
   .accounts { font-size: 0.7rem; }
   .accounts dl { column-gap: 0.5rem; }
   .caption { height: 3lh; }
-  .toasts { --toasts-inset: auto 4rem 11rem auto; }
+  .toasts { --toasts-inset: auto 1rem 11rem auto; }
   .total { width: 100%; }
   .toolbar { column-gap: 0.4rem; }
   .toolbar .segmented { order: -1; }

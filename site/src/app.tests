@@ -277,7 +277,8 @@ test "on any screen the notice fits, covers nothing, and doesn't move the pictur
   // Adding cloth brings a toast, just when the figures are wanted.
   tab.click("Add cloth")
   tab.click("Put it in the bag")
-  expect not tab.bounding_box(css(".toast")).overlaps(tab.bounding_box(css(".accounts")))
+  toast = tab.bounding_box(css(".toast"))
+  expect toast.x >= 0.0 and not toast.overlaps(tab.bounding_box(css(".accounts")))
 }
 
 test "the quilt covers the bed, and is then quilted" {
