@@ -155,3 +155,26 @@ test "every design comes round in every palette" {
 
   expect seen.size == Palette.all.size * Design.all.size
 }
+
+// A number that changes if any piece has another place, cloth or turn in the sewing.
+fn fingerprint(pieces: [Piece]) -> Int {
+  var total = 0
+  for piece in pieces {
+    Piece { place, source, cut, .. } = piece
+    remnant = Int(source.fabric.remnant)
+    for part in [place.x, place.y, place.width, place.height, remnant, cut.piece.x, cut.piece.y] {
+      total = (total * 31 + part) % 1_000_000_007
+    }
+  }
+
+  total
+}
+
+// These figures were taken before there was a ripper.
+test "a quilt that's never unpicked is sewn just as it always was" {
+  (seed, count, expected) = each((1, 568, 429847234), (2, 586, 550585539), (3, 514, 3596394))
+  var running = World.opening(seed)
+  run_until(edit running, now => now.quilting_done == 1)
+  pieces = running.quilter.quilt.pieces
+  expect (pieces.size, fingerprint(pieces)) == (count, expected)
+}
