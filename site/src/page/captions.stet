@@ -38,7 +38,7 @@ fn sewing_caption(shown: World, pace: Pace) -> Text {
 }
 
 pub fn describe(piece: Piece) -> Text {
-  Piece { place, source, cut } = piece
+  Piece { place, source, cut, .. } = piece
   look = "{tone_name(source.fabric.tone)} {source.fabric.dye.name} {source.fabric.print.label}"
   kept = [cut.beside, cut.below].count(is_worth_keeping).with_noun("offcut", "offcuts")
   "{place.breadth()} × {place.length()} cm of {story(source.fabric)}, in {look}. "

@@ -1,6 +1,7 @@
 import shading { vec2 }
 import ../choices { Setup }
 import ../rules/bag { Scrap }
+import ../rules/block { Strip }
 import ../rules/cutting { best_cut }
 import ../rules/fabric { Fabric }
 import ../rules/rect { Rect }
@@ -12,6 +13,7 @@ test "a piece's story has its size, its scrap and what that left" {
     place,
     source: Scrap { fabric: gingham, cloth },
     cut: best_cut(cloth, place),
+    strip: Strip { place, role: :log, lean: 1 },
   })
     == "4 × 20 cm of Granny Mae’s smock, in dark indigo gingham. "
       + "Its scrap was 15 × 22, and left 1 offcut and 5 cm² of waste."

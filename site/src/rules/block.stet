@@ -16,14 +16,18 @@ pub type Role = starting_patch | log | filler
 // 1 where the pattern calls for a lighter strip, and -1 where it calls for a darker.
 pub type Lean = Int where -1 <= it <= 1
 
-// `round` counts outward, so strips that lie side by side have different ones.
-pub data Strip { place: Rect, role: Role, lean: Lean, round: Size = 0 }
+// A block is known by the place of its starting patch, which no other block on the bed can share.
+pub data BlockId { patch: Rect }
+
+// `round` counts outward, so strips that lie side by side have different ones. A filler is in no
+// block.
+pub data Strip { place: Rect, role: Role, lean: Lean, round: Size = 0, block: BlockId? = none }
 
 // A block that went on until all four sides were blocked would stretch out of shape. So it's
 // finished once its neighbors have been in its way this many times.
 const most_meetings = 7
 
-pub data Block { bounds: Rect, style: Style, turns: Size = 0, meetings: Size = 0 }
+pub data Block { id: BlockId, bounds: Rect, style: Style, turns: Size = 0, meetings: Size = 0 }
 
 // What holds of a block until it's finished. At least one turn in four makes it larger.
 pub spec fn Block.is_growing(self) -> Bool {
@@ -60,7 +64,7 @@ pub fn Block.grow(edit self, space: Space, breadth: Cm) -> Strip? {
     place = beside(@bounds, side, depth)
     @bounds = joined(@bounds, place)
     lean = if is_light_side(@style, side, round % 2 == 0) { 1 } else { -1 }
-    return Strip { place, role: :log, lean, round }
+    return Strip { place, role: :log, lean, round, block: @id }
   }
 
   none

@@ -2,7 +2,7 @@ const patch = Rect { x: 50, y: 50, width: 9, height: 9 }
 
 // How broad a log cabin's first strip is, when 5 cm is asked for and a neighbor is this far away.
 fn breadth_toward_neighbor(gap: Cm) -> Cm? {
-  var room = Space(), cabin = Block { bounds: patch, style: :log_cabin }
+  var room = Space(), cabin = Block { id: BlockId { patch }, bounds: patch, style: :log_cabin }
   room.reserve(patch)
   room.reserve(Rect { x: patch.right() + gap, y: 58, width: 9, height: 9 })
   cabin.grow(room, 5)?.place.width
@@ -18,7 +18,9 @@ test breadth_toward_neighbor {
 
 // How many strips a log cabin gets before it's finished.
 fn count_strips(start: Rect, neighbors: [Rect]) -> Int {
-  var room = Space(), cabin = Block { bounds: start, style: :log_cabin }, count = 0
+  var room = Space()
+  var cabin = Block { id: BlockId { patch: start }, bounds: start, style: :log_cabin }
+  var count = 0
   for place in neighbors + [start] { room.reserve(place) }
   while cabin.grow(room, 5) is some(strip) {
     room.reserve(strip.place)

@@ -1,5 +1,5 @@
 // Where each strip goes. The blocks take turns to grow, and then fillers close the gaps.
-import ./block { Block, Strip, Style }
+import ./block { Block, BlockId, Strip, Style }
 import ./quilt { bed }
 import ./rect { Cell, Cm, Rect }
 import ./space { Space }
@@ -39,8 +39,9 @@ pub fn Layout.start_block(edit self, x: Int, y: Int, style: Style) -> Strip? {
     if not @space.is_free(place) { continue }
 
     @space.reserve(place)
-    @growing.push(Block { bounds: place, style })
-    return Strip { place, role: :starting_patch, lean: 0 }
+    id = BlockId { patch: place }
+    @growing.push(Block { id, bounds: place, style })
+    return Strip { place, role: :starting_patch, lean: 0, block: id }
   }
 
   none

@@ -1,6 +1,7 @@
 // All of the cloth: in the bag, on the bed and in the waste basket. Other modules can only change a
 // Quilt through these methods, so its rules hold whatever they ask for.
 import ./bag { Scrap, Spot, Wish, is_best, search }
+import ./block { Strip }
 import ./cutting { Cut, best_cut, fits, is_worth_keeping, seam_area }
 import ./rect { Rect }
 import ./remnants { story }
@@ -12,8 +13,9 @@ pub const bed = Rect { width: 180, height: 140 }
 // A remnant is measured from its own corner, so every scrap of it lies within this.
 const largest_remnant = Rect { width: 1000, height: 1000 }
 
-// `source` is the scrap that the piece came from, as it was before the cut.
-pub data Piece { place: Rect, source: Scrap, cut: Cut }
+// `source` is the scrap that the piece came from, as it was before the cut. `strip` is what it was
+// cut for, and it may be only a part of that.
+pub data Piece { place: Rect, source: Scrap, cut: Cut, strip: Strip }
 
 // The areas that the cloth is now in, in square centimeters.
 pub data Ledger { shown: Int, seams: Int, bag: Int, waste: Int }
@@ -121,7 +123,7 @@ pub fn Quilt.has_room(self, place: Rect) -> Bool {
 
 // Cuts a piece from the best scrap, and sews it in its place. Returns none if that place is taken,
 // or no scrap is large enough.
-pub fn Quilt.sew(edit self, wish: Wish) -> Piece? {
+pub fn Quilt.sew(edit self, wish: Wish, strip: Strip) -> Piece? {
   spec is_possible = old @has_room(wish.place)
     and any scrap in old @scraps { fits(scrap.cloth, wish.place) }
   claim never panics
@@ -129,7 +131,7 @@ pub fn Quilt.sew(edit self, wish: Wish) -> Piece? {
   claim @put_in == old @put_in and @remnants == old @remnants
   claim if result is none { identical(self, old self) }
   claim if result is some(piece) {
-    piece.place == wish.place and @pieces == old @pieces + [piece]
+    piece.place == wish.place and piece.strip == strip and @pieces == old @pieces + [piece]
   }
 
   claim if result is some(piece) {
@@ -163,7 +165,7 @@ pub fn Quilt.sew(edit self, wish: Wish) -> Piece? {
   source = @scraps.remove(chosen)
   prove largest_remnant.contains(source.cloth)
   cut = best_cut(source.cloth, wish.place)
-  piece = Piece { place: wish.place, source, cut }
+  piece = Piece { place: wish.place, source, cut, strip }
   @pieces.push(piece)
   put_away(Scrap { ..source, cloth: cut.beside }, edit @scraps, edit @waste)
   put_away(Scrap { ..source, cloth: cut.below }, edit @scraps, edit @waste)

@@ -8,17 +8,21 @@ fn quilt_with_one_remnant() -> Quilt {
   quilt
 }
 
+fn sew_filler(edit quilt: Quilt, wish: Wish) -> Piece? {
+  quilt.sew(wish, Strip { place: wish.place, role: :filler, lean: 1 })
+}
+
 test "a cut shares the remnant out among the quilt, its seams, the bag and the waste" {
   var quilt = quilt_with_one_remnant()
-  expect quilt.sew(strip) is not none
+  expect sew_filler(edit quilt, strip) is not none
   expect quilt.ledger() == Ledger { shown: 80, seams: 25, bag: 220, waste: 5 }
   expect quilt.put_in == 330
 }
 
 test "an offcut goes back in the bag, and the next strip is cut from it" {
   var quilt = quilt_with_one_remnant()
-  _ = quilt.sew(strip)
-  second = quilt.sew(Wish { ..strip, place: Rect { ..strip.place, y: 54 } })
+  _ = sew_filler(edit quilt, strip)
+  second = sew_filler(edit quilt, Wish { ..strip, place: Rect { ..strip.place, y: 54 } })
   expect second?.source.cloth == Rect { y: 5, width: 22, height: 10 }
 }
 
@@ -30,7 +34,7 @@ test "the scrap that's cut leaves the bag, and the others stay as they were" {
   })
 
   for remnant in remnants { quilt.add_remnant(remnant) }
-  _ = quilt.sew(strip)
+  _ = sew_filler(edit quilt, strip)
   offcut = Scrap { ..remnants[1], cloth: Rect { y: 5, width: 22, height: 10 } }
   expect quilt.scraps == [remnants[0], remnants[2], offcut]
   expect quilt.waste == [Scrap { ..remnants[1], cloth: Rect { x: 21, width: 1, height: 5 } }]
@@ -38,13 +42,13 @@ test "the scrap that's cut leaves the bag, and the others stay as they were" {
 
 test "a place that's taken, off the bed or too large is refused" {
   var quilt = quilt_with_one_remnant()
-  _ = quilt.sew(strip)
+  _ = sew_filler(edit quilt, strip)
   place = each(
     Rect { ..strip.place, y: 53 },
     Rect { ..strip.place, x: 161 },
     Rect { ..strip.place, y: -1 },
     Rect { width: 22, height: 4 },
   )
-  expect quilt.sew(Wish { place, tone: 3 }) is none
+  expect sew_filler(edit quilt, Wish { place, tone: 3 }) is none
   expect quilt.pieces.size == 1
 }

@@ -156,8 +156,8 @@ pub fn Quilter.sew_next(edit self) -> Piece? {
     prove not (sewn.place.covers(corner) and @waiting[0].place.covers(corner))
   }
 
-  piece = @quilt.sew(wish) else panic("a wish is for a free place, and sized to fit a scrap")
   strip = @waiting.remove(0)
+  piece = @quilt.sew(wish, strip) else panic("a wish is for a free place, and sized to fit a scrap")
   @waiting = remainder(strip, piece.place) + @waiting
 
   // The piece and the rest of its strip cover just what the strip did.

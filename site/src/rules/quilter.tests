@@ -119,3 +119,27 @@ test "work stops only when the bag is empty, and more cloth always finishes it" 
   sew_all(edit quilter)
   expect quilter.stage() == :finished and quilter.quilt.ledger().shown == bed.area()
 }
+
+test "each piece knows its block, whose pieces make a rectangle round its patch" {
+  var quilter = begun(each(1..5), :blank)
+  sew_all(edit quilter)
+  for piece in quilter.quilt.pieces {
+    expect (piece.strip.block is none) == (piece.strip.role == :filler)
+    id = piece.strip.block else continue
+    expect id.patch.contains(piece.place) == (piece.strip.role == :starting_patch)
+    if piece.strip.role != :starting_patch { continue }
+
+    places = quilter.quilt.pieces.filter(other => other.strip.block == id).map(other => other.place)
+    expect places.sum(place => place.area()) == bounds_of(places).area()
+  }
+}
+
+fn bounds_of(places: [Rect]) -> Rect {
+  var left = bed.width, top = bed.height, right = 0, bottom = 0
+  for place in places {
+    (left, top) = (min(left, place.x), min(top, place.y))
+    (right, bottom) = (max(right, place.right()), max(bottom, place.bottom()))
+  }
+
+  Rect { x: left, y: top, width: right - left, height: bottom - top }
+}

@@ -30,7 +30,7 @@ pub fn Journey.pose_on_mat(self, part: Rect, plan: FloorPlan) -> Pose {
 
 // The whole scrap until it's cut, and then the piece.
 pub fn Journey.swatch(self, plan: FloorPlan) -> Swatch {
-  Piece { source, cut, place } = @piece
+  Piece { source, cut, place, .. } = @piece
   if @age < cut_ends {
     return Swatch(source, @from.toward(@pose_on_mat(source.cloth, plan), @age / reaches_mat))
   }

@@ -1,4 +1,5 @@
 import ../rules/bag { Scrap }
+import ../rules/block { Strip }
 import ../rules/cutting { best_cut }
 import ../rules/fabric { Fabric }
 import ../rules/rect { Rect }
@@ -11,7 +12,8 @@ test "a sewn patch shows the same part of the print as the piece that landed the
   source = Scrap { fabric: Fabric { print: :fish, accent: :gold, tone: 1 }, cloth }
   (width, height) = each((30, 12), (12, 30))
   place = Rect { x: 50, y: 40, width, height }
-  piece = Piece { place, source, cut: best_cut(cloth, place) }
+  strip = Strip { place, role: :log, lean: 1 }
+  piece = Piece { place, source, cut: best_cut(cloth, place), strip }
   arrival = Journey { piece, from: Pose { center: wide.bag }, origin: Vec2.zero(), age: lands }
   for k in 0..25 {
     at = center_of(place) + vec2(F32(k % 5 - 2), F32(k / 5 - 2))
