@@ -1,7 +1,7 @@
 // All of the cloth: in the bag, on the bed and in the waste basket. Other modules can only change a
 // Quilt through these methods, so its rules hold whatever they ask for.
 import ./bag { Scrap, Spot, Wish, is_best, search }
-import ./block { Strip }
+import ./block { BlockId, Strip }
 import ./cutting { Cut, best_cut, fits, is_worth_keeping, seam_area }
 import ./rect { Rect }
 import ./remnants { story }
@@ -17,6 +17,16 @@ const largest_remnant = Rect { width: 1000, height: 1000 }
 // cut for, and it may be only a part of that.
 pub data Piece { place: Rect, source: Scrap, cut: Cut, strip: Strip }
 
+// All of a piece's cloth, with its seams.
+pub fn Piece.scrap(self) -> Scrap { Scrap { ..@source, cloth: @cut.piece } }
+
+// A remnant was unpicked from this place, so no spot of it will take that remnant again.
+pub data Refusal { place: Rect, remnant: u32, block: BlockId? }
+
+pub fn Piece.refusal(self) -> Refusal {
+  Refusal { place: @place, remnant: @source.fabric.remnant, block: @strip.block }
+}
+
 // The areas that the cloth is now in, in square centimeters.
 pub data Ledger { shown: Int, seams: Int, bag: Int, waste: Int }
 
@@ -25,6 +35,7 @@ pub type Quilt {
   pub readonly scraps: List<Scrap> = [],
   pub readonly pieces: List<Piece> = [],
   pub readonly waste: List<Scrap> = [],
+  pub readonly refusals: List<Refusal> = [],
   pub readonly put_in: Int = 0,
   pub readonly remnants: ProofOnly<List<Scrap>> = proof_only([]),
 }
@@ -55,17 +66,24 @@ pub type Quilt {
   // Nothing that could have been used is thrown away.
   claim every sliver in @waste { not is_worth_keeping(sliver.cloth) }
   claim every scrap in @scraps { largest_remnant.contains(scrap.cloth) }
+  claim every piece in @pieces { largest_remnant.contains(piece.cut.piece) }
+  // No spot has cloth of a remnant that was unpicked from it, and no refusal is ever forgotten.
+  claim every piece in @pieces {
+    every refusal in @refusals {
+      if refusal.place.overlaps(piece.place) { piece.source.fabric.remnant != refusal.remnant }
+    }
+  }
+  claim every method { (old @refusals).is_prefix_of(@refusals) }
+  claim every method except [unpick] { (old @pieces).is_prefix_of(@pieces) }
 
 spec fn shown_area(pieces: [Piece]) -> Int { pieces.sum(piece => piece.place.area()) }
 spec fn area_in_seams(pieces: [Piece]) -> Int { pieces.sum(piece => seam_area(piece.place)) }
 spec fn area_of(scraps: [Scrap]) -> Int { scraps.sum(scrap => scrap.area()) }
 
-spec fn cloth_of(piece: Piece) -> Scrap { Scrap { ..piece.source, cloth: piece.cut.piece } }
-
 spec fn times_in(spot: Spot, scraps: [Scrap]) -> Int { scraps.count(scrap => scrap.has(spot)) }
 
 spec fn times_sewn(spot: Spot, pieces: [Piece]) -> Int {
-  pieces.count(piece => cloth_of(piece).has(spot))
+  pieces.count(piece => piece.scrap().has(spot))
 }
 
 spec fn offcuts(piece: Piece) -> [Scrap] {
@@ -121,21 +139,35 @@ pub fn Quilt.has_room(self, place: Rect) -> Bool {
   bed.contains(place) and @pieces.all(piece => not piece.place.overlaps(place))
 }
 
+// The bag as it counts for this place: without the remnants that any spot of it refuses.
+pub fn Quilt.scraps_for(self, place: Rect) -> List<Scrap> {
+  claim result == @scraps.filter(scrap => not @refuses(scrap, place))
+
+  here = @refusals.filter(refusal => refusal.place.overlaps(place))
+  @scraps.filter(scrap => here.all(refusal => refusal.remnant != scrap.fabric.remnant))
+}
+
+pub spec fn Quilt.refuses(self, scrap: Scrap, place: Rect) -> Bool {
+  any refusal in @refusals {
+    refusal.place.overlaps(place) and refusal.remnant == scrap.fabric.remnant
+  }
+}
+
 // Cuts a piece from the best scrap, and sews it in its place. Returns none if that place is taken,
-// or no scrap is large enough.
+// or no scrap that it will take is large enough.
 pub fn Quilt.sew(edit self, wish: Wish, strip: Strip) -> Piece? {
   spec is_possible = old @has_room(wish.place)
-    and any scrap in old @scraps { fits(scrap.cloth, wish.place) }
+    and any scrap in old @scraps_for(wish.place) { fits(scrap.cloth, wish.place) }
   claim never panics
   claim (result is not none) == is_possible
-  claim @put_in == old @put_in and @remnants == old @remnants
+  claim @put_in == old @put_in and @remnants == old @remnants and @refusals == old @refusals
   claim if result is none { identical(self, old self) }
   claim if result is some(piece) {
     piece.place == wish.place and piece.strip == strip and @pieces == old @pieces + [piece]
   }
 
   claim if result is some(piece) {
-    (old @scraps).has(piece.source) and is_best(piece.source, old @scraps, wish)
+    (old @scraps).has(piece.source) and is_best(piece.source, old @scraps_for(wish.place), wish)
   }
 
   // The scrap that was cut leaves the bag, and the rest stay as they were. Nothing but its offcuts
@@ -161,7 +193,8 @@ pub fn Quilt.sew(edit self, wish: Wish, strip: Strip) -> Piece? {
   }
 
   if not @has_room(wish.place) { return none }
-  chosen = try search(@scraps, wish)
+  welcome = @scraps_for(wish.place)
+  chosen = @scraps.find(welcome[try search(welcome, wish)]) else panic("it came from the bag")
   source = @scraps.remove(chosen)
   prove largest_remnant.contains(source.cloth)
   cut = best_cut(source.cloth, wish.place)
@@ -185,6 +218,28 @@ pub fn Quilt.sew(edit self, wish: Wish, strip: Strip) -> Piece? {
   piece
 }
 
+// Takes one piece off the bed, and puts its cloth away as it would an offcut.
+pub fn Quilt.unpick(edit self, at: Int) -> Piece {
+  proved require 0 <= at < @pieces.size
+  claim never panics
+  claim result == (old @pieces)[at] and @pieces == (old @pieces).without(at)
+  claim @refusals == old @refusals + [result.refusal()]
+  claim @put_in == old @put_in and @remnants == old @remnants
+
+  // It's one scrap, of its own fabric and of the size that it was cut, and joins no other.
+  spec scrap = Scrap { fabric: result.source.fabric, cloth: result.cut.piece }
+  claim if is_worth_keeping(scrap.cloth) {
+    @scraps == old @scraps + [scrap] and @waste == old @waste
+  } else {
+    @scraps == old @scraps and @waste == old @waste + [scrap]
+  }
+
+  piece = @pieces.remove(at)
+  put_away(piece.scrap(), edit @scraps, edit @waste)
+  @refusals.push(piece.refusal())
+  piece
+}
+
 fn put_away(offcut: Scrap, edit scraps: List<Scrap>, edit waste: List<Scrap>) {
   if is_worth_keeping(offcut.cloth) {
     scraps.push(offcut)
@@ -196,7 +251,7 @@ fn put_away(offcut: Scrap, edit scraps: List<Scrap>, edit waste: List<Scrap>) {
 // The harm that must never happen: the same cloth showing in two places on the bed.
 pub proof fn no_spot_is_sewn_twice(quilt: Quilt, earlier: Int, later: Int, spot: Spot) {
   require 0 <= earlier < later < quilt.pieces.size
-  claim not (cloth_of(quilt.pieces[earlier]).has(spot) and cloth_of(quilt.pieces[later]).has(spot))
+  claim not (quilt.pieces[earlier].scrap().has(spot) and quilt.pieces[later].scrap().has(spot))
 
   prove times_sewn(spot, quilt.pieces) <= 1
 }

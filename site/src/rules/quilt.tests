@@ -52,3 +52,31 @@ test "a place that's taken, off the bed or too large is refused" {
   expect sew_filler(edit quilt, Wish { place, tone: 3 }) is none
   expect quilt.pieces.size == 1
 }
+
+test "an unpicked piece goes to the bag with its seams, or to the basket if it's too small" {
+  var quilt = quilt_with_one_remnant()
+  (width, height, seams, bag, waste) = each((3, 3, 7, 0, 16), (1, 4, 6, 10, 0), (1, 3, 5, 0, 8))
+  _ = sew_filler(edit quilt, Wish { place: Rect { width, height }, tone: 3 })
+  before = quilt.ledger()
+  expect (before.shown, before.seams) == (width * height, seams)
+  _ = quilt.unpick(0)
+  expect quilt.ledger()
+    == Ledger { shown: 0, seams: 0, bag: before.bag + bag, waste: before.waste + waste }
+}
+
+test "an unpicked piece doesn't rejoin its offcuts" {
+  var quilt = quilt_with_one_remnant()
+  _ = sew_filler(edit quilt, strip)
+  _ = quilt.unpick(0)
+  expect quilt.scraps.map(scrap => scrap.cloth)
+    == [Rect { y: 5, width: 22, height: 10 }, Rect { width: 21, height: 5 }]
+}
+
+test "a place refuses all of the remnant that was unpicked from it, and the next place doesn't" {
+  var quilt = quilt_with_one_remnant()
+  _ = sew_filler(edit quilt, strip)
+  _ = quilt.unpick(0)
+  corner = Rect { x: 69, y: 53, width: 2, height: 2 }
+  expect sew_filler(edit quilt, Wish { ..strip, place: each(strip.place, corner) }) is none
+  expect sew_filler(edit quilt, Wish { ..strip, place: Rect { ..corner, x: 70 } }) is not none
+}
