@@ -200,7 +200,7 @@ fn World.work(edit self, beats: F32) {
 
 fn World.cut_next(edit self) {
   if @is_unattended {
-    if @quilter.stage() == :out_of_cloth { @fill_bag(armful) }
+    if @quilter.stage().wants_cloth() { @fill_bag(armful) }
     if not @bench.tosses.have_landed() { return }
     @helper.lend_a_hand(edit @quilter)
   }

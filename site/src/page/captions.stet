@@ -12,12 +12,14 @@ pub fn caption(shown: World, pace: Pace, inspected: Piece?) -> Text {
   stage = shown.quilter.stage()
 
   // A pointer that's resting on the quilt mustn't hide the reason that the work has stopped.
-  if stage != :out_of_cloth and inspected is some(piece) { return describe(piece) }
+  if not stage.wants_cloth() and inspected is some(piece) { return describe(piece) }
   match stage {
     :needs_a_patch =>
       "Brush light and dark onto the bed, and then pick Patch and tap where blocks should start."
     :out_of_cloth =>
       "The bag is empty. Tap it to toss in an armful of remnants, or make up your own."
+    :needs_other_cloth =>
+      "The hole needs a different cloth. Tap the bag to toss in an armful, or make up your own."
     :finished if shown.quilting_done < 1 => "The bed is covered. Now for the quilting, in fans."
     :finished if shown.is_personal and shown.is_unattended =>
       "It’s finished. Since you had a hand in it, it stays until you start a new quilt."
@@ -30,6 +32,10 @@ pub fn caption(shown: World, pace: Pace, inspected: Piece?) -> Text {
 fn sewing_caption(shown: World, pace: Pace) -> Text {
   on_mat = shown.bench.journeys.last_where(under_way => under_way.age >= reaches_mat)
   if pace is :paused | :slow and on_mat is some(under_way) { return describe(under_way.piece) }
+  if shown.quilter.waiting.any(strip => strip.is_hole) {
+    return "Each hole is sewn again, from some other cloth than was unpicked there."
+  }
+
   if shown.quilter.waiting.any(strip => strip.role == :filler) {
     return "The blocks have met, and filler strips are closing the gaps with whatever is left."
   }

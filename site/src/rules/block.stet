@@ -20,8 +20,15 @@ pub type Lean = Int where -1 <= it <= 1
 pub data BlockId { patch: Rect }
 
 // `round` counts outward, so strips that lie side by side have different ones. A filler is in no
-// block.
-pub data Strip { place: Rect, role: Role, lean: Lean, round: Size = 0, block: BlockId? = none }
+// block. A hole is where a piece was unpicked, and keeps all else from that piece's strip.
+pub data Strip {
+  place: Rect,
+  role: Role,
+  lean: Lean,
+  round: Size = 0,
+  block: BlockId? = none,
+  is_hole: Bool = false,
+}
 
 // A block that went on until all four sides were blocked would stretch out of shape. So it's
 // finished once its neighbors have been in its way this many times.

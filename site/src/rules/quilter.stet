@@ -14,9 +14,10 @@ import ./sketch { Design, Sketch }
 // the strange prints run out too, and a quilt ends in crumbs.
 pub const full_bag = bed.area() * 160 / 100
 
-pub type Stage = needs_a_patch | sewing | out_of_cloth | finished
+pub type Stage = needs_a_patch | sewing | out_of_cloth | needs_other_cloth | finished
 
-// `waiting` has the strips that have been laid out, but aren't sewn yet.
+// `waiting` has the strips that have been laid out, but aren't sewn yet, in the order of their
+// turns.
 pub type Quilter {
   pub readonly quilt: Quilt,
   pub readonly sketch: Sketch,
@@ -34,11 +35,19 @@ pub type Quilter {
   }
   // Once it's begun, there's always a next strip until the whole bed has been laid out.
   claim if @waiting.is_empty() and not @quilt.pieces.is_empty() { @layout.space.is_full() }
-  // Nothing is ever unpicked.
-  claim every method { (old @quilt.pieces).is_prefix_of(@quilt.pieces) }
+  // Tapped patches come first, then holes, and then other strips.
+  claim every later in 0..@waiting.size {
+    every earlier in 0..later { precedence(@waiting[earlier]) <= precedence(@waiting[later]) }
+  }
+  // Only the ripper takes a piece away.
+  claim every method except [unpick] { (old @quilt.pieces).is_prefix_of(@quilt.pieces) }
   // These keep the sums and counts from overflowing.
   claim @quilt.put_in <= @attic.found * 1000 * 1000
   claim @layout.filler_count <= @quilt.pieces.size
+
+spec fn precedence(strip: Strip) -> Int {
+  if strip.is_hole { 1 } else if strip.role == :starting_patch { 0 } else { 2 }
+}
 
 spec fn pieces_over(cell: Cell, pieces: [Piece]) -> Int {
   pieces.count(piece => piece.place.covers(cell))
@@ -111,11 +120,42 @@ pub fn Quilter.start_block_in_gap(edit self, style: Style) {
   _ = @start_block(x, y, style)
 }
 
+// Unpicks one piece. Its hole waits behind the tapped patches and the older holes.
+pub fn Quilter.unpick(edit self, at: Int) -> Piece {
+  proved require 0 <= at < @quilt.pieces.size
+  claim never panics
+  claim result == (old @quilt.pieces)[at] and @quilt.pieces == (old @quilt.pieces).without(at)
+  claim @quilt.refusals == old @quilt.refusals + [result.refusal()]
+  claim @quilt.put_in == old @quilt.put_in and identical(@sketch, old @sketch)
+  claim any turn in 0..@waiting.size {
+    @waiting[turn] == Strip { ..result.strip, place: result.place, is_hole: true }
+      and @waiting.without(turn) == old @waiting
+      and every later in turn + 1..@waiting.size { not @waiting[later].is_hole }
+  }
+
+  piece = @quilt.unpick(at)
+  turn = @waiting.find_where(strip => not strip.is_hole and strip.role != :starting_patch)
+  @waiting.insert(turn else @waiting.size, Strip {
+    ..piece.strip,
+    place: piece.place,
+    is_hole: true,
+  })
+
+  piece
+}
+
+pub fn Stage.wants_cloth(self) -> Bool { self is :out_of_cloth | :needs_other_cloth }
+
 pub fn Quilter.stage(self) -> Stage {
   claim if result == :needs_a_patch { @quilt.pieces.is_empty() and @waiting.is_empty() }
   claim if result == :out_of_cloth {
     every scrap in @quilt.scraps { scrap.cloth.breadth() < 2 }
   }
+
+  claim (result == :needs_other_cloth)
+    == (@waiting.first() is some(hole) and hole.is_hole and every scrap in @quilt.scraps {
+      scrap.cloth.breadth() < 2 or @quilt.refuses(scrap, hole.place)
+    })
 
   claim (result == :finished) == every cell: Cell {
     if bed.covers(cell) { pieces_over(cell, @quilt.pieces) == 1 }
@@ -126,6 +166,10 @@ pub fn Quilter.stage(self) -> Stage {
   // Otherwise the corner of the next strip, or of the whole bed, is under no piece.
   spec unsewn = if @waiting.first() is some(next) { next.place } else { bed }
   prove pieces_over(Cell { x: unsewn.x, y: unsewn.y }, @quilt.pieces) == 0
+  if @waiting.first() is some(next) and next.is_hole {
+    return if @quilt.scraps_for(next.place).any(is_usable) { :sewing } else { :needs_other_cloth }
+  }
+
   if not @quilt.scraps.any(is_usable) { return :out_of_cloth }
   if @waiting.is_empty() { :needs_a_patch } else { :sewing }
 }
@@ -142,12 +186,14 @@ pub fn Quilter.sew_next(edit self) -> Piece? {
 
   claim @quilt.put_in == old @quilt.put_in
   claim if result is some(piece) {
-    next_wish((old @waiting)[0], @sketch, old @quilt.scraps) is some(wanted)
+    piece.strip == (old @waiting)[0]
+      and next_wish(piece.strip, @sketch, old @quilt.scraps_for(piece.strip.place)) is some(wanted)
       and piece.place == wanted.place
-      and is_best(piece.source, old @quilt.scraps, wanted)
+      and is_best(piece.source, old @quilt.scraps_for(piece.place), wanted)
   }
 
-  wish = try next_wish(try @waiting.first(), @sketch, @quilt.scraps)
+  first = try @waiting.first()
+  wish = try next_wish(first, @sketch, @quilt.scraps_for(first.place))
 
   // A cell that's in a waiting strip is under no piece, so the place is free.
   prove every sewn in @quilt.pieces { not sewn.place.overlaps(wish.place) } by {

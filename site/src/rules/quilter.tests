@@ -1,6 +1,7 @@
 import random
 import shading { vec2 }
-import ./fabric { Fabric }
+import ./fabric { Fabric, Tone }
+import ./quilt { Ledger }
 import ./rect { Rect }
 
 fn begun(seed: Int, design: Design, cloth: Int = full_bag) -> Quilter {
@@ -142,4 +143,89 @@ fn bounds_of(places: [Rect]) -> Rect {
   }
 
   Rect { x: left, y: top, width: right - left, height: bottom - top }
+}
+
+// ## Holes
+
+fn add_linen(edit quilter: Quilter, width: Int, height: Int, tone: Tone = 4) {
+  _ = quilter.add_remnant(Scrap { fabric: Fabric { tone }, cloth: Rect { width, height } })
+}
+
+fn sew_one(edit quilter: Quilter) -> Piece { quilter.sew_next() else panic("there's cloth for it") }
+
+// A patch has been cut from all of the only remnant, and then unpicked.
+fn with_patch_unpicked() -> Quilter {
+  var quilter = Quilter(1, :farmhouse, :blank)
+  add_linen(edit quilter, 10, 10)
+  _ = quilter.start_block(90, 70, :log_cabin)
+  _ = sew_one(edit quilter)
+  _ = quilter.unpick(0)
+  quilter
+}
+
+test "a hole that has no other cloth stops all the sewing, and no block can start in it" {
+  var quilter = with_patch_unpicked()
+  expect quilter.quilt.ledger() == Ledger { shown: 0, seams: 0, bag: 100, waste: 0 }
+  expect quilter.sew_next() is none and quilter.stage() == :needs_other_cloth
+  expect not quilter.start_block(90, 70, :log_cabin)
+}
+
+test "a hole takes the least wasteful of the other scraps, and its own is free for other strips" {
+  var quilter = with_patch_unpicked()
+  add_linen(edit quilter, 11, 10)
+  add_linen(edit quilter, 20, 20)
+  patch = sew_one(edit quilter)
+  expect patch.place == Rect { x: 86, y: 66, width: 9, height: 9 }
+  expect patch.source.cloth == Rect { width: 20, height: 20 }
+  expect quilter.quilt.ledger() == Ledger { shown: 81, seams: 19, bag: 510, waste: 0 }
+  expect sew_one(edit quilter).source.cloth == Rect { width: 10, height: 10 }
+}
+
+test "a newly tapped patch goes ahead of a hole, and may have the cloth that the hole refuses" {
+  var quilter = with_patch_unpicked()
+  expect quilter.start_block(30, 30, :log_cabin) and quilter.stage() == :sewing
+  expect sew_one(edit quilter).place == Rect { x: 26, y: 26, width: 9, height: 9 }
+  expect quilter.stage() == :needs_other_cloth
+}
+
+test "a hole that's sewn in several pieces passes its refusals on to each" {
+  var quilter = with_patch_unpicked()
+  for _ in 0..2 { add_linen(edit quilter, 10, 6, tone: 0) }
+  expect sew_one(edit quilter).place == Rect { x: 86, y: 66, width: 9, height: 5 }
+  expect sew_one(edit quilter).place == Rect { x: 86, y: 71, width: 9, height: 4 }
+
+  // The top refuses its own cloth and the first remnant, so it has to make do with the bottom's.
+  _ = quilter.unpick(0)
+  bottom = quilter.unpick(0)
+  again = sew_one(edit quilter)
+  expect again.place == Rect { x: 86, y: 66, width: 9, height: 4 }
+    and again.source == bottom.scrap()
+  expect quilter.stage() == :needs_other_cloth
+}
+
+test "holes are sewn oldest first, after a tapped patch and before the next strip" {
+  var quilter = Quilter(1, :farmhouse, :blank)
+  quilter.fill_bag(full_bag)
+  _ = quilter.start_block(90, 70, :log_cabin)
+  for _ in 0..5 { _ = sew_one(edit quilter) }
+  next = copy quilter.waiting[0].place
+  (first, second) = (quilter.unpick(3), quilter.unpick(0))
+  _ = quilter.start_block(4, 4, :housetop)
+  third = quilter.unpick(0)
+  expect List.filled_by(5, _ => sew_one(edit quilter).place)
+    == [Rect { width: 9, height: 9 }, first.place, second.place, third.place, next]
+}
+
+test "a hole asks for the middle tone in a patch, and otherwise as the sketch or its pattern says" {
+  var quilter = Quilter(1, :farmhouse, :blank)
+  for tone in [0, 0, 4, 4, 6, 6] { add_linen(edit quilter, 44, 30, tone: tone) }
+  _ = quilter.start_block(90, 70, :log_cabin)
+  expect List.filled_by(4, _ => sew_one(edit quilter).source.fabric.tone) == [4, 0, 0, 6]
+
+  (at, shade, tone): (Int, F32, Int) = each((0, 1, 4), (1, 0, 0), (1, 1, 6), (3, 0, 6), (3, -1, 0))
+  gone = quilter.unpick(at)
+  quilter.brush(vec2(80, 70), vec2(100, 70), shade)
+  again = sew_one(edit quilter)
+  expect again.place == gone.place and again.source.fabric.tone == tone
+  expect again.source.fabric != gone.source.fabric
 }
