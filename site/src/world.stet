@@ -18,7 +18,7 @@ const seconds_on_show = 20.0
 // `time` and `admired_for` are in seconds, `quilting_done` runs from 0 to 1, and `to_next_cut` is
 // in beats. While the world `is_unattended`, the helper makes one quilt after another. Anything
 // that the person does to the bed or the bag ends that. A quilt `is_personal` once they've started
-// a block, changed the sketch or added cloth.
+// a block, changed the sketch, added cloth or unpicked a piece.
 pub type World {
   pub readonly quilter: Quilter,
   pub readonly bench: Bench = Bench(),
@@ -37,9 +37,13 @@ pub type World {
   // A quilt is replaced as soon as its time on show is up, so none is ever overdue.
   claim not (@admired_for > seconds_on_show)
   // The person's own work is never cleared away, even if they leave the rest to the helper.
+  // Only the ripper takes a piece out of it.
   claim every method {
+    if old @is_personal { @is_personal }
+  }
+  claim every method except [unpick, rip_out] {
     if old @is_personal {
-      @is_personal and (old @quilter.quilt.pieces).is_prefix_of(@quilter.quilt.pieces)
+      (old @quilter.quilt.pieces).is_prefix_of(@quilter.quilt.pieces)
     }
   }
   claim every method except [brush] {
@@ -134,6 +138,30 @@ pub fn World.add_remnant(edit self, devised: Scrap) -> Scrap {
   remnant
 }
 
+// Unpicks this piece, if it has landed.
+pub fn World.unpick(edit self, picked: Piece) {
+  claim never panics
+  claim if (old self).landed().has(picked) {
+    @is_personal and not @is_unattended and @quilting_done == 0
+  } else {
+    identical(self, old self)
+  }
+
+  claim every piece: Piece {
+    @landed().has(piece) == ((old self).landed().has(piece) and piece != picked)
+  }
+
+  claim @on_their_way() == (old self).on_their_way()
+
+  if @landed().find(picked) is some(at) { @rip_out(at) }
+}
+
+fn World.rip_out(edit self, at: Int) {
+  @take_over()
+  @quilting_done = 0
+  @bench.unpick(at, @quilter.unpick(at))
+}
+
 fn World.take_over(edit self) {
   @is_personal = true
   @is_unattended = false
@@ -147,12 +175,15 @@ fn World.fill_bag(edit self, area: Int) {
   @bench.tosses.add(@quilter.quilt.scraps[already..])
 }
 
+fn World.landed(self) -> [Piece] { @quilter.quilt.pieces[..@bench.sewn.size] }
+spec fn World.on_their_way(self) -> [Piece] { @quilter.quilt.pieces[@bench.sewn.size..] }
+
 // The piece that has landed at this point.
 pub fn World.piece_at(self, at: Vec2) -> Piece? {
   claim never panics
 
   (x, y) = cell_of(at)
-  @quilter.quilt.pieces[..@bench.sewn.size].first_where(piece => piece.place.has(x, y))
+  @landed().first_where(piece => piece.place.has(x, y))
 }
 
 fn cell_of(at: Vec2) -> (Int, Int) {

@@ -178,3 +178,74 @@ test "a quilt that's never unpicked is sewn just as it always was" {
   pieces = running.quilter.quilt.pieces
   expect (pieces.size, fingerprint(pieces)) == (count, expected)
 }
+
+// ## The ripper
+
+fn finished(seed: Int) -> World {
+  var running = World(seed, Setup { palette: :harvest, design: :blank, supply: :plenty })
+  for x in [30, 90, 150] {
+    for y in [35, 105] {
+      running.start_block(vec2(F32(x + y / 10), F32(y + x / 10)), :log_cabin)
+    }
+  }
+
+  run_until(edit running, now => now.quilting_done == 1)
+  running
+}
+
+fn piece_under(running: World, x: F32, y: F32) -> Piece {
+  running.piece_at(vec2(x, y)) else panic("a piece should have landed there")
+}
+
+test "a spot that's unpicked five times bears six names, and the rest of the quilt stays" {
+  var running = finished(each(1..=3))
+  (x, y): (F32, F32) = each((33, 38), (60, 70), (179, 0))
+  first = piece_under(running, x, y)
+  others = running.quilter.quilt.pieces.filter(piece => piece != first)
+
+  var names = Set.of([story(first.source.fabric)])
+  for _ in 0..5 {
+    running.unpick(piece_under(running, x, y))
+    expect running.quilting_done == 0
+    run_until(edit running, now => now.quilting_done == 1)
+    names.add(story(piece_under(running, x, y).source.fabric))
+  }
+
+  expect names.size == 6
+  expect running.quilter.quilt.pieces.filter(piece => not piece.place.overlaps(first.place))
+    == others
+}
+
+test "a piece that's still on its way can't be picked" {
+  var running = just_tapped()
+  running.step(1.9, :steady)
+  before = copy running.quilter.quilt.pieces
+  running.unpick(before[0])
+  expect running.quilter.quilt.pieces == before
+}
+
+test "unpicking is joining in, and the helper then finishes the quilt and leaves it on the bed" {
+  var running = World.opening(1)
+  running.unpick(copy running.quilter.quilt.pieces[10])
+  expect running.is_personal and not running.is_unattended
+  running.is_unattended = true
+  run_until(edit running, now => now.quilting_done == 1)
+  for _ in 0..3 { running.step(seconds_on_show, :steady) }
+  expect running.quilting_done == 1
+}
+
+test "the helper tosses in an armful for a hole that needs a different cloth" {
+  var running = World(1, Setup { palette: :harvest, design: :blank, supply: :nothing })
+  cloth = Rect { width: 10, height: 10 }
+  _ = running.add_remnant(Scrap { fabric: Fabric { tone: 4 }, cloth })
+  running.start_block(vec2(90, 70), :log_cabin)
+  running.step(3.0, :steady)
+  running.unpick(piece_under(running, 90, 70))
+  running.step(3.0, :fast)
+  expect running.quilter.quilt.pieces.is_empty() and running.quilter.quilt.put_in == 100
+
+  running.is_unattended = true
+  running.step(0.1, :fast)
+  expect 4100 <= running.quilter.quilt.put_in < 5500
+  run_until(edit running, now => now.piece_at(vec2(90, 70)) is not none)
+}

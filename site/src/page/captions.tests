@@ -55,3 +55,15 @@ expect notice(Shortfall { darks: 1, lights: 0 })
 
 expect notice(Shortfall { darks: 0, lights: 1200 })
   == "The bag is 1,200 cm² short of lights. Try adding cloth."
+
+test "the caption asks for a different cloth when a hole has none, whatever is pointed at" {
+  var shown = World(1, Setup { palette: :harvest, design: :blank, supply: :nothing })
+  _ = shown.add_remnant(Scrap { fabric: Fabric { tone: 4 }, cloth: Rect { width: 16, height: 10 } })
+  shown.start_block(vec2(90, 70), :log_cabin)
+  shown.step(5.0, :steady)
+  shown.unpick(shown.piece_at(vec2(90, 70)) else panic("the patch has landed"))
+  strip = shown.piece_at(vec2(95, 70)) else panic("so has the first strip")
+  expect caption(shown, :steady, strip).starts_with("The hole needs a different cloth.")
+  shown.add_armful()
+  expect caption(shown, :paused, none).starts_with("Each hole is sewn again")
+}

@@ -4,8 +4,7 @@ import shading { Vec2, vec2 }
 import ../rules/bag { Scrap }
 import ../rules/quilt { Piece, Quilt }
 import ./floor_plan { FloorPlan }
-import ./heaps { pose_in_basket }
-import ./journey { Journey, cut_ends, lands }
+import ./journey { Journey, cut_ends, lands, pose_on_bed }
 import ./patchwork { Patch }
 import ./scissors { Scissors }
 import ./shapes { center_of }
@@ -43,6 +42,12 @@ pub fn Bench.begin(edit self, piece: Piece) {
   @journeys.push(next)
 }
 
+// The quilt's piece at this position has been unpicked, and flies off.
+pub fn Bench.unpick(edit self, at: Int, piece: Piece) {
+  _ = @sewn.remove(at)
+  @tosses.throw_back(piece.scrap(), pose_on_bed(piece))
+}
+
 // The journey that this scrap is an offcut of, if that's still under way.
 fn Bench.cutter_of(self, scrap: Scrap) -> Journey? {
   @journeys.first_where(earlier => earlier.offcuts().has(scrap))
@@ -62,7 +67,7 @@ pub fn Bench.loose_cloth(self, made: Quilt) -> List<Swatch> {
   in_bag = made.scraps.filter(scrap => not away.has(scrap))
   in_basket = made.waste.filter(sliver => not away.has(sliver))
   in_bag.map(scrap => Swatch(scrap, @tosses.pose_of(scrap, @plan.bag)))
-    + in_basket.map(sliver => Swatch(sliver, pose_in_basket(sliver, @plan.basket)))
+    + in_basket.map(sliver => Swatch(sliver, @tosses.pose_of_sliver(sliver, @plan.basket)))
     + @traveling().sorted_by(moving => moving.pose.lift)
 }
 

@@ -1,5 +1,9 @@
+import ../rules/block { Strip }
 import ../rules/cutting { seam_area }
 import ../rules/quilter { Quilter, full_bag }
+import ../rules/bag { Wish }
+import ../rules/fabric { Fabric }
+import ../rules/rect { Rect }
 
 fn at_work() -> Quilter {
   var maker = Quilter(1, :farmhouse, :heart)
@@ -45,4 +49,23 @@ test "pieces that are under way together land in the order that they were sewn" 
 
   bench.advance(lands)
   expect bench.sewn == maker.quilt.pieces.map(piece => Patch(piece))
+}
+
+test "an unpicked piece flies from its place to the bag or the basket, while no beat passes" {
+  var made = Quilt(), bench = Bench()
+  (width, height, home) = each((3, 3, floor_plan.wide.basket), (1, 4, floor_plan.wide.bag))
+  place = Rect { x: 50, y: 50, width, height }
+  cloth = Rect { width: width + 1, height: height + 1 }
+  made.add_remnant(Scrap { fabric: Fabric { tone: 4 }, cloth })
+  piece = made.sew(Wish { place, tone: 4 }, Strip { place, role: :filler, lean: 1 })
+  bench.begin(piece else panic("the remnant fits"))
+  bench.advance(lands)
+
+  bench.unpick(0, made.unpick(0))
+  expect bench.sewn.is_empty() and bench.loose_cloth(made)[0].pose.center == center_of(place)
+  bench.tosses.advance(0.4)
+  expect 110 < bench.loose_cloth(made)[0].pose.center.x < 160
+  bench.tosses.advance(0.4)
+  radius = if width == 3 { floor_plan.basket_radius } else { floor_plan.bag_radius }
+  expect (bench.loose_cloth(made)[0].pose.center - home).length() < F32(radius)
 }

@@ -30,16 +30,16 @@ pub fn Journey.pose_on_mat(self, part: Rect, plan: FloorPlan) -> Pose {
 
 // The whole scrap until it's cut, and then the piece.
 pub fn Journey.swatch(self, plan: FloorPlan) -> Swatch {
-  Piece { source, cut, place, .. } = @piece
+  Piece { source, cut, .. } = @piece
   if @age < cut_ends {
     return Swatch(source, @from.toward(@pose_on_mat(source.cloth, plan), @age / reaches_mat))
   }
 
-  on_bed = Pose { center: center_of(place), angle: if cut.is_turned { tau / 4 } else { 0 } }
-  Swatch(
-    Scrap { ..source, cloth: cut.piece },
-    @pose_on_mat(cut.piece, plan).toward(on_bed, @delivered()),
-  )
+  Swatch(@piece.scrap(), @pose_on_mat(cut.piece, plan).toward(pose_on_bed(@piece), @delivered()))
+}
+
+pub fn pose_on_bed(piece: Piece) -> Pose {
+  Pose { center: center_of(piece.place), angle: if piece.cut.is_turned { tau / 4 } else { 0 } }
 }
 
 pub fn Journey.pose_of_offcut(self, offcut: Scrap, plan: FloorPlan) -> Pose {
