@@ -3,6 +3,7 @@ import shading { Vec2 }
 import ./choices { Pace, Setup, armful }
 import ./rules/bag { Scrap }
 import ./rules/block { Style }
+import ./rules/drag { Drag }
 import ./rules/helper { Helper }
 import ./rules/quilt { Piece, bed }
 import ./rules/quilter { Quilter }
@@ -41,7 +42,7 @@ pub type World {
   claim every method {
     if old @is_personal { @is_personal }
   }
-  claim every method except [unpick, rip_out] {
+  claim every method except [unpick, unpick_along, rip_out] {
     if old @is_personal {
       (old @quilter.quilt.pieces).is_prefix_of(@quilter.quilt.pieces)
     }
@@ -154,6 +155,25 @@ pub fn World.unpick(edit self, picked: Piece) {
   claim @on_their_way() == (old self).on_their_way()
 
   if @landed().find(picked) is some(at) { @rip_out(at) }
+}
+
+// Unpicks the pieces that have landed in the way of a drag, in the order that it meets them.
+pub fn World.unpick_along(edit self, path: Drag) {
+  claim never panics
+  claim if any piece in (old self).landed() { path.crosses(piece.place) } {
+    @is_personal and not @is_unattended and @quilting_done == 0
+  } else {
+    identical(self, old self)
+  }
+
+  claim every piece: Piece {
+    @landed().has(piece) == ((old self).landed().has(piece) and not path.crosses(piece.place))
+  }
+
+  claim @on_their_way() == (old self).on_their_way()
+
+  crossed = @landed().filter(piece => path.crosses(piece.place))
+  for piece in crossed.sorted_by(piece => path.arrival(piece.place)) { @unpick(piece) }
 }
 
 fn World.rip_out(edit self, at: Int) {

@@ -4,6 +4,7 @@ import ./rules/quilter { full_bag }
 import ./rules/rect { Rect }
 import ./rules/remnants { Palette, story }
 import ./rules/sketch { Design }
+import ./scene/shapes { center_of }
 
 fn run_until(edit running: World, is_done: fn(World) -> Bool) {
   for _ in 0..600 {
@@ -248,4 +249,46 @@ test "the helper tosses in an armful for a hole that needs a different cloth" {
   running.step(0.1, :fast)
   expect 4100 <= running.quilter.quilt.put_in < 5500
   run_until(edit running, now => now.piece_at(vec2(90, 70)) is not none)
+}
+
+test "a drag unpicks just the pieces on its row, and their holes are sewn in that order" {
+  var running = finished(each(1..=3))
+  before = copy running.quilter.quilt.pieces
+  row = before.filter(piece => piece.place.y <= 70 < piece.place.bottom())
+  running.unpick_along(Drag { from: vec2(200, 70.5), to: vec2(-20, 70.5) })
+  expect running.quilter.quilt.pieces == before.filter(piece => not row.has(piece))
+  expect running.quilter.waiting.map(hole => hole.place)
+    == row.map(piece => piece.place).sorted_by(place => -place.x)
+}
+
+test "a drag over the pillows, or over a piece that's on its way, changes nothing" {
+  var running = World.opening(1)
+  before = copy running.quilter.quilt.pieces
+  middle = center_of(before[before.size - 1].place)
+  running.unpick_along(Drag { from: vec2(-30, 20), to: vec2(-10, 120) })
+  running.unpick_along(Drag { from: middle, to: middle + 0.1 })
+  expect running.quilter.quilt.pieces == before
+  expect running.is_unattended and not running.is_personal
+}
+
+test "once there are darks again, the holes in a dark ground get no light cloth" {
+  var running = World(each(1..=6), Setup { palette: :farmhouse, design: :blank })
+  for y in 0..=82 by 2 { running.brush(vec2(-5, F32(y)), vec2(185, F32(y)), -1) }
+  running.is_unattended = true
+  run_until(edit running, now => now.quilting_done == 1)
+  for _ in 0..10 {
+    cloth = Rect { width: 44, height: 30 }
+    _ = running.add_remnant(Scrap { fabric: Fabric { tone: 0 }, cloth })
+  }
+
+  y: F32 = each(2.5, 45.5)
+  running.unpick_along(Drag { from: vec2(-5, y), to: vec2(185, y) })
+  dark = running.quilter.waiting.filter(hole => hole.place.bottom() <= 90)
+  run_until(edit running, now => now.quilting_done == 1)
+  expect dark.size > 5
+  for hole in dark.filter(hole => hole.role != :starting_patch) {
+    inside = running.quilter.quilt.pieces.filter(piece => hole.place.contains(piece.place))
+    expect inside.sum(piece => piece.place.area()) == hole.place.area()
+    expect inside.all(piece => piece.source.fabric.tone < 6)
+  }
 }

@@ -1,0 +1,42 @@
+import shading { vec2 }
+
+const square = Rect { x: 10, y: 10, width: 4, height: 4 }
+
+// When the drag comes to the square, if it does.
+fn meeting(x: F32, y: F32, to_x: F32, to_y: F32) -> F64? {
+  path = Drag { from: vec2(x, y), to: vec2(to_x, to_y) }
+  if path.crosses(square) { path.arrival(square) } else { none }
+}
+
+test "a drag meets a place that it passes through, starts in or ends in" {
+  expect meeting(0, 12, 40, 12) == 0.25 and meeting(12, 24, 12, 4) == 0.5
+  expect meeting(11, 11, 90, 70) == 0.0 and meeting(0, 0, 10, 10) == 1.0
+  expect meeting(0, 20.1, 20.1, 0) is not none
+}
+
+test "a drag misses a place that it stops short of, or passes by a corner" {
+  expect meeting(0, 12, 9.9, 12) is none and meeting(20, 12, 14, 12) is none
+  expect meeting(0, 19.9, 19.9, 0) is none and meeting(0, 28, 28, 0) is none
+}
+
+test "a drag along a seam takes the piece on one side, as a tap there would" {
+  expect meeting(0, 10, 40, 10) is not none and meeting(0, 14, 40, 14) is none
+  expect meeting(10, 0, 10, 40) is not none and meeting(14, 0, 14, 40) is none
+}
+
+type Near = Int where 6 <= it <= 17
+
+// Both ends are in the middle of a square centimeter, so 4,000 steps can't skip a corner.
+test "a drag meets just what a slow walk along it would" (
+  x: Near,
+  y: Near,
+  to_x: Near,
+  to_y: Near,
+) {
+  (from, to) = (vec2(F32(x), F32(y)) + 0.5, vec2(F32(to_x), F32(to_y)) + 0.5)
+  steps = List.filled_by(4001, step => from.mix(to, F32(step) / 4000))
+  first = steps.find_where(at => 10.0001 < at.x < 13.9999 and 10.0001 < at.y < 13.9999)
+  met = meeting(from.x, from.y, to.x, to.y)
+  expect (met is none) == (first is none)
+  if first is some(step) and met is some(time) { expect (F64(step) / 4000.0 - time).abs() < 0.001 }
+}
