@@ -47,6 +47,16 @@ pub fn Layout.start_block(edit self, x: Int, y: Int, style: Style) -> Strip? {
   none
 }
 
+// The block grows no more.
+pub fn Layout.stop(edit self, block: BlockId) {
+  claim identical(self, Layout { ..old self, growing: @growing })
+  claim @growing == (old @growing).filter(started => started.id != block)
+
+  @growing.retain(started => started.id != block)
+}
+
+pub fn Layout.release(edit self, place: Rect) { @space.release(place) }
+
 // The square around a point, slid inward if it would hang off the bed.
 fn square_on_bed(x: Int, y: Int, size: Cm) -> Rect {
   Rect {
@@ -62,7 +72,7 @@ pub fn Layout.next_strip(edit self, breadth: Cm) -> Strip? {
   require breadth > 0
   proved require @filler_count < Size.largest()
   claim never panics
-  claim @filler_count <= old @filler_count + 1
+  claim @filler_count == old @filler_count + Int(result is some(strip) and strip.block is none)
   claim if result is some(strip) { is_laid_out(strip, old @space, @space) }
   claim if result is none { @space.is_full() and identical(@space, old @space) }
 

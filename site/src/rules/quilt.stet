@@ -67,13 +67,13 @@ pub type Quilt {
   claim every sliver in @waste { not is_worth_keeping(sliver.cloth) }
   claim every scrap in @scraps { largest_remnant.contains(scrap.cloth) }
   claim every piece in @pieces { largest_remnant.contains(piece.cut.piece) }
-  // No spot has cloth of a remnant that was unpicked from it, and no refusal is ever forgotten.
+  // No spot has cloth of a remnant that was unpicked from it, until its block is taken out.
   claim every piece in @pieces {
     every refusal in @refusals {
       if refusal.place.overlaps(piece.place) { piece.source.fabric.remnant != refusal.remnant }
     }
   }
-  claim every method { (old @refusals).is_prefix_of(@refusals) }
+  claim every method except [forget_refusals] { (old @refusals).is_prefix_of(@refusals) }
   claim every method except [unpick] { (old @pieces).is_prefix_of(@pieces) }
 
 spec fn shown_area(pieces: [Piece]) -> Int { pieces.sum(piece => piece.place.area()) }
@@ -238,6 +238,15 @@ pub fn Quilt.unpick(edit self, at: Int) -> Piece {
   put_away(piece.scrap(), edit @scraps, edit @waste)
   @refusals.push(piece.refusal())
   piece
+}
+
+// Once a block has been taken out, its place will take any cloth again.
+pub fn Quilt.forget_refusals(edit self, block: BlockId) {
+  proved require every piece in @pieces { piece.strip.block != block }
+  claim identical(self, Quilt { ..old self, refusals: @refusals })
+  claim @refusals == (old @refusals).filter(refusal => refusal.block != block)
+
+  @refusals.retain(refusal => refusal.block != block)
 }
 
 fn put_away(offcut: Scrap, edit scraps: List<Scrap>, edit waste: List<Scrap>) {

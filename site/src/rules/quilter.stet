@@ -1,7 +1,7 @@
 // The making of one quilt. The layout proposes a strip, and the Quilt cuts and sews it.
 import shading { Vec2 }
 import ./bag { Scrap, is_best }
-import ./block { Strip, Style }
+import ./block { BlockId, Strip, Style }
 import ./fabric { Fabric }
 import ./layout { Layout }
 import ./piecing { is_usable, next_wish, remainder, strip_breadth, strips_over }
@@ -27,14 +27,30 @@ pub type Quilter {
 }
   // The attic's next number is a new one.
   claim every remnant in @quilt.remnants { remnant.fabric.remnant <= @attic.found }
+  claim every piece in @quilt.pieces { piece.place.breadth() > 0 }
   claim every strip in @waiting { bed.contains(strip.place) and strip.place.breadth() > 0 }
   // Each cell of the bed is under just one piece, or in just one waiting strip, or still open.
   claim every cell: Cell {
     pieces_over(cell, @quilt.pieces) + strips_over(cell, @waiting)
       == if bed.covers(cell) and not @layout.space.is_open(cell) { 1 } else { 0 }
   }
-  // Once it's begun, there's always a next strip until the whole bed has been laid out.
-  claim if @waiting.is_empty() and not @quilt.pieces.is_empty() { @layout.space.is_full() }
+  // A refusal only lies under holes and pieces of the block that it came from, and never on bare
+  // bed.
+  claim every refusal in @quilt.refusals {
+    every cell: Cell {
+      if refusal.place.covers(cell) { not @layout.space.is_open(cell) }
+    }
+  }
+  claim every refusal in @quilt.refusals {
+    every strip in @waiting {
+      if refusal.place.overlaps(strip.place) { strip.is_hole and strip.block == refusal.block }
+    }
+  }
+  claim every refusal in @quilt.refusals {
+    every piece in @quilt.pieces {
+      if refusal.place.overlaps(piece.place) { piece.strip.block == refusal.block }
+    }
+  }
   // Tapped patches come first, then holes, and then other strips.
   claim every later in 0..@waiting.size {
     every earlier in 0..later { precedence(@waiting[earlier]) <= precedence(@waiting[later]) }
@@ -43,7 +59,9 @@ pub type Quilter {
   claim every method except [unpick] { (old @quilt.pieces).is_prefix_of(@quilt.pieces) }
   // These keep the sums and counts from overflowing.
   claim @quilt.put_in <= @attic.found * 1000 * 1000
-  claim @layout.filler_count <= @quilt.pieces.size
+  claim @layout.filler_count
+    <= @quilt.pieces.count(piece => piece.strip.block is none)
+      + @waiting.count(strip => strip.block is none)
 
 spec fn precedence(strip: Strip) -> Int {
   if strip.is_hole { 1 } else if strip.role == :starting_patch { 0 } else { 2 }
@@ -144,6 +162,34 @@ pub fn Quilter.unpick(edit self, at: Int) -> Piece {
   piece
 }
 
+// Makes bare bed of a block whose pieces have all been unpicked. Nothing is laid out there until
+// the next turn, so that a tap can have any of it.
+pub fn Quilter.clear_away(edit self, block: BlockId) {
+  proved require every piece in @quilt.pieces { piece.strip.block != block }
+  spec others = (old @waiting).filter(strip => strip.block != block)
+  spec is_last = (old @quilt).pieces.is_empty()
+    and every strip in others { strip.block is none and not strip.is_hole }
+  claim never panics
+  claim @waiting == if is_last { [] } else { others }
+  claim @quilt.refusals == (old @quilt.refusals).filter(refusal => refusal.block != block)
+  claim @quilt.pieces == old @quilt.pieces and @quilt.put_in == old @quilt.put_in
+  claim @quilt.scraps == old @quilt.scraps and identical(@sketch, old @sketch)
+
+  @quilt.forget_refusals(block)
+  @layout.stop(block)
+  for strip in @waiting {
+    if strip.block == block { @layout.release(strip.place) }
+  }
+
+  @waiting.retain(strip => strip.block != block)
+
+  // A filler that was only chalked mustn't start the quilt again without a tap.
+  if @quilt.pieces.is_empty() and @waiting.all(strip => strip.block is none and not strip.is_hole) {
+    @waiting.clear()
+    @layout = Layout()
+  }
+}
+
 pub fn Stage.wants_cloth(self) -> Bool { self is :out_of_cloth | :needs_other_cloth }
 
 pub fn Quilter.stage(self) -> Stage {
@@ -161,17 +207,19 @@ pub fn Quilter.stage(self) -> Stage {
     if bed.covers(cell) { pieces_over(cell, @quilt.pieces) == 1 }
   }
 
-  if @waiting.is_empty() and not @quilt.pieces.is_empty() { return :finished }
+  if @waiting.is_empty() and not @layout.space.has_gap() { return :finished }
 
-  // Otherwise the corner of the next strip, or of the whole bed, is under no piece.
-  spec unsewn = if @waiting.first() is some(next) { next.place } else { bed }
-  prove pieces_over(Cell { x: unsewn.x, y: unsewn.y }, @quilt.pieces) == 0
+  // Otherwise that gap, or the corner of the next strip, is under no piece.
+  prove if @waiting.first() is some(next) {
+    pieces_over(Cell { x: next.place.x, y: next.place.y }, @quilt.pieces) == 0
+  }
+
   if @waiting.first() is some(next) and next.is_hole {
     return if @quilt.scraps_for(next.place).any(is_usable) { :sewing } else { :needs_other_cloth }
   }
 
   if not @quilt.scraps.any(is_usable) { return :out_of_cloth }
-  if @waiting.is_empty() { :needs_a_patch } else { :sewing }
+  if @waiting.is_empty() and @quilt.pieces.is_empty() { :needs_a_patch } else { :sewing }
 }
 
 // Sews one piece, if there's a strip that needs it and cloth to cut it from.
@@ -186,12 +234,28 @@ pub fn Quilter.sew_next(edit self) -> Piece? {
 
   claim @quilt.put_in == old @quilt.put_in
   claim if result is some(piece) {
-    piece.strip == (old @waiting)[0]
-      and next_wish(piece.strip, @sketch, old @quilt.scraps_for(piece.strip.place)) is some(wanted)
+    next_wish(piece.strip, @sketch, old @quilt.scraps_for(piece.strip.place)) is some(wanted)
       and piece.place == wanted.place
       and is_best(piece.source, old @quilt.scraps_for(piece.place), wanted)
   }
 
+  claim if result is some(piece) and (old @waiting).first() is some(first) { piece.strip == first }
+
+  // After a turn there's always a next strip, until the whole bed has been laid out.
+  claim if result is not none and @waiting.is_empty() { @layout.space.is_full() }
+
+  // There may be none before it, if a block has just been taken out.
+  if @waiting.is_empty() and @stage() == :sewing { @lay_out_strip() }
+  piece = try @sew_first_strip()
+  if @waiting.is_empty() { @lay_out_strip() }
+  piece
+}
+
+fn Quilter.lay_out_strip(edit self) {
+  if @layout.next_strip(strip_breadth(@quilt.scraps)) is some(next) { @waiting.push(next) }
+}
+
+fn Quilter.sew_first_strip(edit self) -> Piece? {
   first = try @waiting.first()
   wish = try next_wish(first, @sketch, @quilt.scraps_for(first.place))
 
@@ -215,10 +279,6 @@ pub fn Quilter.sew_next(edit self) -> Piece? {
       == strips_over(cell, [strip]) + strips_over(cell, (old @waiting)[1..])
     prove pieces_over(cell, @quilt.pieces)
       == pieces_over(cell, old @quilt.pieces) + pieces_over(cell, [piece])
-  }
-
-  if @waiting.is_empty() and @layout.next_strip(strip_breadth(@quilt.scraps)) is some(next) {
-    @waiting.push(next)
   }
 
   piece

@@ -229,3 +229,64 @@ test "a hole asks for the middle tone in a patch, and otherwise as the sketch or
   expect again.place == gone.place and again.source.fabric.tone == tone
   expect again.source.fabric != gone.source.fabric
 }
+
+// ## Whole blocks
+
+fn take_out(edit quilter: Quilter, x: Int, y: Int) {
+  block = BlockId { patch: Rect { x: x - 4, y: y - 4, width: 9, height: 9 } }
+  while quilter.quilt.pieces.find_where(piece => piece.strip.block == block) is some(at) {
+    _ = quilter.unpick(at)
+  }
+
+  quilter.clear_away(block)
+}
+
+// Two blocks, at (60, 50) and (90, 70), that have yet to be sewn.
+fn two_blocks() -> Quilter {
+  var quilter = Quilter(1, :farmhouse, :blank)
+  quilter.fill_bag(full_bag * 2)
+  for (x, y) in [(60, 50), (90, 70)] { _ = quilter.start_block(x, y, :log_cabin) }
+  quilter
+}
+
+test "with the only block gone, the quilt waits for a tap, and that spot takes the same cloth" {
+  var quilter = with_patch_unpicked()
+  take_out(edit quilter, 90, 70)
+  expect quilter.waiting.is_empty() and quilter.stage() == :needs_a_patch
+  expect quilter.sew_next() is none and quilter.start_block(90, 70, :log_cabin)
+  expect sew_one(edit quilter).source.cloth == Rect { width: 10, height: 10 }
+}
+
+test "a block that's taken out grows no more, and its neighbor spreads into its place" {
+  var quilter = two_blocks()
+  for _ in 0..each(4, 5) { _ = sew_one(edit quilter) }
+  take_out(edit quilter, 60, 50)
+  sew_all(edit quilter)
+  neighbor = BlockId { patch: Rect { x: 86, y: 66, width: 9, height: 9 } }
+  expect quilter.stage() == :finished
+  expect quilter.quilt.pieces.all(piece => piece.strip.block == neighbor)
+}
+
+test "another block's holes and refusals stay" {
+  var quilter = two_blocks()
+  for _ in 0..2 { _ = sew_one(edit quilter) }
+  gone = quilter.unpick(0)
+  take_out(edit quilter, 60, 50)
+  expect quilter.quilt.refusals == [gone.refusal()] and quilter.stage() == :sewing
+  again = sew_one(edit quilter)
+  expect again.place == gone.place and again.source.fabric != gone.source.fabric
+}
+
+test "a filler that's only chalked goes with the last block, but one that was begun stays" {
+  var quilter = two_blocks()
+  while quilter.waiting[0].role != :filler { _ = sew_one(edit quilter) }
+  state = each("chalked", "sewn", "unpicked")
+  if state != "chalked" { _ = sew_one(edit quilter) }
+  if state == "unpicked" { _ = quilter.unpick(quilter.quilt.pieces.size - 1) }
+  take_out(edit quilter, 60, 50)
+  take_out(edit quilter, 90, 70)
+  expect quilter.waiting.is_empty() == (state == "chalked")
+  sew_all(edit quilter)
+  expect quilter.stage() == if state == "chalked" { :needs_a_patch } else { :finished }
+  expect quilter.quilt.pieces.all(piece => piece.strip.role == :filler)
+}

@@ -62,6 +62,24 @@ pub fn Space.reserve(edit self, place: Rect) {
   }
 }
 
+pub fn Space.release(edit self, place: Rect) {
+  require bed.contains(place)
+  claim every cell: Cell {
+    @is_open(cell) == ((old self).is_open(cell) or place.covers(cell))
+  }
+
+  for y in place.y..place.bottom() {
+    row = y * bed.width
+    @is_taken[row + place.x..row + place.right()].fill(false)
+  }
+}
+
+pub fn Space.has_gap(self) -> Bool {
+  claim result != @is_full()
+
+  @is_taken.has(false)
+}
+
 // The free rectangle that's nearest the top, stretched to the right and then downward.
 pub fn Space.first_gap(self) -> Rect? {
   claim if result is some(gap) { @has_room(gap) and gap.breadth() > 0 } else { @is_full() }
