@@ -2,7 +2,7 @@
 import shading { Vec2 }
 import ./choices { Pace, Setup, armful }
 import ./rules/bag { Scrap }
-import ./rules/block { Style }
+import ./rules/block { BlockId, Style }
 import ./rules/drag { Drag }
 import ./rules/helper { Helper }
 import ./rules/quilt { Piece, bed }
@@ -42,7 +42,7 @@ pub type World {
   claim every method {
     if old @is_personal { @is_personal }
   }
-  claim every method except [unpick, unpick_along, rip_out] {
+  claim every method except [unpick, unpick_along, take_out, rip_out] {
     if old @is_personal {
       (old @quilter.quilt.pieces).is_prefix_of(@quilter.quilt.pieces)
     }
@@ -174,6 +174,29 @@ pub fn World.unpick_along(edit self, path: Drag) {
 
   crossed = @landed().filter(piece => path.crosses(piece.place))
   for piece in crossed.sorted_by(piece => path.arrival(piece.place)) { @unpick(piece) }
+}
+
+// Unpicks all of a block's pieces, whether or not they've landed, and makes bare bed of its place.
+pub fn World.take_out(edit self, block: BlockId) {
+  claim never panics
+  claim @quilter.quilt.pieces
+    == (old @quilter.quilt.pieces).filter(piece => piece.strip.block != block)
+  claim every strip in @quilter.waiting { strip.block != block }
+  claim @quilter.quilt.refusals
+    == (old @quilter.quilt.refusals).filter(refusal => refusal.block != block)
+  claim @is_personal and not @is_unattended
+
+  @take_over()
+  for at in reverse 0..@quilter.quilt.pieces.size {
+    if @quilter.quilt.pieces[at].strip.block == block { @rip_out(at) }
+  }
+
+  @quilter.clear_away(block)
+}
+
+// How many pieces would go if this block were taken out.
+pub fn World.size_of(self, block: BlockId) -> Int {
+  @quilter.quilt.pieces.count(piece => piece.strip.block == block)
 }
 
 fn World.rip_out(edit self, at: Int) {

@@ -292,3 +292,44 @@ test "once there are darks again, the holes in a dark ground get no light cloth"
     expect inside.all(piece => piece.source.fabric.tone < 6)
   }
 }
+
+fn block_of(piece: Piece) -> BlockId { piece.strip.block else panic("that's a filler") }
+
+test "just one block's pieces go, and fillers or a new block close its place" {
+  var running = finished(each(1..=2))
+  running.unpick(piece_under(running, 93, 44))
+  run_until(edit running, now => now.quilting_done == 1)
+  block = block_of(piece_under(running, 93, 44))
+  (before, count) = (copy running.quilter.quilt.pieces, running.size_of(block))
+  running.take_out(block)
+  kept = copy running.quilter.quilt.pieces
+  gone = before.filter(piece => not kept.has(piece))
+  expect kept == before.filter(piece => piece.strip.block != block) and gone.size == count > 10
+  expect running.quilter.waiting.is_empty() and running.quilter.quilt.refusals.is_empty()
+  expect running.quilting_done == 0
+
+  // A pause passes no beats, so every corner of its place is still free.
+  running.step(1.0, :paused)
+  for piece in gone {
+    var trial = copy running.quilter
+    expect trial.start_block(piece.place.x, piece.place.y, :housetop)
+  }
+
+  is_tapped = each(false, true)
+  if is_tapped { running.start_block(center_of(gone[0].place), :housetop) }
+  run_until(edit running, now => now.quilting_done == 1)
+  expect running.quilter.quilt.pieces[..kept.size] == kept
+  added = running.quilter.quilt.pieces[kept.size..]
+  expect added.all(piece => piece.strip.role == :filler) == not is_tapped
+}
+
+test "a block's pieces that are still on their way go with it, and never land" {
+  var running = just_tapped()
+  running.step(2.5, :steady)
+  block = block_of(piece_under(running, 90, 70))
+  expect running.size_of(block) == 8 and running.bench.sewn.size == 2
+  running.take_out(block)
+  running.step(5.0, :fast)
+  expect running.bench.sewn.is_empty() and running.bench.journeys.is_empty()
+  expect running.quilter.stage() == :needs_a_patch
+}

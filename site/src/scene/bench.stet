@@ -42,10 +42,21 @@ pub fn Bench.begin(edit self, piece: Piece) {
   @journeys.push(next)
 }
 
-// The quilt's piece at this position has been unpicked, and flies off.
+// The quilt's piece at this position has been unpicked, and flies off from wherever it had got to.
 pub fn Bench.unpick(edit self, at: Int, piece: Piece) {
-  _ = @sewn.remove(at)
-  @tosses.throw_back(piece.scrap(), pose_on_bed(piece))
+  if at < @sewn.size {
+    _ = @sewn.remove(at)
+    @tosses.throw_back(piece.scrap(), pose_on_bed(piece))
+    return
+  }
+
+  turn = at - @sewn.size
+  for (part, pose) in @journeys.remove(turn).parts(@plan) { @tosses.throw_back(part, pose) }
+
+  // Its cloth may still be part of an earlier scrap, which then has to come apart at once.
+  if @cutter_of(piece.source) is not none {
+    for edit earlier in @journeys[..turn] { earlier.age = max(earlier.age, cut_ends) }
+  }
 }
 
 // The journey that this scrap is an offcut of, if that's still under way.
@@ -68,17 +79,18 @@ pub fn Bench.loose_cloth(self, made: Quilt) -> List<Swatch> {
   in_basket = made.waste.filter(sliver => not away.has(sliver))
   in_bag.map(scrap => Swatch(scrap, @tosses.pose_of(scrap, @plan.bag)))
     + in_basket.map(sliver => Swatch(sliver, @tosses.pose_of_sliver(sliver, @plan.basket)))
-    + @traveling().sorted_by(moving => moving.pose.lift)
+    + @traveling(made).sorted_by(moving => moving.pose.lift)
 }
 
-fn Bench.traveling(self) -> List<Swatch> {
+fn Bench.traveling(self, made: Quilt) -> List<Swatch> {
   var swatches = List<Swatch>()
   for under_way in @journeys {
     if @cutter_of(under_way.piece.source) is some(parent) and parent.age < cut_ends { continue }
     swatches.push(under_way.swatch(@plan))
     if under_way.age < cut_ends { continue }
     for offcut in under_way.offcuts() {
-      if @journeys.any(later => later.piece.source == offcut) { continue }
+      // It may have been cut again since.
+      if not made.scraps.has(offcut) and not made.waste.has(offcut) { continue }
       swatches.push(Swatch(offcut, under_way.pose_of_offcut(offcut, @plan)))
     }
   }

@@ -30,14 +30,15 @@ test "at every moment, the cloth that's drawn adds up to all that was put in" {
 test "a piece goes from the bag, by way of the mat, to its place" {
   var maker = at_work(), bench = Bench()
   bench.begin(maker.sew_next() else panic("the bag is full"))
-  expect (bench.traveling()[0].pose.center - bench.plan.bag).length() < floor_plan.bag_radius
+  expect (bench.traveling(maker.quilt)[0].pose.center - bench.plan.bag).length()
+    < floor_plan.bag_radius
   bench.advance(2.5)
-  expect (bench.traveling()[0].pose.center - bench.plan.mat).length() < 20
+  expect (bench.traveling(maker.quilt)[0].pose.center - bench.plan.mat).length() < 20
   bench.advance(3.49)
-  expect (bench.traveling()[0].pose.center - vec2(50.5, 50.5)).length() < 0.1
+  expect (bench.traveling(maker.quilt)[0].pose.center - vec2(50.5, 50.5)).length() < 0.1
   expect bench.sewn.is_empty()
   bench.advance(0.02)
-  expect bench.sewn.size == 1 and bench.traveling().is_empty()
+  expect bench.sewn.size == 1 and bench.traveling(maker.quilt).is_empty()
 }
 
 test "pieces that are under way together land in the order that they were sewn" {

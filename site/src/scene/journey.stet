@@ -1,7 +1,7 @@
 // One cut, acted out. A scrap flies to the mat and is cut, and its parts fly to where they belong.
 // Time is in beats, and a new journey starts on each beat.
 import math { tau }
-import shading { Vec2, saturate }
+import shading { Vec2, direction, saturate }
 import ../rules/bag { Scrap }
 import ../rules/cutting { is_worth_keeping }
 import ../rules/quilt { Piece }
@@ -40,6 +40,20 @@ pub fn Journey.swatch(self, plan: FloorPlan) -> Swatch {
 
 pub fn pose_on_bed(piece: Piece) -> Pose {
   Pose { center: center_of(piece.place), angle: if piece.cut.is_turned { tau / 4 } else { 0 } }
+}
+
+// Where the piece and each of its offcuts are now, even if they've yet to be cut apart.
+pub fn Journey.parts(self, plan: FloorPlan) -> List<(Scrap, Pose)> {
+  held = @swatch(plan).pose
+  if @age >= cut_ends {
+    return [(@piece.scrap(), held)]
+      + @offcuts().map(offcut => (offcut, @pose_of_offcut(offcut, plan)))
+  }
+
+  ([@piece.scrap()] + @offcuts()).map(part => {
+    offset = (center_of(part.cloth) - center_of(@piece.source.cloth)) * held.scale
+    (part, Pose { ..held, center: held.center + offset.rotate(direction(held.angle)) })
+  })
 }
 
 pub fn Journey.pose_of_offcut(self, offcut: Scrap, plan: FloorPlan) -> Pose {
