@@ -91,8 +91,10 @@ dialog { background: var(--calico); }
 .fields { display: grid; grid-template-columns: repeat(3, minmax(0, 1fr)); gap: 0.8rem; }
 .toasts { --toasts-inset: auto 4rem 8rem auto; }
 
-@media (width < 1260px) {
+@media (width < 1280px) {
   .roomy { display: none; }
+  .toolbar { column-gap: 0.4rem; }
+  .toolbar h1 { font-size: 1.15rem; }
 }
 
 @media (width < 900px) {
@@ -112,7 +114,6 @@ dialog { background: var(--calico); }
   .caption { height: 3lh; }
   .toasts { --toasts-inset: auto 1rem 11rem auto; }
   .total { width: 100%; }
-  .toolbar { column-gap: 0.4rem; }
   .toolbar .segmented { order: -1; }
   .toolbar > :is(select, label, button) { font-size: 0.8rem; }
   .toolbar > select { width: 6.4rem; }

@@ -1,9 +1,9 @@
 import shading { Vec2, vec2 }
-import test_tabs { BrowserTab, becomes_true, css, open_tab, wait }
+import test_tabs { becomes_true, css, open_tab, wait }
 import ./scene/floor_plan { tall, wide }
 import ./tabs {
-  Device, Hand, brightness, brightness_near, color, colors_near, count_changed, difference, caption,
-  figure, look, look_after, notice, open_room,
+  Device, Hand, brightness, brightness_near, color, colors_near, count_chalk, count_changed,
+  difference, caption, figure, look, look_after, notice, open_room,
 }
 
 with test_tabs
@@ -468,12 +468,6 @@ test "the keys zoom, and the view follows the cursor to the room's edge" {
   expect brightness(pillow) > 200 and pillow.r > pillow.b
   tab.press("0")
   expect tab.attribute("Zoom out", "aria-disabled") == "true"
-}
-
-// How many points along a short line, rightward from `from`, are the yellow of the chalk.
-fn count_chalk(tab: BrowserTab, from: Vec2) -> Int {
-  colors = List.filled_by(12, k => color(tab, from + vec2(F32(k % 6) * 0.5, F32(k / 6) * -0.3)))
-  colors.count(seen => seen.r > 150 and seen.r > seen.b + 30)
 }
 
 test "the pointer outlines the piece that it's on, and a brush shows its reach" {

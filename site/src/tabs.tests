@@ -165,6 +165,12 @@ pub fn count_changed(before: [TestColor], after: [TestColor]) -> Int {
   List.filled_by(before.size, k => difference(before[k], after[k])).count(change => change > 60)
 }
 
+// How many points along a short line, rightward from `from`, are the yellow of the chalk.
+pub fn count_chalk(tab: BrowserTab, from: Vec2) -> Int {
+  colors = List.filled_by(12, k => color(tab, from + vec2(F32(k % 6) * 0.5, F32(k / 6) * -0.3)))
+  colors.count(seen => seen.r > 150 and seen.r > seen.b + 30)
+}
+
 // One of the areas in the accounts: "shown", "seams", "bag", "waste" or "total".
 pub fn figure(tab: BrowserTab, name: Str) -> Int {
   text = tab.texts(css(".{name} dd"))[0]

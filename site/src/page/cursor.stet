@@ -6,7 +6,6 @@ import ../scene/marks { Mark }
 import ../scene/shapes { center_of }
 import ./hands
 import ./lens
-import ./studio
 import ./toolbar
 
 // How many centimeters an arrow moves. With Shift it's one, since a piece can be that narrow.
@@ -16,7 +15,7 @@ const stride = 5
 var at = center_of(bed) + 0.5
 var is_down = false
 
-// A brush that has been put down only taps if it's lifted without moving, as the mouse does.
+// A brush or the ripper only taps if it's lifted without moving, as the mouse does.
 var may_be_tap = false
 
 // It shows until the mouse or a finger points somewhere else.
@@ -68,7 +67,7 @@ pub fn put_away() {
 // While it's hidden, a press only shows where it is.
 fn put_down() {
   @is_down = @is_shown
-  @may_be_tap = @is_down and toolbar.tool.shade is not none
+  @may_be_tap = @is_down and toolbar.tool.makes_strokes()
   if @is_down and not @may_be_tap { hands.tap(@at) }
   move_to(@at)
 }
@@ -84,5 +83,5 @@ fn move_to(goal: Vec2) {
   @at = goal.max(room.top_left + 0.5).min(room.top_left + room.size - 0.5)
   hands.point_at(@at)
   lens.keep_in_sight(@at)
-  if @is_down and toolbar.tool.shade is some(shade) { studio.brush(from, @at, shade) }
+  if @is_down { hands.stroke(from, @at) }
 }

@@ -1,6 +1,7 @@
 // What the mouse or the fingers do on the canvas.
 import shading { Vec2, vec2 }
 import extra/gestures { Pointers }
+import ../rules/drag { Drag }
 import ../rules/sketch { brush_radius }
 import ../scene/floor_plan { bag_radius }
 import ../scene/marks { Mark }
@@ -10,7 +11,7 @@ import ./toolbar
 
 var pointers = Pointers.new()
 
-// Where the brush last was, while it's down.
+// Where the brush or the ripper last was, while it's down.
 var stroke_end: Vec2? = none
 
 pub var pointing_at: Vec2? = none
@@ -18,14 +19,16 @@ pub var pointing_at: Vec2? = none
 // The sewn piece that the pointer is on.
 pub live inspected = if @pointing_at is some(at) { studio.current.piece_at(at) } else { none }
 
-// Outlines the brush, or else every piece that shares a remnant with the one under the pointer.
+// Outlines the brush, or the piece under the ripper, or else every piece that shares a remnant with
+// the one under the pointer.
 pub fn outlines() -> List<Mark> {
   at = @pointing_at else return []
-  if toolbar.tool != :patch {
+  if toolbar.tool.shade is not none {
     return [Mark { center: at, size: vec2(2, 2) * brush_radius, rounding: brush_radius }]
   }
 
   chosen = @inspected else return []
+  if toolbar.tool == :unpick { return [Mark.around(chosen.place)] }
   kin = studio.current.quilter.quilt.pieces.filter(
     piece => piece.source.fabric == chosen.source.fabric
   )
@@ -36,21 +39,28 @@ pub fn point_at(at: Vec2?) { @pointing_at = at }
 
 pub fn tap(at: Vec2) {
   if toolbar.tool == :patch { studio.start_block(at, toolbar.style) }
+  if toolbar.tool == :unpick and studio.current.piece_at(at) is some(piece) { studio.unpick(piece) }
   if (at - lens.plan.bag).length() < bag_radius { studio.add_armful() }
+}
+
+// A ripper that's held still picks nothing, even if a piece lands under it.
+pub fn stroke(from: Vec2, to: Vec2) {
+  if toolbar.tool.shade is some(shade) { studio.brush(from, to, shade) }
+  if toolbar.tool == :unpick and from != to { studio.unpick_along(Drag { from, to }) }
 }
 
 pub fn press(event: PointerEvent) {
   if event.button != 0 { return }
   @pointers.press(event)
   @pointing_at = lens.place_of(event)
-  is_brushing = toolbar.tool.shade is not none and @pointers.count() == 1
-  @stroke_end = if is_brushing { @pointing_at } else { none }
+  is_stroke = toolbar.tool.makes_strokes() and @pointers.count() == 1
+  @stroke_end = if is_stroke { @pointing_at } else { none }
 }
 
 pub fn move(event: PointerEvent) {
   @pointing_at = lens.place_of(event)
   motion = @pointers.move(event) else return
-  if @stroke_end is none { lens.follow(motion) } else { brush_to(lens.place_of(event)) }
+  if @stroke_end is none { lens.follow(motion) } else { stroke_to(lens.place_of(event)) }
 }
 
 // A finger leaves as soon as it's lifted, but the piece that it tapped should stay picked out.
@@ -65,8 +75,11 @@ pub fn turn_wheel(event: PointerEvent) {
 
 pub fn lift(event: PointerEvent) {
   at = lens.place_of(event)
-  if @pointers.lift(event) { tap(at) }
-  brush_to(at)
+  is_tap = @pointers.lift(event)
+  if is_tap { tap(at) }
+
+  // A tap may slip a little, which mustn't unpick the next piece too.
+  if not (is_tap and toolbar.tool == :unpick) { stroke_to(at) }
   @stroke_end = none
 }
 
@@ -75,7 +88,7 @@ pub fn cancel(event: PointerEvent) {
   @stroke_end = none
 }
 
-fn brush_to(at: Vec2) {
-  studio.brush(@stroke_end else return, at, toolbar.tool.shade else return)
+fn stroke_to(at: Vec2) {
+  stroke(@stroke_end else return, at)
   @stroke_end = at
 }

@@ -61,7 +61,7 @@ pub view Stage() {
       on.blur={cursor.put_away()}
     ></canvas>
     <p id="key-help" class="key-help">
-      "Arrows move, and with Shift by 1 cm. Space taps, or brushes while it’s held. + and − zoom."
+      "Arrows move, and with Shift by 1 cm. Space taps, or brushes or unpicks while it’s held. + and − zoom."
     </p>
     <lens.ZoomButtons/>
     if @has_gpu == false { <p class="alert warning">"This page needs WebGPU."</p> }

@@ -4,6 +4,8 @@ import shading { Vec2 }
 import ../choices { Pace, Setup }
 import ../rules/bag { Scrap }
 import ../rules/block { Style }
+import ../rules/drag { Drag }
+import ../rules/quilt { Piece }
 import ../scene/floor_plan { FloorPlan }
 import ../world { World }
 
@@ -32,6 +34,10 @@ pub fn start_block(at: Vec2, style: Style) { @current.start_block(at, style) }
 pub fn start_block_anywhere(style: Style) { @current.start_block_anywhere(style) }
 
 pub fn brush(from: Vec2, to: Vec2, shade: F32) { @current.brush(from, to, shade) }
+
+pub fn unpick(piece: Piece) { @current.unpick(piece) }
+
+pub fn unpick_along(path: Drag) { @current.unpick_along(path) }
 
 pub fn add_armful() { @current.add_armful() }
 

@@ -12,7 +12,11 @@ pub table Tool | label: Str | shortcut: Str | shade: F32? | tip: Str {
   light        | "Light"    | "l"           | 1           | "Brush an area for light cloth"
   dark         | "Dark"     | "d"           | -1          | "Brush an area for dark cloth"
   rub_out      | "Rub out"  | "r"           | 0           | "Leave the tones to each block’s pattern"
+  unpick       | "Unpick"   | "u"           | none        | "Tap a piece to take it out, or drag across several"
 }
+
+// With Patch a drag moves the view, and with any other tool it's a stroke.
+pub fn Tool.makes_strokes(self) -> Bool { self != :patch }
 
 pub var tool = Tool.patch
 pub var style = Style.log_cabin
@@ -31,6 +35,7 @@ pub view Toolbar() {
       <ToolButton choice={:light}><Icon name={icons.sun}/></ToolButton>
       <ToolButton choice={:dark}><Icon name={icons.moon}/></ToolButton>
       <ToolButton choice={:rub_out}><Icon name={icons.eraser}/></ToolButton>
+      <ToolButton choice={:unpick}><Icon name={icons.scissors_line_dashed}/></ToolButton>
     </div>
     <select
       aria-label="Kind of block"

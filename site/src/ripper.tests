@@ -1,0 +1,146 @@
+// The seam ripper, as it's used on the page.
+import shading { Vec2, vec2 }
+import test_tabs { BrowserTab, becomes_true, css, wait }
+import ./scene/floor_plan { wide }
+import ./tabs {
+  Device, Hand, caption, colors_near, count_chalk, count_changed, figure, look, look_after, notice,
+}
+
+with test_tabs
+
+// Quilt, Seams, Bag, Waste and all the cloth.
+fn figures(tab: BrowserTab) -> List<Int> {
+  ["shown", "seams", "bag", "waste", "total"].map(name => figure(tab, name))
+}
+
+fn add_linen(tab: BrowserTab, length: Int, breadth: Int) {
+  tab.click("Add cloth")
+  tab.type("Print", "linen")
+  tab.type("Dark to light", "4")
+  tab.type("Length", "{length}")
+  tab.type("Breadth", "{breadth}")
+  tab.click("Put it in the bag")
+}
+
+// The only remnant is 10 cm broad, and gives a patch from (86, 66) to (95, 75).
+fn open_with_patch(length: Int = 10) -> BrowserTab {
+  tab = tabs.open_page()
+  tabs.start_over(tab, "Bare bed", "None, I’ll fill it myself")
+  add_linen(tab, length, 10)
+  tabs.tap(tab, vec2(90.5, 70.5))
+  wait(4s)
+  tab.press("u")
+  tab
+}
+
+test "a drag by any device unpicks a patch, whose hole then waits for a different cloth" {
+  set_time_limit(10m)
+  tab = open_with_patch()
+  expect figures(tab) == [81, 19, 0, 0, 100]
+  expect notice(tab).starts_with("The bag is 15,700 cm² short of darks and 15,700 cm² of lights.")
+  var hand = Hand(tab, each(Device.mouse, Device.finger, Device.keyboard))
+  hand.stroke((70, 70), (110, 70))
+  expect figures(tab) == [0, 0, 100, 0, 100] and not tab.is_visible(css("dialog"))
+  expect notice(tab).starts_with("The bag is 15,750 cm² short of darks and 15,750 cm² of lights.")
+
+  tab.click("Patch")
+  tabs.tap(tab, vec2(90.5, 70.5))
+  for pace in ["Slow", "Fast", "Pause"] {
+    tab.click(pace)
+    wait(2s)
+    expect figures(tab) == [0, 0, 100, 0, 100]
+    expect caption(tab).starts_with("The hole needs a different cloth.")
+  }
+
+  add_linen(tab, 11, 10)
+  add_linen(tab, 20, 20)
+  tab.click("Slow")
+  expect becomes_true(3s, () => figure(tab, "shown") > 0)
+  expect figures(tab) == [81, 19, 510, 0, 610]
+}
+
+test "a tap by any device unpicks just the piece under it, even while paused" {
+  set_time_limit(10m)
+  tab = open_with_patch(length: 13)
+  tab.click("Pause")
+
+  // What the patch left gave one strip of 2 × 9, on its right.
+  expect figures(tab) == [99, 31, 0, 0, 130]
+  var hand = Hand(tab, each(Device.mouse, Device.finger, Device.keyboard))
+  hand.tap(95, 70)
+  expect figures(tab) == [81, 19, 30, 0, 130]
+}
+
+test "neither a tap that slips nor a ripper that's held still picks a second piece" {
+  set_time_limit(10m)
+  tab = open_with_patch(length: 13)
+  if each(true, false) {
+    tabs.drag(tab, vec2(94.8, 70), vec2(95.2, 70))
+    expect figure(tab, "shown") == 81
+    return
+  }
+
+  add_linen(tab, 44, 30)
+  var hand = Hand(tab, :mouse)
+  hand.move_to(90, 50)
+  hand.put_down()
+  hand.move_to(90, 70)
+  wait(30s)
+  before = figures(tab)
+  hand.lift()
+  expect figures(tab) == before
+}
+
+test "the ripper outlines one piece, which is then seen to fly off and leave a chalked hole" {
+  set_time_limit(10m)
+  tab = open_with_patch(length: 13)
+  tab.click("Pause")
+  (patch_edge, on_strip) = (vec2(87, 66.15), vec2(96, 70))
+  tabs.point(tab, vec2(90, 70))
+  look(tab)
+  expect count_chalk(tab, patch_edge) > 0
+  tabs.point(tab, on_strip)
+  look(tab)
+  expect count_chalk(tab, patch_edge) == 0
+
+  // The scrap is about 10 cm across, and these points are 7 cm apart, between the bed and the bag.
+  midway = List.filled_by(48, k => vec2(140 + F32(k / 6) * 7, 20 + F32(k % 6) * 7))
+  bare = midway.map(at => tabs.color(tab, at))
+  tabs.drag(tab, vec2(90, 50), vec2(90, 90))
+  wait(500ms)
+  expect count_changed(bare, midway.map(at => tabs.color(tab, at))) > 0
+  look_after(tab, 1s)
+  expect count_changed(bare, midway.map(at => tabs.color(tab, at))) == 0
+  expect count_chalk(tab, patch_edge) > 0
+}
+
+test "the ripper makes the quilt mine only when it meets a piece, or taps the bag" {
+  set_time_limit(10m)
+  tab = tabs.open_page()
+  tab.click("Pause")
+  tab.click("Unpick")
+  before = figures(tab)
+  tabs.tap(tab, vec2(0.5, 0.5))
+  tabs.drag(tab, vec2(-30, 20), vec2(-10, 120))
+  expect figures(tab) == before and tab.is_checked("By itself")
+
+  deed = each("nothing", "unpick", "bag")
+  if deed == "bag" { tabs.tap(tab, wide.bag) }
+  if deed == "unpick" { tabs.drag(tab, vec2(0, 0), vec2(180, 140)) }
+  expect (figure(tab, "total") > before[4]) == (deed == "bag")
+  expect (figure(tab, "shown") < before[0]) == (deed == "unpick")
+  expect tab.is_checked("By itself") == (deed == "nothing")
+  tab.reload()
+  expect tab.browser_messages().has("Leave site?") == (deed != "nothing")
+}
+
+test "on a phone every control is on the screen, and the ripper takes no extra row" {
+  set_time_limit(10m)
+  (width, rows) = each((320, 3), (360, 2), (390, 2))
+  tab = tabs.open_page(width, 700)
+  expect tab.bounding_box(css(".toolbar")).height < F64(rows) * 40.0 + 20.0
+  for control in ["Patch", "Unpick", "Pause", "Fast", "Kind of block", "Add cloth", "New quilt"] {
+    box = tab.bounding_box(control)
+    expect box.x >= 0.0 and box.x + box.width <= F64(width)
+  }
+}
