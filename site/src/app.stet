@@ -3,6 +3,7 @@ import widgets/toasts { ToastList }
 import widgets/tooltips { Tooltips }
 import ./page/accounts { Accounts }
 import ./page/keys
+import ./page/ripper { Question }
 import ./page/stage { Stage }
 import ./page/toolbar { Toolbar }
 
@@ -11,6 +12,7 @@ view Page() {
     <Toolbar/>
     <Stage/>
     <Accounts/>
+    <Question/>
     <Tooltips/>
     <ToastList/>
   </div>

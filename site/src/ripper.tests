@@ -144,3 +144,90 @@ test "on a phone every control is on the screen, and the ripper takes no extra r
     expect box.x >= 0.0 and box.x + box.width <= F64(width)
   }
 }
+
+// ## The question
+
+fn question(tab: BrowserTab) -> Text { tab.texts(css("dialog p")).join("") }
+
+test "by any device, a tap on a patch asks, and its block can be taken out and begun again" {
+  set_time_limit(10m)
+  tab = open_with_patch()
+  var hand = Hand(tab, each(Device.mouse, Device.finger, Device.keyboard))
+  hand.tap(90, 70)
+  expect question(tab) == "Unpick just this piece, or take out its whole block, of 1 piece?"
+  tab.click("Cancel")
+  expect figures(tab) == [81, 19, 0, 0, 100] and question(tab) == ""
+  expect tab.attribute("Steady", "aria-pressed") == "true"
+
+  // The keyboard's cursor went with the focus, so it has to be brought out again.
+  hand.move_to(91, 70)
+  hand.tap(90, 70)
+  tab.click("The whole block")
+  expect figures(tab) == [0, 0, 100, 0, 100] and tab.attribute("Pause", "aria-pressed") == "true"
+  tab.click("Fast")
+  wait(2s)
+  expect figures(tab) == [0, 0, 100, 0, 100] and caption(tab).starts_with("Brush light and dark")
+  tab.click("Patch")
+  tabs.tap(tab, vec2(90.5, 70.5))
+  wait(1s)
+  expect figures(tab) == [81, 19, 0, 0, 100]
+}
+
+test "just the patch leaves a chalked hole, and the whole block leaves no chalk" {
+  set_time_limit(10m)
+  tab = open_with_patch(length: 13)
+  (answer, shown, pace) = each(("Just this piece", 18, "Steady"), ("The whole block", 0, "Pause"))
+  tabs.tap(tab, vec2(90, 70))
+  expect question(tab).ends_with("of 2 pieces?")
+  tab.click(answer)
+  expect figure(tab, "shown") == shown and tab.attribute(pace, "aria-pressed") == "true"
+  look_after(tab, 1s)
+
+  // These are on the patch's top edge, and on the bottom of the strip that's waiting below it.
+  for edge in [vec2(87, 66.15), vec2(87, 77.15)] {
+    expect (count_chalk(tab, edge) > 0) == (shown > 0)
+  }
+}
+
+test "sewing waits while it asks, and backing out leaves the quilt going by itself" {
+  set_time_limit(10m)
+  tab = tabs.open_page()
+  tabs.start_over(tab, "Bare bed", "Plenty")
+  tabs.tap(tab, vec2(90, 70))
+  wait(3s)
+  tab.click("By itself")
+  tab.press("u")
+  tabs.tap(tab, vec2(90, 70))
+  (before, asked) = (figures(tab), question(tab))
+  tab.press("b")
+  wait(3s)
+  expect figures(tab) == before and question(tab) == asked and asked != ""
+  tab.press("escape")
+  expect figures(tab) == before and question(tab) == "" and tab.is_checked("By itself")
+  wait(1s)
+  expect figure(tab, "shown") > before[0]
+}
+
+test "on a phone the question fits, and the finger that asks it doesn't also answer it" {
+  set_time_limit(10m)
+  tab = tabs.open_page(320, 640)
+  tabs.start_over(tab, "Bare bed", "Plenty")
+  spots = [(10, 10), (90, 120), (150, 135), (90, 135)]
+  for (x, y) in spots { tabs.tap(tab, vec2(F32(x), F32(y))) }
+  wait(5s)
+  tab.click("Pause")
+  tab.click("Unpick")
+  before = figures(tab)
+  var hand = Hand(tab, :finger)
+  for (x, y) in spots {
+    hand.tap(x, y)
+    wait(1s)
+    expect figures(tab) == before and question(tab) != ""
+    for answer in ["Cancel", "Just this piece", "The whole block"] {
+      box = tab.bounding_box(answer)
+      expect box.x >= 0.0 and box.x + box.width <= 320.0
+    }
+
+    tab.click("Cancel")
+  }
+}

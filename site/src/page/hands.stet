@@ -6,6 +6,7 @@ import ../rules/sketch { brush_radius }
 import ../scene/floor_plan { bag_radius }
 import ../scene/marks { Mark }
 import ./lens
+import ./ripper
 import ./studio
 import ./toolbar
 
@@ -39,7 +40,7 @@ pub fn point_at(at: Vec2?) { @pointing_at = at }
 
 pub fn tap(at: Vec2) {
   if toolbar.tool == :patch { studio.start_block(at, toolbar.style) }
-  if toolbar.tool == :unpick and studio.current.piece_at(at) is some(piece) { studio.unpick(piece) }
+  if toolbar.tool == :unpick { ripper.tap(at) }
   if (at - lens.plan.bag).length() < bag_radius { studio.add_armful() }
 }
 

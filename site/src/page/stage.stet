@@ -2,10 +2,12 @@
 import browser
 import gpu
 import graphics
+import ../choices { Pace }
 import ../scene/picture
 import ./cursor
 import ./hands
 import ./lens
+import ./ripper
 import ./studio
 import ./toolbar
 
@@ -33,9 +35,10 @@ task play {
   loop {
     now = await Window.next_frame()
     lens.resize(F64(canvas.client_width), F64(canvas.client_height))
+    pace = if ripper.is_asking { Pace.paused } else { toolbar.pace }
 
     // A hidden tab gets no frames, so the gap is limited.
-    studio.step(min((now - last_frame) / 1000.0, 0.25), toolbar.pace, lens.plan)
+    studio.step(min((now - last_frame) / 1000.0, 0.25), pace, lens.plan)
     last_frame = now
     graphics.resize_to_display(canvas)
     picture.draw(canvas, studio.current, lens.camera, hands.outlines() + cursor.crosshairs())
@@ -55,6 +58,8 @@ pub view Stage() {
       on.pointerup={hands.lift(event)}
       on.pointercancel={hands.cancel(event)}
       on.pointerleave={hands.leave(event)}
+      // A browser follows a finger's tap with a click, which would answer the ripper's question.
+      on.touchend={event.prevent_default()}
       on.wheel={hands.turn_wheel(event)}
       on.keydown={cursor.press(event)}
       on.keyup={cursor.release(event)}

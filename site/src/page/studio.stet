@@ -3,7 +3,7 @@ import router
 import shading { Vec2 }
 import ../choices { Pace, Setup }
 import ../rules/bag { Scrap }
-import ../rules/block { Style }
+import ../rules/block { BlockId, Style }
 import ../rules/drag { Drag }
 import ../rules/quilt { Piece }
 import ../scene/floor_plan { FloorPlan }
@@ -38,6 +38,8 @@ pub fn brush(from: Vec2, to: Vec2, shade: F32) { @current.brush(from, to, shade)
 pub fn unpick(piece: Piece) { @current.unpick(piece) }
 
 pub fn unpick_along(path: Drag) { @current.unpick_along(path) }
+
+pub fn take_out(block: BlockId) { @current.take_out(block) }
 
 pub fn add_armful() { @current.add_armful() }
 

@@ -24,6 +24,8 @@ pub var pace = Pace.steady
 
 pub fn pick(choice: Tool) { @tool = choice }
 
+pub fn pause() { @pace = :paused }
+
 pub view Toolbar() {
   var is_making_remnant = false
   var is_starting_over = false
