@@ -47,6 +47,12 @@ pub type World {
       (old @quilter.quilt.pieces).is_prefix_of(@quilter.quilt.pieces)
     }
   }
+  // What was unpicked from a spot is remembered until its block is taken out.
+  claim every method except [take_out] {
+    if old @is_personal {
+      (old @quilter.quilt.refusals).is_prefix_of(@quilter.quilt.refusals)
+    }
+  }
   claim every method except [brush] {
     if old @is_personal { identical(@quilter.sketch, old @quilter.sketch) }
   }
@@ -153,6 +159,10 @@ pub fn World.unpick(edit self, picked: Piece) {
   }
 
   claim @on_their_way() == (old self).on_their_way()
+  claim @quilter.quilt.put_in == old @quilter.quilt.put_in
+  claim @quilter.quilt.refusals
+    == old @quilter.quilt.refusals
+      + (if (old self).landed().has(picked) { [picked.refusal()] } else { [] })
 
   if @landed().find(picked) is some(at) { @rip_out(at) }
 }
@@ -171,9 +181,32 @@ pub fn World.unpick_along(edit self, path: Drag) {
   }
 
   claim @on_their_way() == (old self).on_their_way()
+  claim @quilter.quilt.put_in == old @quilter.quilt.put_in
+  claim every piece in (old self).landed() {
+    if path.crosses(piece.place) { @quilter.quilt.refusals.has(piece.refusal()) }
+  }
 
-  crossed = @landed().filter(piece => path.crosses(piece.place))
-  for piece in crossed.sorted_by(piece => path.arrival(piece.place)) { @unpick(piece) }
+  var crossed = @landed().filter(piece => path.crosses(piece.place))
+  crossed.sort_by(piece => path.arrival(piece.place))
+  prove every piece: Piece {
+    crossed.has(piece) == (@landed().has(piece) and path.crosses(piece.place))
+  }
+
+  for at, next in crossed {
+    invariant if at == 0 {
+      identical(self, old self)
+    } else {
+      @is_personal and not @is_unattended and @quilting_done == 0
+    }
+
+    invariant every piece: Piece {
+      @landed().has(piece) == ((old self).landed().has(piece) and not crossed[..at].has(piece))
+    }
+
+    invariant every done in crossed[..at] { @quilter.quilt.refusals.has(done.refusal()) }
+
+    @unpick(next)
+  }
 }
 
 // Unpicks all of a block's pieces, whether or not they've landed, and makes bare bed of its place.
@@ -185,9 +218,25 @@ pub fn World.take_out(edit self, block: BlockId) {
   claim @quilter.quilt.refusals
     == (old @quilter.quilt.refusals).filter(refusal => refusal.block != block)
   claim @is_personal and not @is_unattended
+  claim @quilter.quilt.put_in == old @quilter.quilt.put_in
+  claim @quilter.quilt.pieces.size == old @quilter.quilt.pieces.size - (old self).size_of(block)
+  claim every piece in old @quilter.quilt.pieces {
+    every cell: Cell {
+      if piece.strip.block == block and piece.place.covers(cell) { @quilter.is_bare(cell) }
+    }
+  }
 
+  spec before = @quilter.quilt.pieces
   @take_over()
   for at in reverse 0..@quilter.quilt.pieces.size {
+    invariant @quilter.quilt.pieces
+      == before[..at] + before[at..].filter(piece => piece.strip.block != block)
+    invariant @quilter.quilt.refusals.filter(refusal => refusal.block != block)
+      == (old @quilter.quilt.refusals).filter(refusal => refusal.block != block)
+    invariant every piece in before[at..] {
+      if piece.strip.block == block { @quilter.waiting.has(piece.hole()) }
+    }
+
     if @quilter.quilt.pieces[at].strip.block == block { @rip_out(at) }
   }
 
@@ -200,6 +249,8 @@ pub fn World.size_of(self, block: BlockId) -> Int {
 }
 
 fn World.rip_out(edit self, at: Int) {
+  proved require 0 <= at < @quilter.quilt.pieces.size
+
   @take_over()
   @quilting_done = 0
   @bench.unpick(at, @quilter.unpick(at))

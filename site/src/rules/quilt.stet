@@ -20,6 +20,9 @@ pub data Piece { place: Rect, source: Scrap, cut: Cut, strip: Strip }
 // All of a piece's cloth, with its seams.
 pub fn Piece.scrap(self) -> Scrap { Scrap { ..@source, cloth: @cut.piece } }
 
+// What a piece leaves when it's unpicked.
+pub fn Piece.hole(self) -> Strip { Strip { ..@strip, place: @place, is_hole: true } }
+
 // A remnant was unpicked from this place, so no spot of it will take that remnant again.
 pub data Refusal { place: Rect, remnant: u32, block: BlockId? }
 
@@ -80,10 +83,12 @@ spec fn shown_area(pieces: [Piece]) -> Int { pieces.sum(piece => piece.place.are
 spec fn area_in_seams(pieces: [Piece]) -> Int { pieces.sum(piece => seam_area(piece.place)) }
 spec fn area_of(scraps: [Scrap]) -> Int { scraps.sum(scrap => scrap.area()) }
 
+spec fn cloth_of(piece: Piece) -> Scrap { Scrap { ..piece.source, cloth: piece.cut.piece } }
+
 spec fn times_in(spot: Spot, scraps: [Scrap]) -> Int { scraps.count(scrap => scrap.has(spot)) }
 
 spec fn times_sewn(spot: Spot, pieces: [Piece]) -> Int {
-  pieces.count(piece => piece.scrap().has(spot))
+  pieces.count(piece => cloth_of(piece).has(spot))
 }
 
 spec fn offcuts(piece: Piece) -> [Scrap] {
@@ -223,15 +228,21 @@ pub fn Quilt.unpick(edit self, at: Int) -> Piece {
   proved require 0 <= at < @pieces.size
   claim never panics
   claim result == (old @pieces)[at] and @pieces == (old @pieces).without(at)
-  claim @refusals == old @refusals + [result.refusal()]
   claim @put_in == old @put_in and @remnants == old @remnants
+  claim @refusals
+    == old @refusals + [
+      Refusal {
+        place: result.place,
+        remnant: result.source.fabric.remnant,
+        block: result.strip.block,
+      },
+    ]
 
   // It's one scrap, of its own fabric and of the size that it was cut, and joins no other.
-  spec scrap = Scrap { fabric: result.source.fabric, cloth: result.cut.piece }
-  claim if is_worth_keeping(scrap.cloth) {
-    @scraps == old @scraps + [scrap] and @waste == old @waste
+  claim if is_worth_keeping(result.cut.piece) {
+    @scraps == old @scraps + [cloth_of(result)] and @waste == old @waste
   } else {
-    @scraps == old @scraps and @waste == old @waste + [scrap]
+    @scraps == old @scraps and @waste == old @waste + [cloth_of(result)]
   }
 
   piece = @pieces.remove(at)
@@ -260,7 +271,7 @@ fn put_away(offcut: Scrap, edit scraps: List<Scrap>, edit waste: List<Scrap>) {
 // The harm that must never happen: the same cloth showing in two places on the bed.
 pub proof fn no_spot_is_sewn_twice(quilt: Quilt, earlier: Int, later: Int, spot: Spot) {
   require 0 <= earlier < later < quilt.pieces.size
-  claim not (quilt.pieces[earlier].scrap().has(spot) and quilt.pieces[later].scrap().has(spot))
+  claim not (cloth_of(quilt.pieces[earlier]).has(spot) and cloth_of(quilt.pieces[later]).has(spot))
 
   prove times_sewn(spot, quilt.pieces) <= 1
 }

@@ -10,6 +10,8 @@ import ./rect { Cell, Rect }
 import ./remnants { Attic, Palette, out_of_numbers }
 import ./sketch { Design, Sketch }
 
+part proofs/quilter
+
 // Seams and waste take their share, so this is only just enough to cover the bed. With any less,
 // the strange prints run out too, and a quilt ends in crumbs.
 pub const full_bag = bed.area() * 160 / 100
@@ -123,8 +125,10 @@ pub fn Quilter.start_block(edit self, x: Int, y: Int, style: Style) -> Bool {
   }
 
   claim identical(@quilt, old @quilt)
+  claim if result { @waiting[1..] == old @waiting }
 
   patch = @layout.start_block(x, y, style) else return false
+  proof bare_bed_refuses_nothing(old self, patch.place)
   @waiting.insert(0, patch)
   true
 }
@@ -151,13 +155,13 @@ pub fn Quilter.unpick(edit self, at: Int) -> Piece {
       and every later in turn + 1..@waiting.size { not @waiting[later].is_hole }
   }
 
+  prove every strip in @waiting { not @quilt.pieces[at].place.overlaps(strip.place) } by {
+    no_piece_is_in_a_strip(self, @quilt.pieces[at], strip)
+  }
+
   piece = @quilt.unpick(at)
   turn = @waiting.find_where(strip => not strip.is_hole and strip.role != :starting_patch)
-  @waiting.insert(turn else @waiting.size, Strip {
-    ..piece.strip,
-    place: piece.place,
-    is_hole: true,
-  })
+  @waiting.insert(turn else @waiting.size, piece.hole())
 
   piece
 }
@@ -174,20 +178,49 @@ pub fn Quilter.clear_away(edit self, block: BlockId) {
   claim @quilt.refusals == (old @quilt.refusals).filter(refusal => refusal.block != block)
   claim @quilt.pieces == old @quilt.pieces and @quilt.put_in == old @quilt.put_in
   claim @quilt.scraps == old @quilt.scraps and identical(@sketch, old @sketch)
+  claim every strip in old @waiting {
+    every cell: Cell {
+      if strip.block == block and strip.place.covers(cell) { @is_bare(cell) }
+    }
+  }
 
   @quilt.forget_refusals(block)
   @layout.stop(block)
-  for strip in @waiting {
+  for at, strip in @waiting {
+    invariant every cell: Cell {
+      @layout.space.is_open(cell)
+        == ((old @layout.space).is_open(cell)
+          or any done in @waiting[..at] { done.block == block and done.place.covers(cell) })
+    }
+
     if strip.block == block { @layout.release(strip.place) }
   }
 
   @waiting.retain(strip => strip.block != block)
+  prove every cell: Cell {
+    pieces_over(cell, @quilt.pieces) + strips_over(cell, @waiting)
+      == if bed.covers(cell) and not @layout.space.is_open(cell) { 1 } else { 0 }
+  } by {
+    strips_are_in_the_block_or_not(cell, old @waiting, block)
+  }
+
+  prove every refusal in @quilt.refusals {
+    every cell: Cell {
+      if refusal.place.covers(cell) { not @layout.space.is_open(cell) }
+    }
+  }
 
   // A filler that was only chalked mustn't start the quilt again without a tap.
   if @quilt.pieces.is_empty() and @waiting.all(strip => strip.block is none and not strip.is_hole) {
     @waiting.clear()
     @layout = Layout()
   }
+}
+
+// So once a block has been taken out, any cloth may be sewn in its place.
+pub proof fn a_bare_spot_refuses_nothing(quilter: Quilter, cell: Cell) {
+  require quilter.is_bare(cell)
+  claim every refusal in quilter.quilt.refusals { not refusal.place.covers(cell) }
 }
 
 pub fn Stage.wants_cloth(self) -> Bool { self is :out_of_cloth | :needs_other_cloth }
@@ -207,9 +240,9 @@ pub fn Quilter.stage(self) -> Stage {
     if bed.covers(cell) { pieces_over(cell, @quilt.pieces) == 1 }
   }
 
-  if @waiting.is_empty() and not @layout.space.has_gap() { return :finished }
+  if @waiting.is_empty() and @layout.space.first_open_cell() is none { return :finished }
 
-  // Otherwise that gap, or the corner of the next strip, is under no piece.
+  // Otherwise that cell, or the corner of the next strip, is under no piece.
   prove if @waiting.first() is some(next) {
     pieces_over(Cell { x: next.place.x, y: next.place.y }, @quilt.pieces) == 0
   }
@@ -239,7 +272,12 @@ pub fn Quilter.sew_next(edit self) -> Piece? {
       and is_best(piece.source, old @quilt.scraps_for(piece.place), wanted)
   }
 
-  claim if result is some(piece) and (old @waiting).first() is some(first) { piece.strip == first }
+  // The first strip is sewn within its outline, and what's left of it keeps its turn.
+  claim if result is some(piece) and (old @waiting).first() is some(first) {
+    piece.strip == first
+      and first.place.contains(piece.place)
+      and (remainder(first, piece.place) + (old @waiting)[1..]).is_prefix_of(@waiting)
+  }
 
   // After a turn there's always a next strip, until the whole bed has been laid out.
   claim if result is not none and @waiting.is_empty() { @layout.space.is_full() }
@@ -252,7 +290,18 @@ pub fn Quilter.sew_next(edit self) -> Piece? {
 }
 
 fn Quilter.lay_out_strip(edit self) {
-  if @layout.next_strip(strip_breadth(@quilt.scraps)) is some(next) { @waiting.push(next) }
+  proved require @waiting.is_empty()
+  claim never panics
+  claim identical(@quilt, old @quilt) and identical(@sketch, old @sketch)
+  claim if @waiting.first() is some(next) {
+    not next.is_hole
+  } else {
+    @layout.space.is_full() and (old @layout.space).is_full()
+  }
+
+  next = @layout.next_strip(strip_breadth(@quilt.scraps)) else return
+  proof bare_bed_refuses_nothing(old self, next.place)
+  @waiting.push(next)
 }
 
 fn Quilter.sew_first_strip(edit self) -> Piece? {
@@ -261,14 +310,17 @@ fn Quilter.sew_first_strip(edit self) -> Piece? {
 
   // A cell that's in a waiting strip is under no piece, so the place is free.
   prove every sewn in @quilt.pieces { not sewn.place.overlaps(wish.place) } by {
-    spec corner = Cell { x: max(sewn.place.x, wish.place.x), y: max(sewn.place.y, wish.place.y) }
-    prove pieces_over(corner, @quilt.pieces) + strips_over(corner, @waiting) <= 1
-    prove not (sewn.place.covers(corner) and @waiting[0].place.covers(corner))
+    no_piece_is_in_a_strip(self, sewn, first)
   }
 
   strip = @waiting.remove(0)
   piece = @quilt.sew(wish, strip) else panic("a wish is for a free place, and sized to fit a scrap")
   @waiting = remainder(strip, piece.place) + @waiting
+
+  prove (old @waiting).count(other => other.block is none)
+    == Int(strip.block is none) + (old @waiting)[1..].count(other => other.block is none)
+  prove @waiting.count(other => other.block is none)
+    >= (old @waiting)[1..].count(other => other.block is none)
 
   // The piece and the rest of its strip cover just what the strip did.
   prove every cell: Cell {

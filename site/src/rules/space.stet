@@ -74,18 +74,19 @@ pub fn Space.release(edit self, place: Rect) {
   }
 }
 
-pub fn Space.has_gap(self) -> Bool {
-  claim result != @is_full()
+pub fn Space.first_open_cell(self) -> Cell? {
+  claim if result is some(cell) { @is_open(cell) } else { @is_full() }
 
-  @is_taken.has(false)
+  at = try @is_taken.find(false)
+  Cell { x: at % bed.width, y: at / bed.width }
 }
 
 // The free rectangle that's nearest the top, stretched to the right and then downward.
 pub fn Space.first_gap(self) -> Rect? {
   claim if result is some(gap) { @has_room(gap) and gap.breadth() > 0 } else { @is_full() }
 
-  at = try @is_taken.find(false)
-  var gap = Rect { x: at % bed.width, y: at / bed.width, width: 1, height: 1 }
+  Cell { x, y } = try @first_open_cell()
+  var gap = Rect { x, y, width: 1, height: 1 }
   while @is_free(Rect { ..gap, x: gap.right(), width: 1 }) { gap.width += 1 }
   while @is_free(Rect { ..gap, y: gap.bottom(), height: 1 }) { gap.height += 1 }
   gap
