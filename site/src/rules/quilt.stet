@@ -272,8 +272,6 @@ fn put_away(offcut: Scrap, edit scraps: List<Scrap>, edit waste: List<Scrap>) {
 pub proof fn no_spot_is_sewn_twice(quilt: Quilt, earlier: Int, later: Int, spot: Spot) {
   require 0 <= earlier < later < quilt.pieces.size
   claim not (cloth_of(quilt.pieces[earlier]).has(spot) and cloth_of(quilt.pieces[later]).has(spot))
-
-  prove times_sewn(spot, quilt.pieces) <= 1
 }
 
 // This is the remnant, counted from the first that went in the bag, that held the piece's cloth.

@@ -20,7 +20,6 @@ proof fn no_piece_is_in_a_strip(quilter: Quilter, piece: Piece, strip: Strip) {
 
   spec corner = shared_corner(piece.place, strip.place)
   prove pieces_over(corner, quilter.quilt.pieces) + strips_over(corner, quilter.waiting) <= 1
-  prove not (piece.place.covers(corner) and strip.place.covers(corner))
 }
 
 proof fn strips_are_in_the_block_or_not(cell: Cell, strips: [Strip], block: BlockId) {
