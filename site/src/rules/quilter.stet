@@ -155,6 +155,7 @@ pub fn Quilter.unpick(edit self, at: Int) -> Piece {
       and every later in turn + 1..@waiting.size { not @waiting[later].is_hole }
   }
 
+  // The new refusal is under no strip but its own hole.
   prove every strip in @waiting { not @quilt.pieces[at].place.overlaps(strip.place) } by {
     no_piece_is_in_a_strip(self, @quilt.pieces[at], strip)
   }
@@ -162,7 +163,6 @@ pub fn Quilter.unpick(edit self, at: Int) -> Piece {
   piece = @quilt.unpick(at)
   turn = @waiting.find_where(strip => not strip.is_hole and strip.role != :starting_patch)
   @waiting.insert(turn else @waiting.size, piece.hole())
-
   piece
 }
 
@@ -197,6 +197,8 @@ pub fn Quilter.clear_away(edit self, block: BlockId) {
   }
 
   @waiting.retain(strip => strip.block != block)
+
+  // Just the cells of the strips that went are open again, and none of them has a refusal.
   prove every cell: Cell {
     pieces_over(cell, @quilt.pieces) + strips_over(cell, @waiting)
       == if bed.covers(cell) and not @layout.space.is_open(cell) { 1 } else { 0 }
@@ -317,6 +319,7 @@ fn Quilter.sew_first_strip(edit self) -> Piece? {
   piece = @quilt.sew(wish, strip) else panic("a wish is for a free place, and sized to fit a scrap")
   @waiting = remainder(strip, piece.place) + @waiting
 
+  // A filler's piece is counted in place of its strip.
   prove (old @waiting).count(other => other.block is none)
     == Int(strip.block is none) + (old @waiting)[1..].count(other => other.block is none)
   prove @waiting.count(other => other.block is none)
