@@ -158,6 +158,11 @@ pub spec fn Quilt.refuses(self, scrap: Scrap, place: Rect) -> Bool {
   }
 }
 
+// The remnant of each piece that shares a seam with this place.
+pub fn Quilt.remnants_beside(self, place: Rect) -> List<u32> {
+  @pieces.filter(piece => piece.place.adjoins(place)).map(piece => piece.source.fabric.remnant)
+}
+
 // Cuts a piece from the best scrap, and sews it in its place. Returns none if that place is taken,
 // or no scrap that it will take is large enough.
 pub fn Quilt.sew(edit self, wish: Wish, strip: Strip) -> Piece? {

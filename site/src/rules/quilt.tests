@@ -80,3 +80,15 @@ test "a place refuses all of the remnant that was unpicked from it, and the next
   expect sew_filler(edit quilt, Wish { ..strip, place: each(strip.place, corner) }) is none
   expect sew_filler(edit quilt, Wish { ..strip, place: Rect { ..corner, x: 70 } }) is not none
 }
+
+test "a piece is a neighbor of the places along its seams, until it's unpicked" {
+  var quilt = Quilt()
+  fabric = Fabric { remnant: 7, tone: 3 }
+  quilt.add_remnant(Scrap { fabric, cloth: Rect { width: 22, height: 15 } })
+  _ = sew_filler(edit quilt, strip)
+  below = Rect { x: 69, y: 54, width: 5, height: 5 }
+  expect quilt.remnants_beside(below) == [7]
+  expect quilt.remnants_beside(Rect { ..below, x: 70 }).is_empty()
+  _ = quilt.unpick(0)
+  expect quilt.remnants_beside(below).is_empty()
+}

@@ -29,6 +29,13 @@ pub fn Rect.overlaps(self, other: Rect) -> Bool {
     and max(@y, other.y) < min(@bottom(), other.bottom())
 }
 
+// The two lie edge to edge for at least 1 cm. Meeting at a corner isn't enough.
+pub fn Rect.adjoins(self, other: Rect) -> Bool {
+  across = min(@right(), other.right()) - max(@x, other.x)
+  down = min(@bottom(), other.bottom()) - max(@y, other.y)
+  (across == 0 and down >= 1) or (down == 0 and across >= 1)
+}
+
 // The world's rules are worded with `contains` and `overlaps`, so this ties both to single points.
 pub proof fn agrees_with_points(a: Rect, b: Rect, x: Int, y: Int) {
   claim if a.contains(b) and b.has(x, y) { a.has(x, y) }
