@@ -171,9 +171,9 @@ fn fingerprint(pieces: [Piece]) -> Int {
   total
 }
 
-// These figures were taken before there was a ripper.
-test "a quilt that's never unpicked is sewn just as it always was" {
-  (seed, count, expected) = each((1, 568, 429847234), (2, 586, 550585539), (3, 514, 3596394))
+// These figures were taken when cloths were first kept apart. Only a new rule should change them.
+test "a quilt that's never unpicked is sewn just as it was recorded" {
+  (seed, count, expected) = each((1, 584, 792686539), (2, 589, 237651147), (3, 547, 251772537))
   var running = World.opening(seed)
   run_until(edit running, now => now.quilting_done == 1)
   pieces = running.quilter.quilt.pieces

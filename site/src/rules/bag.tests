@@ -8,27 +8,57 @@ fn scrap(width: Cm, height: Cm, tone: Tone, print: Print = :plain) -> Scrap {
 }
 
 test "the better tone wins, even if it wastes more" {
-  expect search([scrap(21, 5, 2), scrap(22, 6, 1)], dark_strip) == 1
+  expect search([scrap(21, 5, 2), scrap(22, 6, 1)], dark_strip, []) == 1
 }
 
 test "for a black strip, a medium scrap is better than a white one that would waste less" {
-  expect search([scrap(21, 5, 8), scrap(22, 6, 4)], Wish { ..dark_strip, tone: 0 }) == 1
+  expect search([scrap(21, 5, 8), scrap(22, 6, 4)], Wish { ..dark_strip, tone: 0 }, []) == 1
 }
 
 test "among equally good tones, the least waste wins, even from a larger scrap" {
-  expect search([scrap(22, 6, 0), scrap(40, 30, 2), scrap(21, 6, 2)], dark_strip) == 1
+  expect search([scrap(22, 6, 0), scrap(40, 30, 2), scrap(21, 6, 2)], dark_strip, []) == 1
 }
 
 test "if neither wastes anything, the smaller scrap is used up first" {
-  expect search([scrap(40, 30, 1), scrap(5, 21, 1), scrap(30, 30, 1)], dark_strip) == 1
+  expect search([scrap(40, 30, 1), scrap(5, 21, 1), scrap(30, 30, 1)], dark_strip, []) == 1
 }
 
 test "a loud print is passed over while a quiet one is near enough" {
-  expect search([scrap(30, 30, 1, print: :eyes), scrap(30, 30, 3)], dark_strip) == 1
-  expect search([scrap(30, 30, 1, print: :eyes), scrap(30, 30, 5)], dark_strip) == 0
+  expect search([scrap(30, 30, 1, print: :eyes), scrap(30, 30, 3)], dark_strip, []) == 1
+  expect search([scrap(30, 30, 1, print: :eyes), scrap(30, 30, 5)], dark_strip, []) == 0
 }
 
 test "nothing comes of an empty bag, or of scraps that are too small" {
-  expect search([], dark_strip) is none
-  expect search([scrap(20, 20, 1), scrap(100, 4, 1)], dark_strip) is none
+  expect search([], dark_strip, []) is none
+  expect search([scrap(20, 20, 1), scrap(100, 4, 1)], dark_strip, []) is none
+}
+
+// ## Neighbors
+
+fn of_remnant(remnant: u32, cloth: Scrap) -> Scrap {
+  Scrap { ..cloth, fabric: Fabric { ..cloth.fabric, remnant } }
+}
+
+const small = of_remnant(1, scrap(21, 5, 1))
+const large = of_remnant(2, scrap(40, 30, 1))
+
+test "a neighbor's cloth is passed over, even for a larger scrap that looks just the same" {
+  expect search([small, large], dark_strip, [1]) == 1
+  expect search([large, small], dark_strip, [1]) == 0
+  expect search([large, small], dark_strip, [3]) == 1
+}
+
+test "another tone or print would do as well, if it's no further off" {
+  neighbor = of_remnant(1, scrap(21, 5, 0))
+  other = of_remnant(2, each(scrap(40, 30, 2), scrap(40, 30, 1, print: :daisies)))
+  expect search([neighbor, other], dark_strip, [1]) == 1
+}
+
+test "a neighbor's cloth is used if the rest is of a worse tone, louder, more wasteful or too small" {
+  other = each(scrap(21, 5, 2), scrap(21, 5, 1, print: :daisies), scrap(22, 5, 1), scrap(20, 5, 1))
+  expect search([of_remnant(3, other), large], dark_strip, [2]) == 1
+}
+
+test "if both are neighbors' cloth the smaller is used, however many neighbors have it" {
+  expect search([large, small], dark_strip, [1, 1, 1, 2]) == 1
 }

@@ -177,7 +177,8 @@ pub fn Quilt.sew(edit self, wish: Wish, strip: Strip) -> Piece? {
   }
 
   claim if result is some(piece) {
-    (old @scraps).has(piece.source) and is_best(piece.source, old @scraps_for(wish.place), wish)
+    (old @scraps).has(piece.source)
+      and is_best(piece.source, old @scraps_for(wish.place), wish, old @remnants_beside(wish.place))
   }
 
   // The scrap that was cut leaves the bag, and the rest stay as they were. Nothing but its offcuts
@@ -204,7 +205,8 @@ pub fn Quilt.sew(edit self, wish: Wish, strip: Strip) -> Piece? {
 
   if not @has_room(wish.place) { return none }
   welcome = @scraps_for(wish.place)
-  chosen = @scraps.find(welcome[try search(welcome, wish)]) else panic("it came from the bag")
+  best = try search(welcome, wish, @remnants_beside(wish.place))
+  chosen = @scraps.find(welcome[best]) else panic("it came from the bag")
   source = @scraps.remove(chosen)
   prove largest_remnant.contains(source.cloth)
   cut = best_cut(source.cloth, wish.place)

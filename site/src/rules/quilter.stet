@@ -271,7 +271,12 @@ pub fn Quilter.sew_next(edit self) -> Piece? {
   claim if result is some(piece) {
     next_wish(piece.strip, @sketch, old @quilt.scraps_for(piece.strip.place)) is some(wanted)
       and piece.place == wanted.place
-      and is_best(piece.source, old @quilt.scraps_for(piece.place), wanted)
+      and is_best(
+        piece.source,
+        old @quilt.scraps_for(piece.place),
+        wanted,
+        old @quilt.remnants_beside(piece.place),
+      )
   }
 
   // The first strip is sewn within its outline, and what's left of it keeps its turn.
