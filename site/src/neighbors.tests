@@ -1,11 +1,15 @@
 // Keeping a cloth from lying beside itself, in a whole world. Remnants are lettered from A, in the
 // order that they went in the bag.
+import random
 import shading { vec2 }
 import ./choices { Setup }
 import ./rules/bag { Scrap }
+import ./rules/cutting { best_cut, fits }
 import ./rules/fabric { Fabric }
+import ./rules/piecing { next_wish }
 import ./rules/quilt { Piece }
 import ./rules/rect { Rect }
+import ./rules/remnants { Palette }
 import ./world { World }
 
 fn add_linen(edit running: World, width: Int, height: Int) {
@@ -91,4 +95,75 @@ test "a piece that has been unpicked is no longer a neighbor" {
   var running = with_two_holes(99, 70)
   expect cut(edit running, 2) == ["9 × 9 at (86, 66) from B", "9 × 9 at (95, 66) from A"]
   expect figures(running) == [243, 57, 300, 0]
+}
+
+// ## Whole quilts
+
+// A slow, plain account of neighbors: one place, stretched by 1 cm across or down, meets the other.
+fn share_a_seam(a: Rect, b: Rect) -> Bool {
+  a != b
+    and (Rect { ..a, x: a.x - 1, width: a.width + 2 }.overlaps(b)
+      or Rect { ..a, y: a.y - 1, height: a.height + 2 }.overlaps(b))
+}
+
+fn would_blot(scrap: Scrap, place: Rect, pieces: [Piece]) -> Bool {
+  pieces.any(
+    other => other.source.fabric.remnant == scrap.fabric.remnant
+      and share_a_seam(place, other.place)
+  )
+}
+
+test "twenty hearts need no more cloth, and under a fifth of their pieces touch their own" {
+  set_time_limit(120s)
+  var touching = 0, total = 0
+  for seed in 1..=20 {
+    palette = Palette.all[seed % Palette.all.size]
+    var running = World(seed, Setup { palette, design: :heart, supply: :just_enough })
+    dealt = copy running.quilter.quilt.put_in
+    running.is_unattended = true
+    for _ in 0..600 {
+      if running.quilter.stage() != :finished { running.step(0.25, :fast) }
+    }
+
+    expect running.quilter.stage() == :finished and running.quilter.quilt.put_in == dealt
+    pieces = running.quilter.quilt.pieces
+    touching += pieces.count(piece => would_blot(piece.source, piece.place, pieces))
+    total += pieces.size
+  }
+
+  expect touching * 5 < total
+}
+
+test "no patch, strip, filler or hole gets a neighbor's cloth while other cloth would do as well" {
+  set_time_limit(120s)
+  seed = each(1..=3)
+  var running = World(seed, Setup { palette: :harvest, design: :star, supply: :plenty })
+  var rng = random.new(seed), unpicked = List<Piece>()
+  for _ in 0..12 { running.start_block_anywhere(:log_cabin) }
+
+  var maker = copy running.quilter
+  while maker.stage() != :finished {
+    if rng.below(10) == 0 and not maker.quilt.pieces.is_empty() {
+      unpicked.push(maker.unpick(rng.below(maker.quilt.pieces.size)))
+    }
+
+    before = copy maker.quilt
+    piece = maker.sew_next() else panic("there's plenty of cloth")
+    Piece { place, source, strip, .. } = piece
+    if not would_blot(source, place, before.pieces) { continue }
+
+    tone =
+      next_wish(strip, maker.sketch, before.scraps_for(strip.place))?.tone else panic("it was sewn")
+    for other in before.scraps {
+      is_refused =
+        unpicked.any(gone => gone.place.overlaps(place) and gone.source.fabric == other.fabric)
+      would_do = not is_refused
+        and fits(other.cloth, place)
+        and other.fabric.mismatch(tone) <= source.fabric.mismatch(tone)
+        and best_cut(other.cloth, place).waste() <= piece.cut.waste()
+      if would_do { expect would_blot(other, place, before.pieces) }
+    }
+  }
+
+  expect maker.quilt.pieces.any(piece => piece.strip.role == :filler and piece.strip.is_hole)
 }

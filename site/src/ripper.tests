@@ -145,6 +145,38 @@ test "on a phone every control is on the screen, and the ripper takes no extra r
   }
 }
 
+test "a hole isn't sewn from the cloth beside it, as the pieces' names show" {
+  set_time_limit(10m)
+  tab = tabs.open_page()
+  tabs.start_over(tab, "Bare bed", "None, I’ll fill it myself")
+  tab.click("Pause")
+  for length in [10, 20] { add_linen(tab, length, 10) }
+  (far, beside, middle) = (vec2(30.5, 30.5), vec2(99.5, 70.5), vec2(90.5, 70.5))
+  for spot in [far, beside, middle] { tabs.tap(tab, spot) }
+  tab.click("Steady")
+  wait(5s)
+  tab.click("Pause")
+  tab.click("Unpick")
+  for spot in [middle, far] {
+    tabs.tap(tab, spot)
+    tab.click("Just this piece")
+  }
+
+  add_linen(tab, 30, 10)
+  tab.click("Slow")
+  expect becomes_true(5s, () => figure(tab, "shown") == 243)
+  expect figures(tab) == [243, 57, 300, 0, 600]
+
+  // A caption only tells a piece's story while the bag has cloth.
+  add_linen(tab, 44, 30)
+  tab.click("Steady")
+  wait(3s)
+  for (spot, owner) in [(far, "Grandpa Joe"), (beside, "Cousin Pearl"), (middle, "Mrs. Okafor")] {
+    tabs.point(tab, spot)
+    expect caption(tab).starts_with("9 × 9 cm of {owner}’s")
+  }
+}
+
 // ## The question
 
 fn question(tab: BrowserTab) -> Text { tab.texts(css("dialog p")).join("") }
