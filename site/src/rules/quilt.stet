@@ -160,7 +160,27 @@ pub spec fn Quilt.refuses(self, scrap: Scrap, place: Rect) -> Bool {
 
 // The remnant of each piece that shares a seam with this place.
 pub fn Quilt.remnants_beside(self, place: Rect) -> List<u32> {
+  claim every scrap: Scrap { result.has(scrap.fabric.remnant) == @is_beside(scrap, place) }
+
   @pieces.filter(piece => piece.place.adjoins(place)).map(piece => piece.source.fabric.remnant)
+}
+
+// A piece of this scrap's remnant shares a seam with the place.
+spec fn Quilt.is_beside(self, scrap: Scrap, place: Rect) -> Bool {
+  any piece in @pieces {
+    piece.place.adjoins(place) and piece.source.fabric.remnant == scrap.fabric.remnant
+  }
+}
+
+// The place would take this scrap in place of the chosen one, with as good a tone and no more
+// waste.
+spec fn Quilt.would_do_as_well(self, other: Scrap, chosen: Scrap, wish: Wish) -> Bool {
+  require fits(chosen.cloth, wish.place)
+
+  fits(other.cloth, wish.place)
+    and not @refuses(other, wish.place)
+    and other.fabric.mismatch(wish.tone) <= chosen.fabric.mismatch(wish.tone)
+    and best_cut(other.cloth, wish.place).waste() <= best_cut(chosen.cloth, wish.place).waste()
 }
 
 // Cuts a piece from the best scrap, and sews it in its place. Returns none if that place is taken,
@@ -179,6 +199,15 @@ pub fn Quilt.sew(edit self, wish: Wish, strip: Strip) -> Piece? {
   claim if result is some(piece) {
     (old @scraps).has(piece.source)
       and is_best(piece.source, old @scraps_for(wish.place), wish, old @remnants_beside(wish.place))
+  }
+
+  // A piece is never cut from a neighbor's remnant while other cloth would do as well.
+  claim if result is some(piece) and (old self).is_beside(piece.source, wish.place) {
+    every other in old @scraps {
+      if (old self).would_do_as_well(other, piece.source, wish) {
+        (old self).is_beside(other, wish.place)
+      }
+    }
   }
 
   // The scrap that was cut leaves the bag, and the rest stay as they were. Nothing but its offcuts

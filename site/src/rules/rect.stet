@@ -47,5 +47,20 @@ pub proof fn agrees_with_points(a: Rect, b: Rect, x: Int, y: Int) {
   claim a.has(x, y) == (0 <= x - a.x < a.width and 0 <= y - a.y < a.height)
 }
 
+// The square centimeter at (x, y) is in `a`, and one of its four sides is a seam with `b`.
+spec fn has_seam_at(a: Rect, b: Rect, x: Int, y: Int) -> Bool {
+  a.has(x, y) and (b.has(x - 1, y) or b.has(x + 1, y) or b.has(x, y - 1) or b.has(x, y + 1))
+}
+
+// Two pieces' places adjoin just when they share a centimeter of seam. If they do, there's one at
+// the spot of `a` that's nearest to the corner of `b`.
+pub proof fn adjoining_is_sharing_a_seam(a: Rect, b: Rect, x: Int, y: Int) {
+  require a.breadth() > 0 and b.breadth() > 0 and not a.overlaps(b)
+  claim if has_seam_at(a, b, x, y) { a.adjoins(b) }
+
+  spec nearest = (min(max(a.x, b.x), a.right() - 1), min(max(a.y, b.y), a.bottom() - 1))
+  claim if a.adjoins(b) { has_seam_at(a, b, nearest.0, nearest.1) }
+}
+
 expect Rect { width: 4, height: 4 }.overlaps(Rect { x: 3, y: 3, width: 4, height: 4 })
 expect not Rect { width: 4, height: 4 }.overlaps(Rect { x: 4, width: 4, height: 4 })
