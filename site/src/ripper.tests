@@ -3,15 +3,10 @@ import shading { Vec2, vec2 }
 import test_tabs { BrowserTab, becomes_true, css, wait }
 import ./scene/floor_plan { wide }
 import ./tabs {
-  Device, Hand, caption, colors_near, count_chalk, count_changed, figure, look, look_after, notice,
+  Device, Hand, caption, colors_near, count_chalk, count_changed, figure, figures, look, look_after, notice,
 }
 
 with test_tabs
-
-// Quilt, Seams, Bag, Waste and all the cloth.
-fn figures(tab: BrowserTab) -> List<Int> {
-  ["shown", "seams", "bag", "waste", "total"].map(name => figure(tab, name))
-}
 
 fn add_linen(tab: BrowserTab, length: Int, breadth: Int) {
   tab.click("Add cloth")

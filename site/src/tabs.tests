@@ -29,6 +29,42 @@ pub fn start_over(tab: BrowserTab, design: Str, supply: Str) {
   wait(2s)
 }
 
+// A paused bed of 1280 by 800 pixels, with Unpick in hand, and a linen patch of 9 × 9 round each of
+// these square centimeters. The last is madder, the one before is indigo, and a third is gold.
+pub fn open_with_patches(spots: [(Int, Int)]) -> BrowserTab {
+  tab = open_page(1280, 800)
+  start_over(tab, "Bare bed", "None, I’ll fill it myself")
+  tab.click("Pause")
+  for dye in ["madder", "indigo", "gold"][..spots.size] { add_square(tab, dye) }
+  wait(1s)
+  for (x, y) in spots { tap(tab, middle_of(x, y)) }
+  tab.click("Fast")
+  wait(2s)
+  tab.click("Pause")
+
+  // A caption only tells a piece's story while the bag has cloth.
+  add_square(tab, "moss")
+  wait(4s)
+  tab.click("Unpick")
+  tab
+}
+
+fn add_square(tab: BrowserTab, dye: Str) {
+  tab.click("Add cloth")
+  for (field, choice) in [
+    ("Print", "linen"), ("Dark to light", "4"), ("Length", "10"), ("Breadth", "10"),
+  ] {
+    tab.type(field, choice)
+  }
+
+  tab.type("Dye", dye)
+  tab.click("Put it in the bag")
+}
+
+pub fn zoom_in(tab: BrowserTab, times: Int) {
+  for _ in 0..times { tab.click("Zoom in") }
+}
+
 pub fn look(tab: BrowserTab) {
   tab.set_gpu_drawing(true)
   wait(500ms)
@@ -70,6 +106,41 @@ pub fn drag(tab: BrowserTab, from: Vec2, to: Vec2) {
 pub fn brush_down_to(tab: BrowserTab, brush: Str, bottom: Int) {
   tab.click(brush)
   for y in 8..bottom by 16 { drag(tab, vec2(-3, F32(y)), vec2(183, F32(y))) }
+}
+
+// These take pixels from the window's top left corner.
+pub fn point_at_pixel(tab: BrowserTab, x: F64, y: F64) {
+  canvas = tab.bounding_box(css("main canvas"))
+  tab.point_at(css("main canvas"), x - canvas.x, y - canvas.y)
+}
+
+pub fn click_pixel(tab: BrowserTab, x: F64, y: F64) { drag_pixels(tab, [(x, y)]) }
+
+pub fn drag_pixels(tab: BrowserTab, path: [(F64, F64)]) {
+  hold_along(tab, path)
+  tab.pointer_up()
+}
+
+pub fn hold_along(tab: BrowserTab, path: [(F64, F64)]) {
+  for step, (x, y) in path {
+    point_at_pixel(tab, x, y)
+    if step == 0 { tab.pointer_down() }
+  }
+}
+
+pub fn color_of_pixel(tab: BrowserTab, x: F64, y: F64) -> TestColor {
+  canvas = tab.bounding_box(css("main canvas"))
+  tab.color_at(css("main canvas"), x - canvas.x, y - canvas.y)
+}
+
+// The dye of the piece that the caption tells of, or "" if it tells of none.
+pub fn dye_told(tab: BrowserTab) -> Str {
+  told = caption(tab)
+  for dye in ["madder", "indigo", "gold"] {
+    if told.contains(" {dye} linen") { return dye }
+  }
+
+  ""
 }
 
 pub type Device = mouse | finger | keyboard
@@ -175,6 +246,11 @@ pub fn count_chalk(tab: BrowserTab, from: Vec2) -> Int {
 pub fn figure(tab: BrowserTab, name: Str) -> Int {
   text = tab.texts(css(".{name} dd"))[0]
   text.replace(",", "").replace(" cm²", "").to_int() else panic("a figure is a number")
+}
+
+// Quilt, Seams, Bag, Waste and all the cloth.
+pub fn figures(tab: BrowserTab) -> List<Int> {
+  ["shown", "seams", "bag", "waste", "total"].map(name => figure(tab, name))
 }
 
 pub fn caption(tab: BrowserTab) -> Text { tab.texts(css(".caption"))[0] }
