@@ -1,7 +1,8 @@
 // Which piece the pointer is on. Pixels are from the top left corner of a window of 1280 by 800.
-import test_tabs { BrowserTab }
+import test_tabs { BrowserTab, css }
 import ./tabs {
-  click_pixel, drag_pixels, dye_told, figures, open_with_patches, point_at_pixel, zoom_in,
+  click_pixel, color_of_pixel, drag_pixels, dye_told, figures, look, open_with_patches,
+  point_at_pixel, zoom_in,
 }
 
 with test_tabs
@@ -39,4 +40,42 @@ test "a drag beside a seam takes just the patch on its own side" {
   x = each(443.0, 427.0)
   drag_pixels(tab, [(x, 360.0), (x, 394.0)])
   expect dyes_left(tab) == (if x == 443.0 { ["madder", ""] } else { ["", "indigo"] })
+}
+
+// The further a seam is from the middle of the room, the more a slip in the camera would show.
+test "on the screen, the caption changes within a pixel of where the color does" {
+  set_time_limit(10m)
+  tab = open_with_patches([(13, 70), (4, 70)])
+  tab.click("Patch")
+  zoom_in(tab, 2)
+
+  // This brings the seam to the middle of the window.
+  for _ in 0..2 { drag_pixels(tab, [(100.0, 100.0), (950.0, 100.0)]) }
+  for zoom in [4.0, 8.0] {
+    look(tab)
+    seams = [-3.0, 0.0, 3.0].map(down => (first_blue(tab, 377.0 + down * 4.0 * zoom), down))
+    tab.set_gpu_drawing(false)
+    for (x, down) in seams {
+      told = [x - 1.0, x + 1.0].map(near => {
+        point_at_pixel(tab, near, 377.0 + down * 4.0 * zoom)
+        Text(dye_told(tab))
+      })
+
+      expect (zoom, x, told) == (zoom, x, ["madder", "indigo"])
+    }
+
+    if zoom == 4.0 { zoom_in(tab, 1) }
+  }
+}
+
+// Where red gives way to blue on a row, near the middle of the window.
+fn first_blue(tab: BrowserTab, y: F64) -> F64 {
+  var red = 590, blue = 690
+  while blue - red > 1 {
+    middle = (red + blue) / 2
+    seen = color_of_pixel(tab, F64(middle), y)
+    if seen.b > seen.r { blue = middle } else { red = middle }
+  }
+
+  F64(blue)
 }
