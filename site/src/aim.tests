@@ -1,7 +1,8 @@
 // Which piece the pointer is on. Pixels are from the top left corner of a window of 1280 by 800.
-import test_tabs { BrowserTab, css }
+import shading { vec2 }
+import test_tabs { BrowserTab, wait }
 import ./tabs {
-  click_pixel, color_of_pixel, drag_pixels, dye_told, figures, look, open_with_patches,
+  Hand, click_pixel, color_of_pixel, drag_pixels, dye_told, figures, look, open_with_patches,
   point_at_pixel, zoom_in,
 }
 
@@ -40,6 +41,33 @@ test "a drag beside a seam takes just the patch on its own side" {
   x = each(443.0, 427.0)
   drag_pixels(tab, [(x, 360.0), (x, 394.0)])
   expect dyes_left(tab) == (if x == 443.0 { ["madder", ""] } else { ["", "indigo"] })
+}
+
+// The seam at x = 100 is drawn at 99.4 here, so the middle of the last red square looks blue.
+test "the keyboard's cursor is seen on the piece that it takes, and Patch still goes by the square" {
+  set_time_limit(10m)
+  tab = open_with_patches([(104, 22), (95, 22)])
+  var hand = Hand(tab, :keyboard)
+  hand.move_to(99, 22)
+  expect dye_told(tab) == "madder"
+  look(tab)
+  is_chalked = [98.9, 99.6].map(
+    x => [25.5, 26.0, 26.5, 27.0].any(y => tabs.color(tab, vec2(F32(x), F32(y))).g > 150)
+  )
+  tab.set_gpu_drawing(false)
+  expect is_chalked == [true, false]
+  hand.tap(99, 22)
+  tab.click("The whole block")
+  tabs.point(tab, vec2(99.5, 22.5))
+  expect figures(tab) == [81, 19, 200, 0, 300] and dye_told(tab) == "indigo"
+
+  // That square is bare now, though the blue patch is seen on it.
+  tab.click("Patch")
+  wait(1s)
+  tabs.tap(tab, vec2(99.5, 22.5))
+  tab.click("Fast")
+  wait(2s)
+  expect figures(tab)[0] > 81
 }
 
 // The further a seam is from the middle of the room, the more a slip in the camera would show.

@@ -7,6 +7,7 @@ import ./rules/drag { Drag }
 import ./rules/fabric { Fabric }
 import ./rules/quilt { Piece }
 import ./rules/rect { Rect }
+import ./rules/seams { seen_at }
 import ./scene/patchwork { Patch }
 import ./scene/shapes { center_of }
 import ./world { World }
@@ -35,7 +36,10 @@ test "no spot gets back what was unpicked from it, and no cloth is made, lost or
       5 => {
         row = Rect { y: spot.y.to_int_clamped(), width: 20, height: 1 }
         picked = landed.filter(piece => piece.place.overlaps(row))
-        running.unpick_along(Drag { from: vec2(-5, spot.y), to: vec2(19.5, spot.y) })
+        for x in -6..19 by 5 {
+          from = vec2(F32(x) + 0.5, spot.y)
+          running.unpick_along(Drag { from: seen_at(from), to: seen_at(from + vec2(5, 0)) })
+        }
       }
       6 if before.last()?.strip.block is some(block) => {
         picked = before.filter(piece => piece.strip.block == block)

@@ -9,6 +9,7 @@ import ./rules/quilt { Piece, bed }
 import ./rules/quilter { Quilter }
 import ./rules/rect { Cell }
 import ./rules/remnants { out_of_numbers }
+import ./rules/seams { hand_sewn }
 import ./scene/bench { Bench }
 import ./scene/floor_plan { FloorPlan }
 
@@ -272,11 +273,11 @@ fn World.fill_bag(edit self, area: Int) {
 fn World.landed(self) -> [Piece] { @quilter.quilt.pieces[..@bench.sewn.size] }
 spec fn World.on_their_way(self) -> [Piece] { @quilter.quilt.pieces[@bench.sewn.size..] }
 
-// The piece that has landed at this point.
+// The piece that has landed at this point, as it's drawn.
 pub fn World.piece_at(self, at: Vec2) -> Piece? {
   claim never panics
 
-  (x, y) = cell_of(at)
+  (x, y) = cell_of(hand_sewn(at))
   @landed().first_where(piece => piece.place.has(x, y))
 }
 

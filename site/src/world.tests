@@ -3,6 +3,7 @@ import ./rules/fabric { Fabric, Print }
 import ./rules/quilter { full_bag }
 import ./rules/rect { Rect }
 import ./rules/remnants { Palette, story }
+import ./rules/seams { seen_at }
 import ./rules/sketch { Design }
 import ./scene/shapes { center_of }
 
@@ -99,8 +100,10 @@ test "a piece can be pointed at once it has landed, right up to its edges" {
   running.step(1.9, :steady)
   expect running.piece_at(vec2(90, 70)) is none
   running.step(0.2, :steady)
-  expect running.piece_at(each(vec2(86, 66), vec2(94.9, 74.9))) == running.quilter.quilt.pieces[0]
-  expect running.piece_at(each(vec2(85.9, 70), vec2(95, 70))) is none
+  (inside, outside) =
+    (each(vec2(86.1, 66.1), vec2(94.9, 74.9)), each(vec2(85.9, 70), vec2(95.1, 70)))
+  expect running.piece_at(seen_at(inside)) == running.quilter.quilt.pieces[0]
+  expect running.piece_at(seen_at(outside)) is none
 }
 
 test "a tap on the floor leaves the world quilting by itself, and a tap on a sewn piece doesn't" {
@@ -195,7 +198,7 @@ fn finished(seed: Int) -> World {
 }
 
 fn piece_under(running: World, x: F32, y: F32) -> Piece {
-  running.piece_at(vec2(x, y)) else panic("a piece should have landed there")
+  running.piece_at(seen_at(vec2(x, y) + 0.5)) else panic("a piece should have landed there")
 }
 
 test "a spot that's unpicked five times bears six names, and the rest of the quilt stays" {

@@ -2,6 +2,7 @@
 import shading { Vec2, vec2 }
 import extra/gestures
 import ../rules/quilt { bed }
+import ../rules/seams { seen_at }
 import ../scene/marks { Mark }
 import ../scene/shapes { center_of }
 import ./hands
@@ -11,19 +12,21 @@ import ./toolbar
 // How many centimeters an arrow moves. With Shift it's one, since a piece can be that narrow.
 const stride = 5
 
-// It's always in the middle of a square centimeter, so it's never on a seam.
+// It's always in the middle of a square centimeter, and is seen where the quilt's bend takes that.
+// So it's never on a seam, and it can reach the narrowest piece.
 var at = center_of(bed) + 0.5
+live seen = seen_at(@at)
 var is_down = false
 
 // A brush or the ripper only taps if it's lifted without moving, as the mouse does.
 var may_be_tap = false
 
 // It shows until the mouse or a finger points somewhere else.
-live is_shown = hands.pointing_at == @at
+live is_shown = hands.pointing_at == @seen
 
 pub fn crosshairs() -> List<Mark> {
   if not @is_shown { return [] }
-  [Mark { center: @at, size: vec2(12, 0) }, Mark { center: @at, size: vec2(0, 12) }]
+  [Mark { center: @seen, size: vec2(12, 0) }, Mark { center: @seen, size: vec2(0, 12) }]
 }
 
 table direction_of(key: Str) -> Vec2? {
@@ -45,7 +48,7 @@ pub fn press(event: KeyEvent) {
     if not event.repeat { put_down() }
   } else {
     zoom = gestures.key(event, 1, 1) else return
-    lens.keep_in_sight(@at, scale: zoom.scale)
+    lens.keep_in_sight(@seen, scale: zoom.scale)
   }
 
   event.prevent_default()
@@ -68,12 +71,12 @@ pub fn put_away() {
 fn put_down() {
   @is_down = @is_shown
   @may_be_tap = @is_down and toolbar.tool.makes_strokes()
-  if @is_down and not @may_be_tap { hands.tap(@at) }
+  if @is_down and not @may_be_tap { hands.tap(aim_at(@at)) }
   move_to(@at)
 }
 
 fn lift() {
-  if @may_be_tap { hands.tap(@at) }
+  if @may_be_tap { hands.tap(aim_at(@at)) }
   @is_down = false
   @may_be_tap = false
 }
@@ -81,7 +84,12 @@ fn lift() {
 fn move_to(goal: Vec2) {
   (from, room) = (@at, lens.plan.view)
   @at = goal.max(room.top_left + 0.5).min(room.top_left + room.size - 0.5)
-  hands.point_at(@at)
-  lens.keep_in_sight(@at)
-  if @is_down { hands.stroke(from, @at) }
+  hands.point_at(@seen)
+  lens.keep_in_sight(@seen)
+  if @is_down { hands.stroke(aim_at(from), aim_at(@at)) }
+}
+
+// The ripper works on the quilt, and the other tools on the bed, which isn't bent.
+fn aim_at(spot: Vec2) -> Vec2 {
+  if toolbar.tool == :unpick { seen_at(spot) } else { spot }
 }

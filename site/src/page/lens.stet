@@ -1,4 +1,5 @@
 // Which part of the room the canvas shows.
+import page
 import shading { Camera2d, Vec2, vec2 }
 import extra/gestures { Motion }
 import extra/zoomable/buttons { Buttons }
@@ -22,10 +23,15 @@ fn zoomed(whole: Camera2d, part: Zoom) -> Camera2d {
   }
 }
 
-pub fn resize(width: F64, height: F64) { @window = vec2(F32(width), F32(height)).max(vec2(1, 1)) }
+// The picture and the pointer both go by this, since half a pixel of its size is several when
+// zoomed.
+pub fn measure() {
+  box = page.rect("main canvas") else return
+  @window = vec2(F32(box.width), F32(box.height)).max(vec2(1, 1))
+}
 
 pub fn place_of(event: PointerEvent) -> Vec2 {
-  resize(event.width, event.height)
+  measure()
   @camera.top_left + vec2(F32(event.x), F32(event.y)) / @window * @camera.size
 }
 

@@ -34,7 +34,7 @@ task play {
   var last_frame = await Window.next_frame()
   loop {
     now = await Window.next_frame()
-    lens.resize(F64(canvas.client_width), F64(canvas.client_height))
+    lens.measure()
     pace = if ripper.is_asking { Pace.paused } else { toolbar.pace }
 
     // A hidden tab gets no frames, so the gap is limited.

@@ -2,10 +2,9 @@ import shading { vec2 }
 
 const square = Rect { x: 10, y: 10, width: 4, height: 4 }
 
-// When the drag comes to the square, if it does.
+// When one leg of a drag comes to the square, if it does. sight.tests has whole drags.
 fn meeting(x: F32, y: F32, to_x: F32, to_y: F32) -> F64? {
-  path = Drag { from: vec2(x, y), to: vec2(to_x, to_y) }
-  if path.crosses(square) { path.arrival(square) } else { none }
+  Drag { from: vec2(x, y), to: vec2(to_x, to_y) }.straight_meeting(square)
 }
 
 test "a drag meets a place that it passes through, starts in or ends in" {
@@ -39,4 +38,28 @@ test "a drag meets just what a slow walk along it would" (
   met = meeting(from.x, from.y, to.x, to.y)
   expect (met is none) == (first is none)
   if first is some(step) and met is some(time) { expect (F64(step) / 4000.0 - time).abs() < 0.001 }
+}
+
+// That's how the keyboard's cursor reaches a piece of 1 cm, and keeps off the pieces beside it.
+test "a drag between the middles of squares in a row or a column keeps to it, all over the bed" {
+  set_time_limit(120s)
+  (across, down) = each((1, 0), (0, 1))
+  for y in 0..140 {
+    for x in 0..180 {
+      middle = vec2(F32(x), F32(y)) + 0.5
+      from = seams.seen_at(middle)
+      expect (hand_sewn(from) - middle).length() < 0.2
+      path = Drag { from, to: seams.seen_at(middle + vec2(F32(across), F32(down)) * 5) }
+      for side in [-1, 0, 1] {
+        row = Rect {
+          x: x + side * down,
+          y: y + side * across,
+          width: 1 + 5 * across,
+          height: 1 + 5 * down,
+        }
+
+        expect (row, path.crosses(row)) == (row, side == 0)
+      }
+    }
+  }
 }

@@ -1,12 +1,10 @@
 // The pieces that have been sewn, as they lie on the bed.
 import shading { Quad, Rgba, Vec2, exp, noise, vec2 }
 import ../rules/quilt { Piece }
+import ../rules/seams { hand_sewn, wobble }
 import ./cloth { Cloth }
 import ./quilting { quilted }
 import ./shapes { box, center_of, line, shadow, shadow_fall, size_of }
-
-// No seam strays further than this from the straight line that the rules give it.
-const wobble = 0.6
 
 // `source` is the point of the remnant that's at the patch's center.
 pub data Patch { cloth: Cloth, center: Vec2, size: Vec2, source: Vec2, is_turned: Bool }
@@ -29,11 +27,6 @@ pub fn Patch.shadow_quad(self) -> Quad { Quad.rectangle(@center + shadow_fall, @
 
 pub fn Patch.shadow_at(self, at: Vec2) -> Rgba {
   shadow(box(hand_sewn(at) - @center - shadow_fall * 0.5, @size / 2, 0), 0.9).opaque()
-}
-
-// Every patch is bent by the same field, so the seams look hand sewn and still meet.
-fn hand_sewn(at: Vec2) -> Vec2 {
-  at + (vec2(noise(at * 0.09), noise(at * 0.09 + 40)) - 0.5) * (2 * wobble)
 }
 
 pub fn Patch.color_at(self, at: Vec2, quilting_done: F32, blur: F32) -> Rgba? {
