@@ -1,6 +1,6 @@
 // Helpers for the tests that open the page on a GPU. Places are in the room's centimeters.
 import shading { Vec2, vec2 }
-import test_tabs { BrowserTab, TestColor, css, open_blank_tab, wait }
+import test_tabs { BrowserTab, TestColor, becomes_true, css, open_blank_tab, wait }
 import ./scene/floor_plan { FloorPlan }
 
 // The GPU is drawn in software, so frames are few, and are only drawn when a test takes a look.
@@ -59,6 +59,18 @@ fn add_square(tab: BrowserTab, dye: Str) {
 
   tab.type("Dye", dye)
   tab.click("Put it in the bag")
+}
+
+// The same, with a finished quilt of one log cabin.
+pub fn open_with_cabin() -> BrowserTab {
+  tab = open_page(1280, 800)
+  start_over(tab, "Bare bed", "Plenty")
+  tap(tab, middle_of(90, 70))
+  tab.click("Fast")
+  expect becomes_true(90s, () => caption(tab).starts_with("It’s finished."))
+  tab.click("Pause")
+  tab.click("Unpick")
+  tab
 }
 
 pub fn zoom_in(tab: BrowserTab, times: Int) {
@@ -254,6 +266,10 @@ pub fn figures(tab: BrowserTab) -> List<Int> {
 }
 
 pub fn caption(tab: BrowserTab) -> Text { tab.texts(css(".caption"))[0] }
+
+pub fn piece_count(tab: BrowserTab) -> Int {
+  tab.texts(css(".tally"))[0].cut(' ').0.to_int() else panic("the tally begins with a number")
+}
 
 // This is empty if there's no notice.
 pub fn notice(tab: BrowserTab) -> Text { tab.texts(css(".shortage")).join("") }
