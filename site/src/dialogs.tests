@@ -1,7 +1,8 @@
 // Presses on the picture that follow the click or touch that closed a dialog.
+import random { Rng }
 import shading { vec2 }
 import test_tabs { BrowserTab, css, wait }
-import ./tabs { caption, click_pixel, figure, open_with_cabin, piece_count }
+import ./tabs { Device, caption, click_pixel, figure, open_with_cabin, piece_count }
 
 with test_tabs
 
@@ -59,5 +60,103 @@ test "a click a second after Cancel unpicks, and so does one at once that's 100 
     wait(delay)
     click_pixel(tab, x + across, y)
     expect piece_count(tab) == before - 1
+  }
+}
+
+// Clicks or touches a pixel while a dialog is open.
+fn close_at(tab: BrowserTab, x: F64, y: F64, device: Device) {
+  box = tab.bounding_box(css("dialog"))
+  if device == :mouse {
+    tab.point_at(css("dialog"), x - box.x, y - box.y)
+    tab.pointer_down()
+  } else {
+    tab.finger_down(css("dialog"), x - box.x, y - box.y)
+  }
+
+  tabs.let_go(tab, device)
+  expect not tab.is_visible(css("dialog"))
+}
+
+// Whether a press of a tool along this path, held for a second, had any effect. Whatever changes
+// the quilt, the sketch or the bag switches off By itself, and so does a tap on the bed with Patch.
+fn has_effect(tab: BrowserTab, tool: Str, path: [(F64, F64)], device: Device) -> Bool {
+  tab.click(tool)
+  if not tab.is_checked("By itself") { tab.click("By itself") }
+  tabs.hold_along(tab, path, device: device)
+  wait(1s)
+  tabs.let_go(tab, device)
+  not tab.is_checked("By itself") or tab.is_visible(css("dialog"))
+}
+
+// Closes a dialog at a pixel, and expects that a tap or a drag that begins near it does nothing.
+fn expect_no_echo(tab: BrowserTab, x: F64, y: F64, tool: Str, edit rng: Rng) {
+  device = if rng.chance(0.5) { Device.mouse } else { Device.finger }
+  close_at(tab, x, y, device)
+  wait(Duration.from_ms(rng.below(500)))
+  start = (x + F64(rng.between(-20, 20)), y + F64(rng.between(-20, 20)))
+  path: List<(F64, F64)> = if rng.chance(0.5) { [start] } else { [start, (300.0, 300.0)] }
+  expect (tool, device, path, has_effect(tab, tool, path, device)) == (tool, device, path, false)
+}
+
+test "however a dialog is clicked or touched away, no tool acts on a press soon after and close by" {
+  set_time_limit(10m)
+  tab = open_with_cabin()
+  var rng = random.new(1)
+  for tool in ["Patch", "Dark", "Unpick"] {
+    for button in ["Cancel", "Keep this one", "Put it in the bag", "Add an armful at random"] {
+      open_dialog_with(tab, button)
+      (x, y) = middle_of(tab, button)
+      expect_no_echo(tab, x, y, tool, edit rng)
+
+      // These are outside the dialog, on the bed and on the bag.
+      for (across, down) in [(250.0, 200.0), (1100.0, 205.0)] {
+        open_dialog_with(tab, button)
+        expect_no_echo(tab, across, down, tool, edit rng)
+      }
+    }
+  }
+
+  for (button, tool) in [
+    ("Just this piece", "Unpick"), ("The whole block", "Light"), ("Strip the bed", "Patch"),
+  ] {
+    tab.click("Fast")
+    wait(1s)
+    tab.click("Pause")
+    open_dialog_with(tab, button)
+    (x, y) = middle_of(tab, button)
+    expect_no_echo(tab, x, y, tool, edit rng)
+  }
+}
+
+test "the limits are half a second and 30 pixels, and a key that closes a dialog sets none" {
+  set_time_limit(10m)
+  tab = open_with_cabin()
+  for device in [Device.mouse, Device.finger] {
+    for (delay, across, down, acts) in [
+      (500ms, 18.0, -24.0, false),
+      (501ms, 0.0, 0.0, true),
+      (0ms, 22.0, 22.0, true),
+      (0ms, -31.0, 0.0, true),
+    ] {
+      open_dialog_with(tab, "Keep this one")
+      close_at(tab, 250.0, 200.0, device)
+      wait(delay)
+      path = [(250.0 + across, 200.0 + down)]
+      expect (delay, across, has_effect(tab, "Patch", path, device)) == (delay, across, acts)
+    }
+  }
+
+  // A third click is as harmless as the second.
+  double_click(tab, "Cancel")
+  tab.pointer_down()
+  tab.pointer_up()
+  expect figure(tab, "shown") == 25_200
+
+  for key in ["escape", "enter"] {
+    open_dialog_with(tab, "Keep this one")
+    heading = middle_of(tab, css("dialog h2"))
+    tab.click(css("dialog h2"))
+    tab.press_in("Keep this one", key)
+    expect has_effect(tab, "Patch", [heading], :mouse)
   }
 }

@@ -128,16 +128,28 @@ pub fn point_at_pixel(tab: BrowserTab, x: F64, y: F64) {
 
 pub fn click_pixel(tab: BrowserTab, x: F64, y: F64) { drag_pixels(tab, [(x, y)]) }
 
-pub fn drag_pixels(tab: BrowserTab, path: [(F64, F64)]) {
-  hold_along(tab, path)
-  tab.pointer_up()
+pub fn drag_pixels(tab: BrowserTab, path: [(F64, F64)], device: Device = :mouse) {
+  hold_along(tab, path, device: device)
+  let_go(tab, device)
 }
 
-pub fn hold_along(tab: BrowserTab, path: [(F64, F64)]) {
+pub fn hold_along(tab: BrowserTab, path: [(F64, F64)], device: Device = :mouse) {
+  canvas = tab.bounding_box(css("main canvas"))
   for step, (x, y) in path {
-    point_at_pixel(tab, x, y)
-    if step == 0 { tab.pointer_down() }
+    (across, down) = (x - canvas.x, y - canvas.y)
+    if device == :mouse {
+      tab.point_at(css("main canvas"), across, down)
+      if step == 0 { tab.pointer_down() }
+    } else if step == 0 {
+      tab.finger_down(css("main canvas"), across, down)
+    } else {
+      tab.finger_move(css("main canvas"), across, down)
+    }
   }
+}
+
+pub fn let_go(tab: BrowserTab, device: Device) {
+  if device == :mouse { tab.pointer_up() } else { tab.finger_up() }
 }
 
 pub fn color_of_pixel(tab: BrowserTab, x: F64, y: F64) -> TestColor {
