@@ -6,11 +6,16 @@ import ../rules/sketch { brush_radius }
 import ../scene/floor_plan { bag_radius }
 import ../scene/marks { Mark }
 import ./lens
+import ./modal
 import ./ripper
 import ./studio
 import ./toolbar
 
 var pointers = Pointers.new()
+
+// The pointers whose press only echoed the click that closed a dialog. They do nothing, but they
+// count as down, so that a pinch's other finger isn't taken for a stroke.
+var echoes = Set<Int>()
 
 // Where the brush or the ripper last was, while it's down.
 var stroke_end: Vec2? = none
@@ -53,14 +58,22 @@ pub fn stroke(from: Vec2, to: Vec2) {
 pub fn press(event: PointerEvent) {
   if event.button != 0 { return }
   @pointers.press(event)
+  @stroke_end = none
+  if modal.is_echo(event) {
+    @echoes.add(event.id)
+    return
+  }
+
+  @echoes.swap_remove(event.id)
   @pointing_at = lens.place_of(event)
-  is_stroke = toolbar.tool.makes_strokes() and @pointers.count() == 1
-  @stroke_end = if is_stroke { @pointing_at } else { none }
+  if toolbar.tool.makes_strokes() and @pointers.count() == 1 { @stroke_end = @pointing_at }
 }
 
 pub fn move(event: PointerEvent) {
-  @pointing_at = lens.place_of(event)
+  is_echo = @echoes.has(event.id)
+  if not (is_echo and event.touch) { @pointing_at = lens.place_of(event) }
   motion = @pointers.move(event) else return
+  if is_echo { return }
   if @stroke_end is none { lens.follow(motion) } else { stroke_to(lens.place_of(event)) }
 }
 
@@ -77,6 +90,7 @@ pub fn turn_wheel(event: PointerEvent) {
 pub fn lift(event: PointerEvent) {
   at = lens.place_of(event)
   is_tap = @pointers.lift(event)
+  if @echoes.swap_remove(event.id) { return }
   if is_tap { tap(at) }
 
   // A tap may slip a little, which mustn't unpick the next piece too.
@@ -86,6 +100,7 @@ pub fn lift(event: PointerEvent) {
 
 pub fn cancel(event: PointerEvent) {
   @pointers.cancel(event)
+  @echoes.swap_remove(event.id)
   @stroke_end = none
 }
 

@@ -1,14 +1,14 @@
 // The dialog that strips the bed and starts again.
-import widgets/dialog { Dialog }
 import ../choices { Setup, Supply }
 import ../rules/remnants { Palette }
 import ../rules/sketch { Design }
+import ./modal { Modal }
 import ./studio
 
 var setup = Setup { palette: :farmhouse, design: :blank }
 
 pub view NewQuilt(on.close) {
-  <Dialog aria-label="A new quilt" on.close={on.close()}>
+  <Modal label="A new quilt" on.close={on.close()}>
     <form
       on.submit={
         studio.start_over(@setup)
@@ -42,5 +42,5 @@ pub view NewQuilt(on.close) {
         <button class="primary">"Strip the bed"</button>
       </footer>
     </form>
-  </Dialog>
+  </Modal>
 }

@@ -1,13 +1,13 @@
 // The dialog in which the quilter makes up a remnant.
 import browser
 import graphics
-import widgets/dialog { Dialog }
 import widgets/toasts
 import ../rules/bag { Scrap }
 import ../rules/fabric { Dye, Fabric, Print, lightest }
 import ../rules/rect { Rect }
 import ../rules/remnants { story }
 import ../scene/picture
+import ./modal { Modal }
 import ./stage
 import ./studio
 
@@ -23,7 +23,7 @@ fn put_in_bag() {
 }
 
 pub view RemnantMaker(on.close) {
-  <Dialog aria-label="Make up a remnant" on.close={on.close()}>
+  <Modal label="Make up a remnant" on.close={on.close()}>
     <form
       on.submit={
         put_in_bag()
@@ -65,7 +65,7 @@ pub view RemnantMaker(on.close) {
         <button class="primary">"Put it in the bag"</button>
       </footer>
     </form>
-  </Dialog>
+  </Modal>
 }
 
 view DyeField(label: Str, edit dye: Dye) {

@@ -1,8 +1,8 @@
 // What a tap with the seam ripper does, and the question that it asks on a starting patch.
 import shading { Vec2 }
-import widgets/dialog { Dialog }
 import ../rules/block { BlockId }
 import ../rules/quilt { Piece }
+import ./modal { Modal }
 import ./studio
 import ./toolbar
 
@@ -31,7 +31,7 @@ pub view Question() {
   piece = @tapped_patch else return
   block = piece.strip.block else panic("a starting patch is in a block")
 
-  <Dialog aria-label="Unpick a starting patch" on.close={@tapped_patch = none}>
+  <Modal label="Unpick a starting patch" on.close={@tapped_patch = none}>
     <h2>"That’s a starting patch"</h2>
     <p>
       "Unpick just this piece, or take out its whole block, of {studio.current.size_of(block).with_noun("piece", "pieces")}?"
@@ -41,5 +41,5 @@ pub view Question() {
       <button on.click={unpick_piece(piece)}>"Just this piece"</button>
       <button on.click={take_out(block)}>"The whole block"</button>
     </footer>
-  </Dialog>
+  </Modal>
 }
