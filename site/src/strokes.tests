@@ -1,9 +1,10 @@
 // Which parts of a stroke count. Pixels are from the top left corner of a window of 1280 by 800.
-import shading { vec2 }
-import test_tabs { BrowserTab }
+import random { Rng }
+import shading { Vec2, vec2 }
+import test_tabs { BrowserTab, css, wait }
 import ./tabs {
-  Device, brightness, color, drag_pixels, dye_told, figures, hold_along, look, open_with_patches,
-  point_at_pixel, zoom_in,
+  Device, brightness, color, drag_pixels, dye_told, figures, hold_along, look, notice,
+  open_with_cabin, open_with_patches, piece_count, point_at_pixel, zoom_in,
 }
 
 with test_tabs
@@ -52,4 +53,106 @@ test "a brush shades nothing from off the picture, but its whole circle from the
   look(tab)
   expect brightness(color(tab, vec2(92, 128))) > 170
   expect brightness(color(tab, vec2(73, 117))) < 140
+}
+
+// A test's pointer can't leave the window, which the picture fills from left to right.
+const sides = [vec2(0, -1), vec2(0, 1)]
+
+// A pixel that's well inside the picture, one that's beyond a side of it, and the last of the line
+// between them that's still inside.
+data Exit { inside: (F64, F64), edge: (F64, F64), outside: (F64, F64) }
+
+fn any_exit(tab: BrowserTab, side: Vec2, edit rng: Rng) -> Exit {
+  box = tab.bounding_box(css("main canvas"))
+  half = vec2(F32(box.width), F32(box.height)) / 2
+  middle = vec2(F32(box.x), F32(box.y)) + half
+  inside = middle + half * (vec2(F32(rng.float()), F32(rng.float())) - 0.5)
+  edge = middle + (half - 0.05) * (side + side.perpendicular() * F32(rng.float() - 0.5))
+  outside = edge + (edge - inside).normalize_or_zero() * F32(30.0 + rng.float() * 20.0)
+  Exit { inside: (inside.x, inside.y), edge: (edge.x, edge.y), outside: (outside.x, outside.y) }
+}
+
+test "above or below, a drag out of the picture and back takes just what its parts inside it do" {
+  set_time_limit(10m)
+  tab = open_with_cabin()
+  zoom_in(tab, 2)
+  var rng = random.new(1)
+  for device in [Device.mouse, Device.finger] {
+    for side in sides {
+      // Whichever goes first should leave nothing for the other to take.
+      for is_whole_first in [false, true, false, true] {
+        (out, back) = (any_exit(tab, side, edit rng), any_exit(tab, side, edit rng))
+        var counts: List<Int> = [piece_count(tab)]
+        for is_whole in [is_whole_first, not is_whole_first] {
+          if is_whole {
+            drag_pixels(tab, [out.inside, out.outside, back.outside, back.inside], device: device)
+          } else {
+            for part in [out, back] { drag_pixels(tab, [part.inside, part.edge], device: device) }
+          }
+
+          counts.push(piece_count(tab))
+        }
+
+        expect counts[0] > counts[1] and (device, side, counts[2]) == (device, side, counts[1])
+        tab.click("Fast")
+        wait(2s)
+        tab.click("Pause")
+      }
+    }
+  }
+}
+
+test "above or below, a brush shades nothing while it's outside the picture, or is let go there" {
+  set_time_limit(10m)
+  tab = tabs.open_page(1280, 800)
+  tabs.start_over(tab, "Bare bed", "None, I’ll fill it myself")
+  zoom_in(tab, 2)
+  var rng = random.new(1)
+  for (device, brush) in [(Device.mouse, "Dark"), (Device.finger, "Light")] {
+    tab.click(brush)
+    for side in sides {
+      (out, further) = (any_exit(tab, side, edit rng), any_exit(tab, side, edit rng))
+      before = notice(tab)
+      hold_along(tab, [out.inside, out.outside], device: device)
+      on_leaving = notice(tab)
+      tabs.move_along(tab, [further.outside], device)
+      tabs.let_go(tab, device)
+      expect on_leaving != before and (side, notice(tab)) == (side, on_leaving)
+    }
+  }
+}
+
+test "the ripper takes nothing from under the zoom buttons, a toast or the keys' help" {
+  set_time_limit(10m)
+  tab = open_with_cabin()
+  zoom_in(tab, 2)
+  for cover in [".zoomable-buttons", ".toast", ".key-help"] {
+    if cover == ".toast" {
+      tab.click("Add cloth")
+      tab.click("Put it in the bag")
+    }
+
+    if cover == ".key-help" { tab.press_in("New quilt", "tab") }
+    box = tab.bounding_box(css(cover))
+    (left, right) = (box.x + 2.0, box.x + box.width - 2.0)
+    (top, bottom) = (box.y + 2.0, box.y + box.height - 2.0)
+    before = piece_count(tab)
+    hold_along(tab, [(left, 400.0), (left, top)])
+    on_arriving = piece_count(tab)
+    tabs.move_along(tab, [(right, top), (right, bottom), (left, bottom)], :mouse)
+    tab.pointer_up()
+    expect before > on_arriving and (cover, piece_count(tab)) == (cover, on_arriving)
+  }
+}
+
+// The blue patch is just out of sight, and the red one reaches the bottom of the picture.
+test "a tap that slips off the picture doesn't pick what's beyond it" {
+  set_time_limit(10m)
+  tab = open_with_patches([(90, 115), (90, 106)])
+  zoom_in(tab, 1)
+  drag_pixels(tab, [(440.0, 697.0), (440.0, 704.0)], device: :finger)
+  tab.click("Just this piece")
+  tab.click("Show all")
+  tabs.point(tab, vec2(90, 115))
+  expect dye_told(tab) == "indigo" and figures(tab) == [81, 19, 200, 0, 300]
 }

@@ -134,16 +134,25 @@ pub fn drag_pixels(tab: BrowserTab, path: [(F64, F64)], device: Device = :mouse)
 }
 
 pub fn hold_along(tab: BrowserTab, path: [(F64, F64)], device: Device = :mouse) {
+  (x, y) = path[0]
+  if device == :mouse {
+    point_at_pixel(tab, x, y)
+    tab.pointer_down()
+  } else {
+    canvas = tab.bounding_box(css("main canvas"))
+    tab.finger_down(css("main canvas"), x - canvas.x, y - canvas.y)
+  }
+
+  move_along(tab, path[1..], device)
+}
+
+pub fn move_along(tab: BrowserTab, path: [(F64, F64)], device: Device) {
   canvas = tab.bounding_box(css("main canvas"))
-  for step, (x, y) in path {
-    (across, down) = (x - canvas.x, y - canvas.y)
+  for (x, y) in path {
     if device == :mouse {
-      tab.point_at(css("main canvas"), across, down)
-      if step == 0 { tab.pointer_down() }
-    } else if step == 0 {
-      tab.finger_down(css("main canvas"), across, down)
+      tab.point_at(css("main canvas"), x - canvas.x, y - canvas.y)
     } else {
-      tab.finger_move(css("main canvas"), across, down)
+      tab.finger_move(css("main canvas"), x - canvas.x, y - canvas.y)
     }
   }
 }
