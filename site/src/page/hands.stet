@@ -49,10 +49,17 @@ pub fn tap(at: Vec2) {
   if (at - lens.plan.bag).length() < bag_radius { studio.add_armful() }
 }
 
-// A ripper that's held still picks nothing, even if a piece lands under it.
+// Only what's inside the picture counts. A ripper that's held still picks nothing, even if a piece
+// lands under it.
 pub fn stroke(from: Vec2, to: Vec2) {
-  if toolbar.tool.shade is some(shade) { studio.brush(from, to, shade) }
-  if toolbar.tool == :unpick and from != to { studio.unpick_along(Drag { from, to }) }
+  path = Drag { from, to }
+  if toolbar.tool.shade is some(shade) and path.inside(lens.camera) is some(part) {
+    studio.brush(part.from, part.to, shade)
+  }
+
+  if toolbar.tool == :unpick and from != to {
+    for part in lens.in_sight(path) { studio.unpick_along(part) }
+  }
 }
 
 pub fn press(event: PointerEvent) {
@@ -91,9 +98,12 @@ pub fn lift(event: PointerEvent) {
   at = lens.place_of(event)
   is_tap = @pointers.lift(event)
   if @echoes.swap_remove(event.id) { return }
-  if is_tap { tap(at) }
 
-  // A tap may slip a little, which mustn't unpick the next piece too.
+  // A tap may slip a little, which mustn't take it out of sight, or unpick the next piece too.
+  if is_tap {
+    tap(if lens.shows(at) { at } else { @stroke_end else at })
+  }
+
   if not (is_tap and toolbar.tool == :unpick) { stroke_to(at) }
   @stroke_end = none
 }

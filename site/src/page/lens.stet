@@ -1,14 +1,20 @@
 // Which part of the room the canvas shows.
+import browser
 import page
 import shading { Camera2d, Vec2, vec2 }
 import extra/gestures { Motion }
 import extra/zoomable/buttons { Buttons }
 import extra/zoomable/zoom { Extent, Zoom }
+import ../rules/drag { Drag }
 import ../scene/floor_plan { FloorPlan }
 
 const closest = 8.0
 
-// The canvas's size, in the pixels that the pointer is measured in.
+// These lie over the picture, and can hide whole pieces.
+const covers = ".zoomable-buttons, .toast, .key-help"
+
+// The canvas's top left corner and its size, in the pixels that the pointer is measured in.
+var corner = Vec2.zero()
 var window = vec2(1, 1)
 var framing = Zoom()
 
@@ -27,13 +33,37 @@ fn zoomed(whole: Camera2d, part: Zoom) -> Camera2d {
 // zoomed.
 pub fn measure() {
   box = page.rect("main canvas") else return
+  @corner = vec2(F32(box.x), F32(box.y))
   @window = vec2(F32(box.width), F32(box.height)).max(vec2(1, 1))
 }
 
 pub fn place_of(event: PointerEvent) -> Vec2 {
   measure()
-  @camera.top_left + vec2(F32(event.x), F32(event.y)) / @window * @camera.size
+  place_at(vec2(F32(event.client_x), F32(event.client_y)))
 }
+
+// `pixel` is from the top left corner of the page.
+fn place_at(pixel: Vec2) -> Vec2 {
+  @camera.top_left + (pixel - @corner) / @window * @camera.size
+}
+
+// The parts of a path that are in the picture, with nothing over them.
+pub fn in_sight(path: Drag) -> List<Drag> {
+  var parts: List<Drag> = [path.inside(@camera) else return []]
+  for cover in document.query_selector_all(covers) {
+    box = cover.get_bounding_client_rect()
+    hidden = Camera2d {
+      top_left: place_at(vec2(F32(box.x), F32(box.y))),
+      size: vec2(F32(box.width), F32(box.height)) / @window * @camera.size,
+    }
+
+    parts = parts.flat_map(part => part.outside(hidden))
+  }
+
+  parts
+}
+
+pub fn shows(place: Vec2) -> Bool { not in_sight(Drag { from: place, to: place }).is_empty() }
 
 pub fn follow(motion: Motion) {
   @framing.follow(motion, Extent(@window.x, @window.x), Extent(@window.y, @window.y), closest)

@@ -1,4 +1,5 @@
-// Which places a straight drag of the ripper crosses. Time runs from 0 to 1 along it.
+// Which parts of a straight drag are in sight, and which places it crosses. Time runs from 0 to 1
+// along it.
 import shading { Camera2d, Vec2, vec2 }
 import ./rect { Rect }
 import ./seams { hand_sewn, wobble }
@@ -10,6 +11,20 @@ pub data Drag { from: Vec2, to: Vec2 }
 
 // There's no such time unless it `begins` before it `ends`.
 data Span { begins: F64, ends: F64 }
+
+// The part that's inside an area of the room, if any is.
+pub fn Drag.inside(self, area: Camera2d) -> Drag? {
+  within = @time_in(area)
+  if within.begins < within.ends { @during(within) } else { none }
+}
+
+// The parts that are outside an area, in order.
+pub fn Drag.outside(self, area: Camera2d) -> List<Drag> {
+  within = @time_in(area)
+  if not (within.begins < within.ends) { return [self] }
+  spans = [Span { begins: 0, ends: within.begins }, Span { begins: within.ends, ends: 1 }]
+  spans.filter(span => span.begins < span.ends).map(span => @during(span))
+}
 
 pub fn Drag.crosses(self, place: Rect) -> Bool { @meeting(place) is not none }
 
@@ -40,6 +55,7 @@ fn Drag.straight_meeting(self, place: Rect) -> F64? {
   if is_met { inside.begins } else { none }
 }
 
+fn Drag.during(self, span: Span) -> Drag { Drag { from: @at(span.begins), to: @at(span.ends) } }
 fn Drag.at(self, time: F64) -> Vec2 { @from + (@to - @from) * F32(time) }
 
 fn area_of(place: Rect, margin: F32 = 0) -> Camera2d {

@@ -63,3 +63,25 @@ test "a drag between the middles of squares in a row or a column keeps to it, al
     }
   }
 }
+
+test "on all four sides, a drag is split into just its parts inside an area and outside it" (
+  x: Near,
+  y: Near,
+  to_x: Near,
+  to_y: Near,
+) {
+  path = Drag { from: vec2(F32(x), F32(y)) + 0.5, to: vec2(F32(to_x), F32(to_y)) + 0.5 }
+  (inner, outer) = (path.inside(area_of(square)), path.outside(area_of(square)))
+  for step in 0..=100 {
+    at = path.from.mix(path.to, F32(step) / 100)
+    depth = 2 - (at - 12).max_abs_component()
+    if depth.abs() < 0.01 { continue }
+    expect (inner is some(part) and passes(part, at)) == (depth > 0)
+    expect outer.any(part => passes(part, at)) == (depth < 0)
+  }
+}
+
+// Whether a part of a drag has this point of it.
+fn passes(part: Drag, at: Vec2) -> Bool {
+  (at - part.from).length() + (part.to - at).length() < (part.to - part.from).length() + 0.001
+}
