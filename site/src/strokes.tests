@@ -156,3 +156,18 @@ test "a tap that slips off the picture doesn't pick what's beyond it" {
   tabs.point(tab, vec2(90, 115))
   expect dye_told(tab) == "indigo" and figures(tab) == [81, 19, 200, 0, 300]
 }
+
+// ## While the view changes
+
+test "scrolling out during a drag unpicks nothing, and the drag goes on from the new spot" {
+  set_time_limit(10m)
+  tab = tabs.open_on_diagonal()
+  hold_along(tab, [(300.0, 200.0), (312.0, 200.0)])
+  tabs.scroll_all_the_way_out(tab)
+  moves_on = each(false, true)
+  if moves_on { point_at_pixel(tab, 312.0, 212.0) }
+  tab.pointer_up()
+  expect figures(tab) == (if moves_on { [81, 19, 300, 0, 400] } else { [162, 38, 200, 0, 400] })
+  tabs.point(tab, vec2(68, 44))
+  expect dye_told(tab) == "indigo"
+}

@@ -77,6 +77,19 @@ pub fn zoom_in(tab: BrowserTab, times: Int) {
   for _ in 0..times { tab.click("Zoom in") }
 }
 
+pub fn scroll_all_the_way_out(tab: BrowserTab) {
+  while tab.attribute("Zoom out", "aria-disabled") != "true" {
+    tab.scroll_by(css("main canvas"), 0.0, 300.0)
+  }
+}
+
+// Pixel (300, 200) is on the madder patch, and with the whole room in view it's on the gold one.
+pub fn open_on_diagonal() -> BrowserTab {
+  tab = open_with_patches([(30, 25), (68, 44), (105, 64)])
+  zoom_in(tab, 3)
+  tab
+}
+
 pub fn look(tab: BrowserTab) {
   tab.set_gpu_drawing(true)
   wait(500ms)
