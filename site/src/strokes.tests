@@ -3,7 +3,7 @@ import random { Rng }
 import shading { Vec2, vec2 }
 import test_tabs { BrowserTab, css, wait }
 import ./tabs {
-  Device, brightness, color, drag_pixels, dye_told, figures, hold_along, look, notice,
+  Device, Hand, brightness, color, drag_pixels, dye_told, figures, hold_along, look, notice,
   open_with_cabin, open_with_patches, piece_count, point_at_pixel, zoom_in,
 }
 
@@ -72,6 +72,12 @@ fn any_exit(tab: BrowserTab, side: Vec2, edit rng: Rng) -> Exit {
   Exit { inside: (inside.x, inside.y), edge: (edge.x, edge.y), outside: (outside.x, outside.y) }
 }
 
+fn sew_holes(tab: BrowserTab) {
+  tab.click("Fast")
+  wait(2s)
+  tab.click("Pause")
+}
+
 test "above or below, a drag out of the picture and back takes just what its parts inside it do" {
   set_time_limit(10m)
   tab = open_with_cabin()
@@ -94,9 +100,7 @@ test "above or below, a drag out of the picture and back takes just what its par
         }
 
         expect counts[0] > counts[1] and (device, side, counts[2]) == (device, side, counts[1])
-        tab.click("Fast")
-        wait(2s)
-        tab.click("Pause")
+        sew_holes(tab)
       }
     }
   }
@@ -170,4 +174,91 @@ test "scrolling out during a drag unpicks nothing, and the drag goes on from the
   expect figures(tab) == (if moves_on { [81, 19, 300, 0, 400] } else { [162, 38, 200, 0, 400] })
   tabs.point(tab, vec2(68, 44))
   expect dye_told(tab) == "indigo"
+}
+
+type Change = scroll_in | scroll_out | plus | zero | there_and_back | arrow | resize
+
+fn change_view(tab: BrowserTab, change: Change) {
+  match change {
+    :scroll_in => tab.scroll_by(css("main canvas"), 0.0, -200.0)
+    :scroll_out => tab.scroll_by(css("main canvas"), 0.0, 200.0)
+    :plus => tab.press_in(css("main canvas"), "+")
+    :zero => tab.press_in(css("main canvas"), "0")
+    :there_and_back => for key in ["+", "-"] { tab.press_in(css("main canvas"), key) }
+    :arrow => tab.press_in(css("main canvas"), "left")
+    :resize => tab.resize(1000, 700)
+  }
+}
+
+fn reset_view(tab: BrowserTab) {
+  tab.resize(1280, 800)
+  wait(500ms)
+  tabs.scroll_all_the_way_out(tab)
+  zoom_in(tab, 2)
+}
+
+// By itself goes off if the quilt, the sketch or the bag is changed, or the bed is tapped.
+fn state_of(tab: BrowserTab) -> (Int, Text, Bool, Bool) {
+  (piece_count(tab), notice(tab), tab.is_checked("By itself"), tab.is_visible(css("dialog")))
+}
+
+test "with any tool held, no change of view does anything, and nor does letting go after it" {
+  set_time_limit(10m)
+  tool = each("Unpick", "Dark", "Patch")
+  tab = if tool == "Unpick" { open_with_cabin() } else { open_with_patches([]) }
+  tab.click(tool)
+  var rng = random.new(1)
+  for change in Change.all {
+    for has_moved in [false, true] {
+      reset_view(tab)
+      if not tab.is_checked("By itself") { tab.click("By itself") }
+      (x, y) = (F64(rng.between(150, 500)), F64(rng.between(150, 500)))
+      hold_along(tab, if has_moved { [(x, y), (x + 20.0, y)] } else { [(x, y), (x + 1.0, y)] })
+      before = state_of(tab)
+      change_view(tab, change)
+      wait(500ms)
+      tab.pointer_up()
+      expect (change, has_moved, state_of(tab)) == (change, has_moved, before)
+    }
+  }
+}
+
+test "a drag that goes on after a change of view takes just what a fresh one would" {
+  set_time_limit(10m)
+  tab = open_with_cabin()
+  for turn, change in [Change.scroll_out, Change.zero, Change.resize] {
+    for is_fresh_first in [false, true] {
+      y = F64(turn) * 100.0 + (if is_fresh_first { 250.0 } else { 200.0 })
+      var taken = List<Int>()
+      for is_fresh in [is_fresh_first, not is_fresh_first] {
+        reset_view(tab)
+        if not is_fresh { hold_along(tab, [(380.0, y), (400.0, y)]) }
+        before = piece_count(tab)
+        change_view(tab, change)
+        wait(500ms)
+        if is_fresh { hold_along(tab, [(400.0, y)]) }
+        point_at_pixel(tab, 550.0, y)
+        tab.pointer_up()
+        taken.push(before - piece_count(tab))
+      }
+
+      expect taken[0] > 0 and (change, taken[1]) == (change, 0)
+      sew_holes(tab)
+    }
+  }
+}
+
+test "zooming with Space held isn't a tap, though the cursor stays on its piece" {
+  set_time_limit(10m)
+  tab = open_with_patches([(90, 70)])
+  var hand = Hand(tab, :keyboard)
+  for change in [Change.plus, Change.scroll_in] {
+    hand.put_down()
+    change_view(tab, change)
+    hand.lift()
+    expect not tab.is_visible(css("dialog")) and dye_told(tab) == "madder"
+  }
+
+  hand.tap(90, 70)
+  expect tab.is_visible(css("dialog"))
 }
