@@ -18,8 +18,10 @@ var at = center_of(bed) + 0.5
 live seen = seen_at(@at)
 var is_down = false
 
-// A brush or the ripper only taps if it's lifted without moving, as the mouse does.
+// A brush or the ripper only taps if it's lifted without moving, as the mouse does, and in the view
+// in which it was put down.
 var may_be_tap = false
+var put_down_in = 0
 
 // It shows until the mouse or a finger points somewhere else.
 live is_shown = hands.pointing_at == @seen
@@ -73,10 +75,11 @@ fn put_down() {
   @may_be_tap = @is_down and toolbar.tool.makes_strokes()
   if @is_down and not @may_be_tap { hands.tap(aim_at(@at)) }
   move_to(@at)
+  @put_down_in = lens.changes
 }
 
 fn lift() {
-  if @may_be_tap { hands.tap(aim_at(@at)) }
+  if @may_be_tap and @put_down_in == lens.changes { hands.tap(aim_at(@at)) }
   @is_down = false
   @may_be_tap = false
 }

@@ -17,8 +17,19 @@ var pointers = Pointers.new()
 // count as down, so that a pinch's other finger isn't taken for a stroke.
 var echoes = Set<Int>()
 
-// Where the brush or the ripper last was, while it's down.
-var stroke_end: Vec2? = none
+// A pointer that's down by itself, and was last at `pixel`. `reached` is the spot that its stroke
+// has got to, and `view` is what `lens.changes` was then. It `is_displaced` from when the view
+// changes under it until it strokes on.
+data Grip {
+  id: Int,
+  is_stroke: Bool,
+  pixel: Vec2,
+  reached: Vec2,
+  view: Int,
+  is_displaced: Bool = false,
+}
+
+var grip: Grip? = none
 
 pub var pointing_at: Vec2? = none
 
@@ -65,23 +76,38 @@ pub fn stroke(from: Vec2, to: Vec2) {
 pub fn press(event: PointerEvent) {
   if event.button != 0 { return }
   @pointers.press(event)
-  @stroke_end = none
+  @grip = none
   if modal.is_echo(event) {
     @echoes.add(event.id)
     return
   }
 
   @echoes.swap_remove(event.id)
-  @pointing_at = lens.place_of(event)
-  if toolbar.tool.makes_strokes() and @pointers.count() == 1 { @stroke_end = @pointing_at }
+  pixel = lens.pixel_of(event)
+  @pointing_at = lens.place_at(pixel)
+  if @pointers.count() > 1 { return }
+  @grip = Grip {
+    id: event.id,
+    is_stroke: toolbar.tool.makes_strokes(),
+    pixel,
+    reached: lens.place_at(pixel),
+    view: lens.changes,
+  }
 }
 
 pub fn move(event: PointerEvent) {
-  is_echo = @echoes.has(event.id)
-  if not (is_echo and event.touch) { @pointing_at = lens.place_of(event) }
-  motion = @pointers.move(event) else return
-  if is_echo { return }
-  if @stroke_end is none { lens.follow(motion) } else { stroke_to(lens.place_of(event)) }
+  (pixel, is_echo) = (lens.pixel_of(event), @echoes.has(event.id))
+  if not (is_echo and event.touch) { @pointing_at = lens.place_at(pixel) }
+  motion = @pointers.move(event)
+  if edit @grip is some(held) and held.id == event.id {
+    held.move_to(pixel)
+    if held.is_stroke {
+      if motion is not none { held.stroke_on() }
+      return
+    }
+  }
+
+  if not is_echo { lens.follow(motion else return) }
 }
 
 // A finger leaves as soon as it's lifted, but the piece that it tapped should stay picked out.
@@ -95,26 +121,44 @@ pub fn turn_wheel(event: PointerEvent) {
 }
 
 pub fn lift(event: PointerEvent) {
-  at = lens.place_of(event)
   is_tap = @pointers.lift(event)
-  if @echoes.swap_remove(event.id) { return }
+  var held = release(event) else return
+  held.move_to(lens.pixel_of(event))
+  if held.is_displaced { return }
 
   // A tap may slip a little, which mustn't take it out of sight, or unpick the next piece too.
+  at = lens.place_at(held.pixel)
   if is_tap {
-    tap(if lens.shows(at) { at } else { @stroke_end else at })
+    tap(if held.is_stroke and not lens.shows(at) { held.reached } else { at })
   }
 
-  if not (is_tap and toolbar.tool == :unpick) { stroke_to(at) }
-  @stroke_end = none
+  if held.is_stroke and not (is_tap and toolbar.tool == :unpick) { stroke(held.reached, at) }
 }
 
 pub fn cancel(event: PointerEvent) {
   @pointers.cancel(event)
-  @echoes.swap_remove(event.id)
-  @stroke_end = none
+  _ = release(event)
 }
 
-fn stroke_to(at: Vec2) {
-  stroke(@stroke_end else return, at)
-  @stroke_end = at
+// Forgets a pointer, and gives its grip if it had one.
+fn release(event: PointerEvent) -> Grip? {
+  @echoes.swap_remove(event.id)
+  if @grip?.id == event.id { @grip.take() } else { none }
+}
+
+// A change of view is no part of a stroke, which skips to the spot that it brought under the
+// pointer.
+fn Grip.move_to(edit self, pixel: Vec2) {
+  if @view != lens.changes {
+    (@reached, @view, @is_displaced) = (lens.place_at(@pixel), lens.changes, true)
+  }
+
+  @pixel = pixel
+}
+
+fn Grip.stroke_on(edit self) {
+  at = lens.place_at(@pixel)
+  if @is_displaced and at == @reached { return }
+  stroke(@reached, at)
+  (@reached, @is_displaced) = (at, false)
 }

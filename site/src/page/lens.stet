@@ -18,6 +18,9 @@ var corner = Vec2.zero()
 var window = vec2(1, 1)
 var framing = Zoom()
 
+// How many times the view has changed, in any way. A press can tell by it that the room has moved.
+pub var changes = 0
+
 pub live plan = FloorPlan.for_window(@window)
 pub live camera = zoomed(@plan.camera(@window), @framing)
 
@@ -33,17 +36,19 @@ fn zoomed(whole: Camera2d, part: Zoom) -> Camera2d {
 // zoomed.
 pub fn measure() {
   box = page.rect("main canvas") else return
+  before = (@corner, @window)
   @corner = vec2(F32(box.x), F32(box.y))
   @window = vec2(F32(box.width), F32(box.height)).max(vec2(1, 1))
+  if (@corner, @window) != before { @changes += 1 }
 }
 
-pub fn place_of(event: PointerEvent) -> Vec2 {
+// Pixels are counted from the top left corner of the page, which stays put if the canvas moves.
+pub fn pixel_of(event: PointerEvent) -> Vec2 {
   measure()
-  place_at(vec2(F32(event.client_x), F32(event.client_y)))
+  vec2(F32(event.client_x), F32(event.client_y))
 }
 
-// `pixel` is from the top left corner of the page.
-fn place_at(pixel: Vec2) -> Vec2 {
+pub fn place_at(pixel: Vec2) -> Vec2 {
   @camera.top_left + (pixel - @corner) / @window * @camera.size
 }
 
@@ -66,7 +71,9 @@ pub fn in_sight(path: Drag) -> List<Drag> {
 pub fn shows(place: Vec2) -> Bool { not in_sight(Drag { from: place, to: place }).is_empty() }
 
 pub fn follow(motion: Motion) {
+  before = @camera
   @framing.follow(motion, Extent(@window.x, @window.x), Extent(@window.y, @window.y), closest)
+  if @camera != before { @changes += 1 }
 }
 
 // Pans until this place is well inside the window, and zooms about it.
