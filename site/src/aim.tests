@@ -107,3 +107,22 @@ fn first_blue(tab: BrowserTab, y: F64) -> F64 {
 
   F64(blue)
 }
+
+// ## While the view changes
+
+// Whether the top edge of the patch that has this corner shows the yellow of the chalk.
+fn is_outlined(tab: BrowserTab, left: F32, top: F32) -> Bool {
+  edge = List.filled_by(24, k => tabs.color(tab, vec2(left + F32(k % 8), top - F32(k / 8) * 0.15)))
+  edge.any(seen => seen.r > 200 and seen.g > 180 and seen.b < seen.g - 50)
+}
+
+test "after scrolling out, the piece that's now under the mouse is outlined and described" {
+  set_time_limit(10m)
+  tab = tabs.open_on_diagonal()
+  point_at_pixel(tab, 300.0, 200.0)
+  expect dye_told(tab) == "madder"
+  tabs.scroll_all_the_way_out(tab)
+  expect dye_told(tab) == "gold" and figures(tab) == [243, 57, 100, 0, 400]
+  look(tab)
+  expect is_outlined(tab, 26, 21) and not is_outlined(tab, 101, 60)
+}
