@@ -1,9 +1,10 @@
 // Which piece the pointer is on. Pixels are from the top left corner of a window of 1280 by 800.
+import random
 import shading { vec2 }
-import test_tabs { BrowserTab, wait }
+import test_tabs { BrowserTab, css, wait }
 import ./tabs {
-  Hand, click_pixel, color_of_pixel, drag_pixels, dye_told, figures, look, open_with_patches,
-  point_at_pixel, zoom_in,
+  Change, Device, Hand, caption, change_view, click_pixel, color_of_pixel, drag_pixels, dye_told,
+  figures, look, open_with_patches, point_at_pixel, reset_view, zoom_in,
 }
 
 with test_tabs
@@ -110,9 +111,9 @@ fn first_blue(tab: BrowserTab, y: F64) -> F64 {
 
 // ## While the view changes
 
-// Whether the top edge of the patch that has this corner shows the yellow of the chalk.
-fn is_outlined(tab: BrowserTab, left: F32, top: F32) -> Bool {
-  edge = List.filled_by(24, k => tabs.color(tab, vec2(left + F32(k % 8), top - F32(k / 8) * 0.15)))
+// Whether there's any yellow chalk in the 7 cm to the right of this spot.
+fn is_outlined(tab: BrowserTab, x: F32, y: F32) -> Bool {
+  edge = List.filled_by(24, k => tabs.color(tab, vec2(x + F32(k % 8), y - F32(k / 8) * 0.15)))
   edge.any(seen => seen.r > 200 and seen.g > 180 and seen.b < seen.g - 50)
 }
 
@@ -125,4 +126,65 @@ test "after scrolling out, the piece that's now under the mouse is outlined and 
   expect dye_told(tab) == "gold" and figures(tab) == [243, 57, 100, 0, 400]
   look(tab)
   expect is_outlined(tab, 26, 21) and not is_outlined(tab, 101, 60)
+}
+
+// The arrows are left out, since they hand the pointing over to the keyboard's cursor.
+const changes_at_rest = Change.all.filter(change => change != :arrow)
+
+test "however the view changes, a resting mouse is told what one that came there afresh would be" {
+  set_time_limit(10m)
+  tab = tabs.open_with_cabin()
+  var rng = random.new(1)
+  for change in changes_at_rest {
+    for has_closed_dialog in [false, true] {
+      reset_view(tab)
+      var x = F64(rng.between(150, 500)), y = F64(rng.between(150, 500))
+      point_at_pixel(tab, x, y)
+
+      // This uncovers the picture under a mouse that hasn't moved on it.
+      if has_closed_dialog {
+        tab.click("New quilt")
+        box = tab.bounding_box("Keep this one")
+        (x, y) = (box.x + box.width / 2.0, box.y + box.height / 2.0)
+        tab.click("Keep this one")
+      }
+
+      change_view(tab, change)
+      wait(250ms)
+      at_rest = caption(tab)
+      for across in [x + 50.0, x] { point_at_pixel(tab, across, y) }
+      expect (change, has_closed_dialog, at_rest) == (change, has_closed_dialog, caption(tab))
+    }
+  }
+}
+
+test "a brush's circle stays round a resting mouse" {
+  set_time_limit(10m)
+  tab = open_with_patches([])
+  tab.click("Dark")
+  zoom_in(tab, 3)
+  point_at_pixel(tab, 300.0, 200.0)
+  tabs.scroll_all_the_way_out(tab)
+  look(tab)
+  expect is_outlined(tab, 27, 12.6) and not is_outlined(tab, 102, 51.6)
+}
+
+test "the keyboard's cursor, and a piece that a finger tapped, stay put as the view changes" {
+  set_time_limit(10m)
+  tab = open_with_patches([(90, 70)])
+  tab.click("Patch")
+  for device in [Device.keyboard, Device.finger] {
+    var hand = Hand(tab, device)
+    hand.tap(90, 70)
+    for change in changes_at_rest {
+      // The cursor is put away when the focus leaves the bed.
+      if device == :keyboard and change == :button { continue }
+      change_view(tab, change)
+      wait(250ms)
+      expect (device, change, dye_told(tab)) == (device, change, "madder")
+    }
+
+    tab.resize(1280, 800)
+    tab.click("Show all")
+  }
 }

@@ -3,8 +3,9 @@ import random { Rng }
 import shading { Vec2, vec2 }
 import test_tabs { BrowserTab, css, wait }
 import ./tabs {
-  Device, Hand, brightness, color, drag_pixels, dye_told, figures, hold_along, look, notice,
-  open_with_cabin, open_with_patches, piece_count, point_at_pixel, zoom_in,
+  Change, Device, Hand, brightness, change_view, color, drag_pixels, dye_told, figures, hold_along,
+  look, notice, open_with_cabin, open_with_patches, piece_count, point_at_pixel, reset_view,
+  zoom_in,
 }
 
 with test_tabs
@@ -174,27 +175,6 @@ test "scrolling out during a drag unpicks nothing, and the drag goes on from the
   expect figures(tab) == (if moves_on { [81, 19, 300, 0, 400] } else { [162, 38, 200, 0, 400] })
   tabs.point(tab, vec2(68, 44))
   expect dye_told(tab) == "indigo"
-}
-
-type Change = scroll_in | scroll_out | plus | zero | there_and_back | arrow | resize
-
-fn change_view(tab: BrowserTab, change: Change) {
-  match change {
-    :scroll_in => tab.scroll_by(css("main canvas"), 0.0, -200.0)
-    :scroll_out => tab.scroll_by(css("main canvas"), 0.0, 200.0)
-    :plus => tab.press_in(css("main canvas"), "+")
-    :zero => tab.press_in(css("main canvas"), "0")
-    :there_and_back => for key in ["+", "-"] { tab.press_in(css("main canvas"), key) }
-    :arrow => tab.press_in(css("main canvas"), "left")
-    :resize => tab.resize(1000, 700)
-  }
-}
-
-fn reset_view(tab: BrowserTab) {
-  tab.resize(1280, 800)
-  wait(500ms)
-  tabs.scroll_all_the_way_out(tab)
-  zoom_in(tab, 2)
 }
 
 // By itself goes off if the quilt, the sketch or the bag is changed, or the bed is tapped.

@@ -83,6 +83,28 @@ pub fn scroll_all_the_way_out(tab: BrowserTab) {
   }
 }
 
+pub type Change = scroll_in | scroll_out | plus | zero | there_and_back | arrow | button | resize
+
+pub fn change_view(tab: BrowserTab, change: Change) {
+  match change {
+    :scroll_in => tab.scroll_by(css("main canvas"), 0.0, -200.0)
+    :scroll_out => tab.scroll_by(css("main canvas"), 0.0, 200.0)
+    :plus => tab.press_in(css("main canvas"), "+")
+    :zero => tab.press_in(css("main canvas"), "0")
+    :there_and_back => for key in ["+", "-"] { tab.press_in(css("main canvas"), key) }
+    :arrow => tab.press_in(css("main canvas"), "left")
+    :button => tab.press_in("Zoom out", "enter")
+    :resize => tab.resize(1000, 700)
+  }
+}
+
+pub fn reset_view(tab: BrowserTab) {
+  tab.resize(1280, 800)
+  wait(500ms)
+  scroll_all_the_way_out(tab)
+  zoom_in(tab, 2)
+}
+
 // Pixel (300, 200) is on the madder patch, and with the whole room in view it's on the gold one.
 pub fn open_on_diagonal() -> BrowserTab {
   tab = open_with_patches([(30, 25), (68, 44), (105, 64)])
