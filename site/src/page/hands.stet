@@ -31,7 +31,16 @@ data Grip {
 
 var grip: Grip? = none
 
-pub var pointing_at: Vec2? = none
+// The mouse rests on a pixel, so it points at whatever the view brings there. A finger or the
+// keyboard's cursor pins a spot of the room instead, until the mouse moves.
+var mouse: Vec2? = none
+var pinned: Vec2? = none
+
+pub live pointing_at = if @pinned is none and @mouse is some(pixel) {
+  lens.shown_at(pixel)
+} else {
+  @pinned
+}
 
 // The sewn piece that the pointer is on.
 pub live inspected = if @pointing_at is some(at) { studio.current.piece_at(at) } else { none }
@@ -52,7 +61,17 @@ pub fn outlines() -> List<Mark> {
   kin.map(piece => Mark.around(piece.place))
 }
 
-pub fn point_at(at: Vec2?) { @pointing_at = at }
+pub fn point_at(at: Vec2?) { @pinned = at }
+
+fn point(event: PointerEvent) {
+  enter(event)
+  @pinned = if event.touch { lens.shown_at(lens.pixel_of(event)) } else { none }
+}
+
+// The mouse needn't move to come onto the picture, since a dialog may close from over it.
+pub fn enter(event: PointerEvent) {
+  if not event.touch { @mouse = lens.pixel_of(event) }
+}
 
 pub fn tap(at: Vec2) {
   if toolbar.tool == :patch { studio.start_block(at, toolbar.style) }
@@ -83,9 +102,9 @@ pub fn press(event: PointerEvent) {
   }
 
   @echoes.swap_remove(event.id)
-  pixel = lens.pixel_of(event)
-  @pointing_at = lens.place_at(pixel)
+  point(event)
   if @pointers.count() > 1 { return }
+  pixel = lens.pixel_of(event)
   @grip = Grip {
     id: event.id,
     is_stroke: toolbar.tool.makes_strokes(),
@@ -96,11 +115,11 @@ pub fn press(event: PointerEvent) {
 }
 
 pub fn move(event: PointerEvent) {
-  (pixel, is_echo) = (lens.pixel_of(event), @echoes.has(event.id))
-  if not (is_echo and event.touch) { @pointing_at = lens.place_at(pixel) }
+  is_echo = @echoes.has(event.id)
+  if not (is_echo and event.touch) { point(event) }
   motion = @pointers.move(event)
   if edit @grip is some(held) and held.id == event.id {
-    held.move_to(pixel)
+    held.move_to(lens.pixel_of(event))
     if held.is_stroke {
       if motion is not none { held.stroke_on() }
       return
@@ -112,7 +131,8 @@ pub fn move(event: PointerEvent) {
 
 // A finger leaves as soon as it's lifted, but the piece that it tapped should stay picked out.
 pub fn leave(event: PointerEvent) {
-  if not event.touch or @inspected is none { @pointing_at = none }
+  if not event.touch or @inspected is none { @pinned = none }
+  if not event.touch { @mouse = none }
 }
 
 pub fn turn_wheel(event: PointerEvent) {
@@ -129,7 +149,7 @@ pub fn lift(event: PointerEvent) {
   // A tap may slip a little, which mustn't take it out of sight, or unpick the next piece too.
   at = lens.place_at(held.pixel)
   if is_tap {
-    tap(if held.is_stroke and not lens.shows(at) { held.reached } else { at })
+    tap(if held.is_stroke and not lens.is_in_sight(at) { held.reached } else { at })
   }
 
   if held.is_stroke and not (is_tap and toolbar.tool == :unpick) { stroke(held.reached, at) }

@@ -52,6 +52,12 @@ pub fn place_at(pixel: Vec2) -> Vec2 {
   @camera.top_left + (pixel - @corner) / @window * @camera.size
 }
 
+// This is none if the pixel is off the picture.
+pub fn shown_at(pixel: Vec2) -> Vec2? {
+  offset = pixel - @corner
+  if 0 <= offset.x < @window.x and 0 <= offset.y < @window.y { place_at(pixel) } else { none }
+}
+
 // The parts of a path that are in the picture, with nothing over them.
 pub fn in_sight(path: Drag) -> List<Drag> {
   var parts: List<Drag> = [path.inside(@camera) else return []]
@@ -68,7 +74,7 @@ pub fn in_sight(path: Drag) -> List<Drag> {
   parts
 }
 
-pub fn shows(place: Vec2) -> Bool { not in_sight(Drag { from: place, to: place }).is_empty() }
+pub fn is_in_sight(place: Vec2) -> Bool { not in_sight(Drag { from: place, to: place }).is_empty() }
 
 pub fn follow(motion: Motion) {
   before = @camera

@@ -57,6 +57,7 @@ pub view Stage() {
       on.pointermove={hands.move(event)}
       on.pointerup={hands.lift(event)}
       on.pointercancel={hands.cancel(event)}
+      on.pointerenter={hands.enter(event)}
       on.pointerleave={hands.leave(event)}
       // A browser follows a finger's tap with a click, which would answer the ripper's question.
       on.touchend={event.prevent_default()}
