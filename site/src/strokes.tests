@@ -242,3 +242,15 @@ test "zooming with Space held isn't a tap, though the cursor stays on its piece"
   hand.tap(90, 70)
   expect tab.is_visible(css("dialog"))
 }
+
+test "while the keyboard's cursor is out of sight, Space only brings it back" {
+  set_time_limit(10m)
+  tab = open_with_patches([(10, 10)])
+  var hand = Hand(tab, :keyboard)
+  hand.move_to(10, 10)
+  for _ in 0..3 { change_view(tab, :scroll_in) }
+  hand.tap(10, 10)
+  expect not tab.is_visible(css("dialog"))
+  hand.tap(10, 10)
+  expect tab.is_visible(css("dialog"))
+}
