@@ -69,9 +69,10 @@ pub fn put_away() {
   if @is_shown { hands.point_at(none) }
 }
 
-// While it's hidden, a press only shows where it is.
+// While it's hidden, a press only shows where it is. So does the ripper's, while it's off the
+// picture.
 fn put_down() {
-  @is_down = @is_shown
+  @is_down = @is_shown and (toolbar.tool != :unpick or lens.is_in_picture(@seen))
   @may_be_tap = @is_down and toolbar.tool.makes_strokes()
   if @is_down and not @may_be_tap { hands.tap(aim_at(@at)) }
   move_to(@at)

@@ -54,8 +54,12 @@ pub fn place_at(pixel: Vec2) -> Vec2 {
 
 // This is none if the pixel is off the picture.
 pub fn shown_at(pixel: Vec2) -> Vec2? {
-  offset = pixel - @corner
-  if 0 <= offset.x < @window.x and 0 <= offset.y < @window.y { place_at(pixel) } else { none }
+  place = place_at(pixel)
+  if is_in_picture(place) { place } else { none }
+}
+
+pub fn is_in_picture(place: Vec2) -> Bool {
+  Drag { from: place, to: place }.inside(@camera) is not none
 }
 
 // The parts of a path that are in the picture, with nothing over them.
