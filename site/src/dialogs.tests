@@ -99,7 +99,7 @@ fn expect_no_echo(tab: BrowserTab, x: F64, y: F64, tool: Str, edit rng: Rng) {
 }
 
 test "however a dialog is clicked or touched away, no tool acts on a press soon after and close by" {
-  set_time_limit(10m)
+  set_time_limit(40m)
   tab = open_with_cabin()
   var rng = random.new(1)
   for tool in ["Patch", "Dark", "Unpick"] {

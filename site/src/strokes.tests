@@ -109,7 +109,7 @@ test "above or below, a drag out of the picture and back takes just what its par
 
 test "above or below, a brush shades nothing while it's outside the picture, or is let go there" {
   set_time_limit(10m)
-  tab = tabs.open_page(1280, 800)
+  tab = tabs.open_desktop()
   tabs.start_over(tab, "Bare bed", "None, I’ll fill it myself")
   zoom_in(tab, 2)
   var rng = random.new(1)

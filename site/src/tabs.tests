@@ -14,6 +14,16 @@ pub fn open_page(width: Int = 960, height: Int = 620) -> BrowserTab {
   tab
 }
 
+// A window of 1280 by 800. A frame that large takes seconds, so not even the first is drawn.
+pub fn open_desktop() -> BrowserTab {
+  tab = open_blank_tab()
+  tab.add_gpu()
+  tab.set_frame_rate(4)
+  tab.set_gpu_drawing(false)
+  tab.visit("/")
+  tab
+}
+
 // An empty bed with a diamond sketched on it, and a full bag.
 pub fn open_room() -> BrowserTab {
   tab = open_page()
@@ -32,7 +42,7 @@ pub fn start_over(tab: BrowserTab, design: Str, supply: Str) {
 // A paused bed of 1280 by 800 pixels, with Unpick in hand, and a linen patch of 9 × 9 round each of
 // these square centimeters. The last is madder, the one before is indigo, and a third is gold.
 pub fn open_with_patches(spots: [(Int, Int)]) -> BrowserTab {
-  tab = open_page(1280, 800)
+  tab = open_desktop()
   start_over(tab, "Bare bed", "None, I’ll fill it myself")
   tab.click("Pause")
   for dye in ["madder", "indigo", "gold"][..spots.size] { add_square(tab, dye) }
@@ -63,7 +73,7 @@ fn add_square(tab: BrowserTab, dye: Str) {
 
 // The same, with a finished quilt of one log cabin.
 pub fn open_with_cabin() -> BrowserTab {
-  tab = open_page(1280, 800)
+  tab = open_desktop()
   start_over(tab, "Bare bed", "Plenty")
   tap(tab, middle_of(90, 70))
   tab.click("Fast")
