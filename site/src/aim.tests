@@ -1,7 +1,7 @@
 // Which piece the pointer is on. Pixels are from the top left corner of a window of 1280 by 800.
 import random
 import shading { vec2 }
-import test_tabs { BrowserTab, css, wait }
+import test_tabs { BrowserTab, wait }
 import ./tabs {
   Change, Device, Hand, caption, change_view, click_pixel, color_of_pixel, drag_pixels, dye_told,
   figures, look, open_with_patches, point_at_pixel, reset_view, zoom_in,

@@ -1,4 +1,4 @@
-import shading { Vec2, vec2 }
+import shading { vec2 }
 import test_tabs { becomes_true, css, open_tab, wait }
 import ./scene/floor_plan { tall, wide }
 import ./tabs {

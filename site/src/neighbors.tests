@@ -5,20 +5,17 @@ import shading { vec2 }
 import ./choices { Setup }
 import ./rules/bag { Scrap }
 import ./rules/cutting { best_cut, fits }
-import ./rules/fabric { Fabric }
+import ./rules/fabric
 import ./rules/piecing { next_wish }
 import ./rules/quilt { Piece }
 import ./rules/rect { Rect }
 import ./rules/remnants { Palette }
+import ./rules/samples { sample }
 import ./world { World }
-
-fn add_linen(edit running: World, width: Int, height: Int) {
-  _ = running.add_remnant(Scrap { fabric: Fabric { tone: 4 }, cloth: Rect { width, height } })
-}
 
 fn begun(remnants: [(Int, Int)], taps: [(Int, Int)]) -> World {
   var running = World(1, Setup { palette: :harvest, design: :blank, supply: :nothing })
-  for (width, height) in remnants { add_linen(edit running, width, height) }
+  for (width, height) in remnants { _ = running.add_remnant(sample(width, height)) }
   for (x, y) in taps { running.start_block(vec2(F32(x), F32(y)), :log_cabin) }
   running
 }
@@ -81,7 +78,7 @@ fn with_two_holes(x: F32, y: F32) -> World {
     running.unpick(running.piece_at(spot) else panic("the patch has landed"))
   }
 
-  add_linen(edit running, 30, 10)
+  _ = running.add_remnant(sample(30, 10))
   running
 }
 

@@ -1,10 +1,9 @@
 // The seam ripper, as it's used on the page.
-import shading { Vec2, vec2 }
+import shading { vec2 }
 import test_tabs { BrowserTab, becomes_true, css, wait }
 import ./scene/floor_plan { wide }
 import ./tabs {
-  Device, Hand, caption, colors_near, count_chalk, count_changed, figure, figures, look, look_after,
-  notice,
+  Device, Hand, caption, count_chalk, count_changed, figure, figures, look, look_after, notice,
 }
 
 with test_tabs

@@ -2,14 +2,12 @@
 import random
 import shading { vec2 }
 import ./choices { Setup }
-import ./rules/bag { Scrap }
 import ./rules/drag { Drag }
-import ./rules/fabric { Fabric }
 import ./rules/quilt { Piece }
 import ./rules/rect { Rect }
+import ./rules/samples { sample }
 import ./rules/seams { seen_at }
 import ./scene/patchwork { Patch }
-import ./scene/shapes { center_of }
 import ./world { World }
 
 test "no spot gets back what was unpicked from it, and no cloth is made, lost or drawn twice" {
@@ -26,8 +24,8 @@ test "no spot gets back what was unpicked from it, and no cloth is made, lost or
       0 => running.start_block(spot, :log_cabin)
       1 | 2 => {
         // With so few remnants, holes often meet their own cloth again.
-        cloth = Rect { width: rng.between(10, 44), height: rng.between(4, 30) }
-        _ = running.add_remnant(Scrap { fabric: Fabric { tone: rng.below(9) }, cloth })
+        (width, height) = (rng.between(10, 44), rng.between(4, 30))
+        _ = running.add_remnant(sample(width, height, tone: rng.below(9)))
       }
       3 | 4 if running.piece_at(spot) is some(piece) => {
         picked = [piece]

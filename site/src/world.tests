@@ -1,8 +1,8 @@
 import shading { vec2 }
-import ./rules/fabric { Fabric, Print }
+import ./rules/fabric { Print }
 import ./rules/quilter { full_bag }
-import ./rules/rect { Rect }
 import ./rules/remnants { Palette, story }
+import ./rules/samples { sample }
 import ./rules/seams { seen_at }
 import ./rules/sketch { Design }
 import ./scene/shapes { center_of }
@@ -138,8 +138,7 @@ test "no two of a thousand remnants share a name, and the first 150 have no numb
 
   while running.quilter.quilt.scraps.size < 1000 {
     for print in Print.all {
-      cloth = Rect { width: 40, height: 25 }
-      _ = running.add_remnant(Scrap { fabric: Fabric { print, tone: 0 }, cloth })
+      _ = running.add_remnant(sample(40, 25, tone: 0, print: print))
     }
 
     running.add_armful()
@@ -240,8 +239,7 @@ test "unpicking is joining in, and the helper then finishes the quilt and leaves
 
 test "the helper tosses in an armful for a hole that needs a different cloth" {
   var running = World(1, Setup { palette: :harvest, design: :blank, supply: :nothing })
-  cloth = Rect { width: 10, height: 10 }
-  _ = running.add_remnant(Scrap { fabric: Fabric { tone: 4 }, cloth })
+  _ = running.add_remnant(sample(10, 10))
   running.start_block(vec2(90, 70), :log_cabin)
   running.step(3.0, :steady)
   running.unpick(piece_under(running, 90, 70))
@@ -279,10 +277,7 @@ test "once there are darks again, the holes in a dark ground get no light cloth"
   for y in 0..=82 by 2 { running.brush(vec2(-5, F32(y)), vec2(185, F32(y)), -1) }
   running.is_unattended = true
   run_until(edit running, now => now.quilting_done == 1)
-  for _ in 0..10 {
-    cloth = Rect { width: 44, height: 30 }
-    _ = running.add_remnant(Scrap { fabric: Fabric { tone: 0 }, cloth })
-  }
+  for _ in 0..10 { _ = running.add_remnant(sample(44, 30, tone: 0)) }
 
   y: F32 = each(2.5, 45.5)
   running.unpick_along(Drag { from: vec2(-5, y), to: vec2(185, y) })

@@ -5,6 +5,7 @@ import ../rules/block { Strip }
 import ../rules/cutting { best_cut }
 import ../rules/fabric { Fabric }
 import ../rules/rect { Rect }
+import ../rules/samples { sample }
 
 test "a piece's story has its size, its scrap and what that left" {
   gingham = Fabric { remnant: 7, print: :gingham, dye: :indigo, tone: 1 }
@@ -29,7 +30,7 @@ test "each cut is described only when there's time to read about it" {
 
 test "pointing at a piece doesn't hide that the bag is empty" {
   var shown = World(1, Setup { palette: :harvest, design: :blank, supply: :nothing })
-  _ = shown.add_remnant(Scrap { fabric: Fabric { tone: 4 }, cloth: Rect { width: 10, height: 10 } })
+  _ = shown.add_remnant(sample(10, 10))
   shown.start_block(vec2(90, 70), :log_cabin)
   shown.step(3.0, :steady)
   patch = shown.piece_at(vec2(90, 70))
@@ -58,7 +59,7 @@ expect notice(Shortfall { darks: 0, lights: 1200 })
 
 test "the caption asks for a different cloth when a hole has none, whatever is pointed at" {
   var shown = World(1, Setup { palette: :harvest, design: :blank, supply: :nothing })
-  _ = shown.add_remnant(Scrap { fabric: Fabric { tone: 4 }, cloth: Rect { width: 16, height: 10 } })
+  _ = shown.add_remnant(sample(16, 10))
   shown.start_block(vec2(90, 70), :log_cabin)
   shown.step(5.0, :steady)
   shown.unpick(shown.piece_at(vec2(90, 70)) else panic("the patch has landed"))

@@ -1,10 +1,11 @@
 import ./fabric { Fabric }
+import ./samples { sample }
 
 const strip = Wish { place: Rect { x: 50, y: 50, width: 20, height: 4 }, tone: 3 }
 
 fn quilt_with_one_remnant() -> Quilt {
   var quilt = Quilt()
-  quilt.add_remnant(Scrap { fabric: Fabric { tone: 3 }, cloth: Rect { width: 22, height: 15 } })
+  quilt.add_remnant(sample(22, 15, tone: 3))
   quilt
 }
 

@@ -1,8 +1,8 @@
 import random
 import shading { vec2 }
-import ./fabric { Fabric, Tone }
 import ./quilt { Ledger }
 import ./rect { Rect }
+import ./samples { sample }
 
 fn begun(seed: Int, design: Design, cloth: Int = full_bag) -> Quilter {
   var quilter = Quilter(seed, :farmhouse, design), rng = random.new(seed)
@@ -33,13 +33,7 @@ test "nothing is sewn until a patch is tapped" {
 
 test "a patch is finished before the one that was tapped earlier is begun" {
   var quilter = Quilter(1, :farmhouse, :blank)
-  for _ in 0..2 {
-    _ = quilter.add_remnant(Scrap {
-      fabric: Fabric { tone: 4 },
-      cloth: Rect { width: 10, height: 6 },
-    })
-  }
-
+  for _ in 0..2 { _ = quilter.add_remnant(sample(10, 6)) }
   expect quilter.start_block(30, 30, :log_cabin) and quilter.start_block(90, 70, :log_cabin)
   expect quilter.sew_next()?.place == Rect { x: 86, y: 66, width: 9, height: 5 }
   expect quilter.sew_next()?.place == Rect { x: 86, y: 71, width: 9, height: 4 }
@@ -65,21 +59,16 @@ test "a full bag is enough to cover the bed, with little to spare" {
 
 test "a bag that has only a ribbon, too narrow for its seams, is out of cloth" {
   var quilter = begun(1, :blank, cloth: 0)
-  _ = quilter.add_remnant(Scrap {
-    fabric: Fabric { tone: 4 },
-    cloth: Rect { width: 40, height: 1 },
-  })
-
+  _ = quilter.add_remnant(sample(40, 1))
   expect quilter.sew_next() is none and quilter.stage() == :out_of_cloth
-  _ = quilter.add_remnant(Scrap { fabric: Fabric { tone: 4 }, cloth: Rect { width: 2, height: 2 } })
+  _ = quilter.add_remnant(sample(2, 2))
   expect quilter.stage() == :sewing and quilter.sew_next()?.place.area() == 1
 }
 
 test "a quilt that takes the very last scrap is finished, and not out of cloth" {
   var quilter = begun(1, :blank, cloth: 0)
   while quilter.waiting.first() is some(next) {
-    cloth = Rect { width: next.place.width + 1, height: next.place.height + 1 }
-    _ = quilter.add_remnant(Scrap { fabric: Fabric { tone: 4 }, cloth })
+    _ = quilter.add_remnant(sample(next.place.width + 1, next.place.height + 1))
     _ = quilter.sew_next()
   }
 
@@ -147,16 +136,12 @@ fn bounds_of(places: [Rect]) -> Rect {
 
 // ## Holes
 
-fn add_linen(edit quilter: Quilter, width: Int, height: Int, tone: Tone = 4) {
-  _ = quilter.add_remnant(Scrap { fabric: Fabric { tone }, cloth: Rect { width, height } })
-}
-
 fn sew_one(edit quilter: Quilter) -> Piece { quilter.sew_next() else panic("there's cloth for it") }
 
 // A patch has been cut from all of the only remnant, and then unpicked.
 fn with_patch_unpicked() -> Quilter {
   var quilter = Quilter(1, :farmhouse, :blank)
-  add_linen(edit quilter, 10, 10)
+  _ = quilter.add_remnant(sample(10, 10))
   _ = quilter.start_block(90, 70, :log_cabin)
   _ = sew_one(edit quilter)
   _ = quilter.unpick(0)
@@ -172,8 +157,8 @@ test "a hole that has no other cloth stops all the sewing, and no block can star
 
 test "a hole takes the least wasteful of the other scraps, and its own is free for other strips" {
   var quilter = with_patch_unpicked()
-  add_linen(edit quilter, 11, 10)
-  add_linen(edit quilter, 20, 20)
+  _ = quilter.add_remnant(sample(11, 10))
+  _ = quilter.add_remnant(sample(20, 20))
   patch = sew_one(edit quilter)
   expect patch.place == Rect { x: 86, y: 66, width: 9, height: 9 }
   expect patch.source.cloth == Rect { width: 20, height: 20 }
@@ -190,7 +175,7 @@ test "a newly tapped patch goes ahead of a hole, and may have the cloth that the
 
 test "a hole that's sewn in several pieces passes its refusals on to each" {
   var quilter = with_patch_unpicked()
-  for _ in 0..2 { add_linen(edit quilter, 10, 6, tone: 0) }
+  for _ in 0..2 { _ = quilter.add_remnant(sample(10, 6, tone: 0)) }
   expect sew_one(edit quilter).place == Rect { x: 86, y: 66, width: 9, height: 5 }
   expect sew_one(edit quilter).place == Rect { x: 86, y: 71, width: 9, height: 4 }
 
@@ -218,7 +203,7 @@ test "holes are sewn oldest first, after a tapped patch and before the next stri
 
 test "a hole asks for the middle tone in a patch, and otherwise as the sketch or its pattern says" {
   var quilter = Quilter(1, :farmhouse, :blank)
-  for tone in [0, 0, 4, 4, 6, 6] { add_linen(edit quilter, 44, 30, tone: tone) }
+  for tone in [0, 0, 4, 4, 6, 6] { _ = quilter.add_remnant(sample(44, 30, tone: tone)) }
   _ = quilter.start_block(90, 70, :log_cabin)
   expect List.filled_by(4, _ => sew_one(edit quilter).source.fabric.tone) == [4, 0, 0, 6]
 

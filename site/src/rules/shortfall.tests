@@ -1,13 +1,9 @@
 import shading { vec2 }
-import ./fabric { Fabric, Print, Tone }
+import ./fabric { Print }
 import ./quilter { full_bag }
-import ./rect { Rect }
+import ./samples { sample }
 
 fn shortfall_of(quilter: Quilter) -> Shortfall { Shortfall(quilter.quilt, quilter.sketch) }
-
-fn add(edit quilter: Quilter, fabric: Fabric, width: Int, height: Int) {
-  _ = quilter.add_remnant(Scrap { fabric, cloth: Rect { width, height } })
-}
 
 test "the three darkest tones count as darks and the three lightest as lights, in any print" {
   var quilter = Quilter(1, :farmhouse, :blank)
@@ -19,13 +15,13 @@ test "the three darkest tones count as darks and the three lightest as lights, i
     (6, 15_750, 14_750),
     (8, 15_750, 14_750),
   )
-  add(edit quilter, Fabric { tone, print: each(Print.plain, Print.fish) }, 40, 25)
+  _ = quilter.add_remnant(sample(40, 25, tone: tone, print: each(Print.plain, Print.fish)))
   expect shortfall_of(quilter) == Shortfall { darks, lights }
 }
 
 test "a strip needs cloth until it's sewn, and the need is rounded up" {
   var quilter = Quilter(1, :farmhouse, :blank)
-  add(edit quilter, Fabric { tone: 4 }, 10, 10)
+  _ = quilter.add_remnant(sample(10, 10))
   expect quilter.start_block(90, 70, :log_cabin)
   expect shortfall_of(quilter) == Shortfall { darks: 15_750, lights: 15_750 }
 
@@ -59,7 +55,7 @@ test "a finished quilt lacks nothing, even with an empty bag" {
   var quilter = Quilter(1, :farmhouse, :blank)
   _ = quilter.start_block(90, 70, :log_cabin)
   while quilter.waiting.first() is some(next) {
-    add(edit quilter, Fabric { tone: 4 }, next.place.width + 1, next.place.height + 1)
+    _ = quilter.add_remnant(sample(next.place.width + 1, next.place.height + 1))
     _ = quilter.sew_next()
   }
 

@@ -2,8 +2,8 @@ import ../rules/block { Strip }
 import ../rules/cutting { seam_area }
 import ../rules/quilter { Quilter, full_bag }
 import ../rules/bag { Wish }
-import ../rules/fabric { Fabric }
 import ../rules/rect { Rect }
+import ../rules/samples { sample }
 
 fn at_work() -> Quilter {
   var maker = Quilter(1, :farmhouse, :heart)
@@ -56,8 +56,7 @@ test "an unpicked piece flies from its place to the bag or the basket, while no 
   var made = Quilt(), bench = Bench()
   (width, height, home) = each((3, 3, floor_plan.wide.basket), (1, 4, floor_plan.wide.bag))
   place = Rect { x: 50, y: 50, width, height }
-  cloth = Rect { width: width + 1, height: height + 1 }
-  made.add_remnant(Scrap { fabric: Fabric { tone: 4 }, cloth })
+  made.add_remnant(sample(width + 1, height + 1))
   piece = made.sew(Wish { place, tone: 4 }, Strip { place, role: :filler, lean: 1 })
   bench.begin(piece else panic("the remnant fits"))
   bench.advance(lands)
