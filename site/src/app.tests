@@ -2,8 +2,8 @@ import shading { vec2 }
 import test_tabs { becomes_true, css, open_tab, wait }
 import ./scene/floor_plan { tall, wide }
 import ./tabs {
-  Device, Hand, brightness, brightness_near, color, colors_near, count_chalk, count_changed,
-  difference, caption, figure, look, look_after, notice, open_room,
+  Device, Hand, Remnant, add_cloth, brightness, brightness_near, color, colors_near, count_chalk,
+  count_changed, difference, caption, figure, look, look_after, notice, open_room,
 }
 
 with test_tabs
@@ -100,15 +100,11 @@ test "each figure is what a hand count gives" {
   set_time_limit(10m)
   tab = tabs.open_page()
   tabs.start_over(tab, "Bare bed", "None, I’ll fill it myself")
-  tab.click("Add cloth")
-  tab.type("Length", "13")
-  tab.type("Breadth", "4")
-  tab.click("Put it in the bag")
+  add_cloth(tab, Remnant { length: 13, breadth: 4 })
   tabs.tap(tab, vec2(90, 70))
   wait(1s)
   tab.click("Pause")
-  tab.click("Add cloth")
-  tab.click("Put it in the bag")
+  add_cloth(tab)
 
   // The first remnant gave a piece of 9 × 3, cut 10 × 4, and left 3 × 4. The second is still whole.
   expect tab.texts(css(".accounts dt")) == ["Quilt", "Seams", "Bag", "Waste", "= All the cloth"]
@@ -158,13 +154,7 @@ test "a made-up remnant is previewed, and lands in the bag" {
   tab = open_room()
   tab.click("Pause")
   (bag, total) = (figure(tab, "bag"), figure(tab, "total"))
-  tab.click("Add cloth")
-  for (field, choice) in [
-    ("Print", "linen"), ("Dye", "madder"), ("Length", "40"), ("Breadth", "10"),
-  ] {
-    tab.type(field, choice)
-  }
-
+  tabs.make_up(tab, Remnant { print: "linen", dye: "madder", length: 40, breadth: 10 })
   look(tab)
   preview = tab.bounding_box(css(".preview"))
   cloth = tab.color_at(css(".preview"), preview.width * 0.25, preview.height * 0.5)
@@ -210,18 +200,8 @@ test "the notice says how far short the bag is, as cloth is added and the bed is
     == "The bag is 15,750 cm² short of darks and 15,750 cm² of lights. Try adding cloth."
 
   both = "The bag is 14,750 cm² short of darks and 15,750 cm² of lights. Try adding cloth."
-  for tone in ["0", "4"] {
-    tab.click("Add cloth")
-    for (field, choice) in [
-      ("Print", "fish"),
-      ("Dark to light", tone),
-      ("Length", "40"),
-      ("Breadth", "25"),
-    ] {
-      tab.type(field, choice)
-    }
-
-    tab.click("Put it in the bag")
+  for tone in [0, 4] {
+    add_cloth(tab, Remnant { print: "fish", tone, length: 40, breadth: 25 })
     expect notice(tab) == both
   }
 
@@ -235,10 +215,7 @@ test "the notice keeps up with the cutting" {
   set_time_limit(10m)
   tab = tabs.open_page()
   tabs.start_over(tab, "Bare bed", "None, I’ll fill it myself")
-  tab.click("Add cloth")
-  tab.type("Length", "10")
-  tab.type("Breadth", "10")
-  tab.click("Put it in the bag")
+  add_cloth(tab, Remnant { length: 10, breadth: 10 })
   expect notice(tab).starts_with("The bag is 15,650 cm² short of darks and 15,750 cm² of lights.")
 
   // The patch takes all of that dark remnant, and leaves 25,119 cm² of the bed.
@@ -275,8 +252,7 @@ test "on any screen the notice fits, covers nothing, and doesn't move the pictur
   }
 
   // Adding cloth brings a toast, just when the figures are wanted.
-  tab.click("Add cloth")
-  tab.click("Put it in the bag")
+  add_cloth(tab)
   toast = tab.bounding_box(css(".toast"))
   expect toast.x >= 0.0 and not toast.overlaps(tab.bounding_box(css(".accounts")))
 }
@@ -474,9 +450,7 @@ test "the pointer outlines the piece that it's on, and a brush shows its reach" 
   set_time_limit(10m)
   tab = tabs.open_page()
   tabs.start_over(tab, "Barn raising", "None, I’ll fill it myself")
-  tab.click("Add cloth")
-  tab.type("Print", "linen")
-  tab.click("Put it in the bag")
+  add_cloth(tab, Remnant { print: "linen" })
   tabs.tap(tab, vec2(90.5, 70.5))
   look_after(tab, 30s)
   expect caption(tab).starts_with("The bag is empty.")

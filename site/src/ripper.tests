@@ -3,25 +3,17 @@ import shading { vec2 }
 import test_tabs { BrowserTab, becomes_true, css, wait }
 import ./scene/floor_plan { wide }
 import ./tabs {
-  Device, Hand, caption, count_chalk, count_changed, figure, figures, look, look_after, notice,
+  Device, Hand, add_cloth, linen, caption, count_chalk, count_changed, figure, figures, look,
+  look_after, notice,
 }
 
 with test_tabs
-
-fn add_linen(tab: BrowserTab, length: Int, breadth: Int) {
-  tab.click("Add cloth")
-  tab.type("Print", "linen")
-  tab.type("Dark to light", "4")
-  tab.type("Length", "{length}")
-  tab.type("Breadth", "{breadth}")
-  tab.click("Put it in the bag")
-}
 
 // The only remnant is 10 cm broad, and gives a patch from (86, 66) to (95, 75).
 fn open_with_patch(length: Int = 10) -> BrowserTab {
   tab = tabs.open_page()
   tabs.start_over(tab, "Bare bed", "None, I’ll fill it myself")
-  add_linen(tab, length, 10)
+  add_cloth(tab, linen(length, 10))
   tabs.tap(tab, vec2(90.5, 70.5))
   wait(4s)
   tab.press("u")
@@ -47,8 +39,8 @@ test "a drag by any device unpicks a patch, whose hole then waits for a differen
     expect caption(tab).starts_with("The hole needs a different cloth.")
   }
 
-  add_linen(tab, 11, 10)
-  add_linen(tab, 20, 20)
+  add_cloth(tab, linen(11, 10))
+  add_cloth(tab, linen(20, 20))
   tab.click("Slow")
   expect becomes_true(3s, () => figure(tab, "shown") > 0)
   expect figures(tab) == [81, 19, 510, 0, 610]
@@ -75,7 +67,7 @@ test "neither a tap that slips nor a ripper that's held still picks a second pie
     return
   }
 
-  add_linen(tab, 44, 30)
+  add_cloth(tab, linen(44, 30))
   var hand = Hand(tab, :mouse)
   hand.move_to(90, 50)
   hand.put_down()
@@ -145,7 +137,7 @@ test "a hole isn't sewn from the cloth beside it, as the pieces' names show" {
   tab = tabs.open_page()
   tabs.start_over(tab, "Bare bed", "None, I’ll fill it myself")
   tab.click("Pause")
-  for length in [10, 20] { add_linen(tab, length, 10) }
+  for length in [10, 20] { add_cloth(tab, linen(length, 10)) }
   (far, beside, middle) = (vec2(30.5, 30.5), vec2(99.5, 70.5), vec2(90.5, 70.5))
   for spot in [far, beside, middle] { tabs.tap(tab, spot) }
   tab.click("Steady")
@@ -157,13 +149,13 @@ test "a hole isn't sewn from the cloth beside it, as the pieces' names show" {
     tab.click("Just this piece")
   }
 
-  add_linen(tab, 30, 10)
+  add_cloth(tab, linen(30, 10))
   tab.click("Slow")
   expect becomes_true(5s, () => figure(tab, "shown") == 243)
   expect figures(tab) == [243, 57, 300, 0, 600]
 
   // A caption only tells a piece's story while the bag has cloth.
-  add_linen(tab, 44, 30)
+  add_cloth(tab, linen(44, 30))
   tab.click("Steady")
   wait(3s)
   for (spot, owner) in [(far, "Grandpa Joe"), (beside, "Cousin Pearl"), (middle, "Mrs. Okafor")] {

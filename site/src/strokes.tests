@@ -3,9 +3,9 @@ import random { Rng }
 import shading { Vec2, vec2 }
 import test_tabs { BrowserTab, css, wait }
 import ./tabs {
-  Change, Device, Hand, brightness, change_view, color, drag_pixels, dye_told, figures, hold_along,
-  look, notice, open_with_cabin, open_with_patches, piece_count, point_at_pixel, reset_view,
-  zoom_in,
+  Change, Device, Hand, add_cloth, brightness, change_view, color, drag_pixels, dye_told, figures,
+  hold_along, look, notice, open_with_cabin, open_with_patches, piece_count, point_at_pixel,
+  reset_view, zoom_in,
 }
 
 with test_tabs
@@ -109,7 +109,7 @@ test "above or below, a drag out of the picture and back takes just what its par
 
 test "above or below, a brush shades nothing while it's outside the picture, or is let go there" {
   set_time_limit(10m)
-  tab = tabs.open_desktop()
+  tab = tabs.open_page(1280, 800)
   tabs.start_over(tab, "Bare bed", "None, I’ll fill it myself")
   zoom_in(tab, 2)
   var rng = random.new(1)
@@ -132,11 +132,7 @@ test "the ripper takes nothing from under the zoom buttons, a toast or the keys'
   tab = open_with_cabin()
   zoom_in(tab, 2)
   for cover in [".zoomable-buttons", ".toast", ".key-help"] {
-    if cover == ".toast" {
-      tab.click("Add cloth")
-      tab.click("Put it in the bag")
-    }
-
+    if cover == ".toast" { add_cloth(tab) }
     if cover == ".key-help" { tab.press_in("New quilt", "tab") }
     box = tab.bounding_box(css(cover))
     (left, right) = (box.x + 2.0, box.x + box.width - 2.0)

@@ -3,24 +3,16 @@ import shading { Vec2, vec2 }
 import test_tabs { BrowserTab, TestColor, becomes_true, css, open_blank_tab, wait }
 import ./scene/floor_plan { FloorPlan }
 
-// The GPU is drawn in software, so frames are few, and are only drawn when a test takes a look.
+// The GPU is drawn in software, and a large frame takes seconds. So frames are few, and are only
+// drawn when a test takes a look. One more step before the visit would give the page other random
+// numbers, and so another opening quilt than the one that some tests aim at.
 pub fn open_page(width: Int = 960, height: Int = 620) -> BrowserTab {
   tab = open_blank_tab()
   tab.add_gpu()
   tab.resize(width, height)
-  tab.set_frame_rate(4)
-  tab.visit("/")
-  tab.set_gpu_drawing(false)
-  tab
-}
-
-// A window of 1280 by 800. A frame that large takes seconds, so not even the first is drawn.
-pub fn open_desktop() -> BrowserTab {
-  tab = open_blank_tab()
-  tab.add_gpu()
-  tab.set_frame_rate(4)
   tab.set_gpu_drawing(false)
   tab.visit("/")
+  tab.set_frame_rate(4)
   tab
 }
 
@@ -39,13 +31,42 @@ pub fn start_over(tab: BrowserTab, design: Str, supply: Str) {
   wait(2s)
 }
 
+// What to choose in the dialog that makes up a remnant. A field that's none is left as it is.
+pub data Remnant {
+  print: Str? = none,
+  dye: Str? = none,
+  tone: Int? = none,
+  length: Int? = none,
+  breadth: Int? = none,
+}
+
+// It's of the middle tone.
+pub fn linen(length: Int, breadth: Int, dye: Str? = none) -> Remnant {
+  Remnant { print: "linen", dye, tone: 4, length, breadth }
+}
+
+// Fills in the dialog, and leaves it open.
+pub fn make_up(tab: BrowserTab, remnant: Remnant) {
+  tab.click("Add cloth")
+  if remnant.print is some(print) { tab.type("Print", print) }
+  if remnant.dye is some(dye) { tab.type("Dye", dye) }
+  if remnant.tone is some(tone) { tab.type("Dark to light", "{tone}") }
+  if remnant.length is some(length) { tab.type("Length", "{length}") }
+  if remnant.breadth is some(breadth) { tab.type("Breadth", "{breadth}") }
+}
+
+pub fn add_cloth(tab: BrowserTab, remnant: Remnant = Remnant {}) {
+  make_up(tab, remnant)
+  tab.click("Put it in the bag")
+}
+
 // A paused bed of 1280 by 800 pixels, with Unpick in hand, and a linen patch of 9 × 9 round each of
 // these square centimeters. The last is madder, the one before is indigo, and a third is gold.
 pub fn open_with_patches(spots: [(Int, Int)]) -> BrowserTab {
-  tab = open_desktop()
+  tab = open_page(1280, 800)
   start_over(tab, "Bare bed", "None, I’ll fill it myself")
   tab.click("Pause")
-  for dye in ["madder", "indigo", "gold"][..spots.size] { add_square(tab, dye) }
+  for dye in ["madder", "indigo", "gold"][..spots.size] { add_cloth(tab, linen(10, 10, dye: dye)) }
   wait(1s)
   for (x, y) in spots { tap(tab, middle_of(x, y)) }
   tab.click("Fast")
@@ -53,27 +74,15 @@ pub fn open_with_patches(spots: [(Int, Int)]) -> BrowserTab {
   tab.click("Pause")
 
   // A caption only tells a piece's story while the bag has cloth.
-  add_square(tab, "moss")
+  add_cloth(tab, linen(10, 10, dye: "moss"))
   wait(4s)
   tab.click("Unpick")
   tab
 }
 
-fn add_square(tab: BrowserTab, dye: Str) {
-  tab.click("Add cloth")
-  for (field, choice) in [
-    ("Print", "linen"), ("Dark to light", "4"), ("Length", "10"), ("Breadth", "10"),
-  ] {
-    tab.type(field, choice)
-  }
-
-  tab.type("Dye", dye)
-  tab.click("Put it in the bag")
-}
-
 // The same, with a finished quilt of one log cabin.
 pub fn open_with_cabin() -> BrowserTab {
-  tab = open_desktop()
+  tab = open_page(1280, 800)
   start_over(tab, "Bare bed", "Plenty")
   tap(tab, middle_of(90, 70))
   tab.click("Fast")
