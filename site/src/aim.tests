@@ -2,9 +2,10 @@
 import random
 import shading { vec2 }
 import test_tabs { BrowserTab, wait }
+import ./hand { Device, Hand }
 import ./tabs {
-  Change, Device, Hand, caption, change_view, click_pixel, color_of_pixel, drag_pixels, dye_told,
-  figures, look, open_with_patches, point_at_pixel, reset_view, zoom_in,
+  Change, caption, change_view, color_at, dye_told, figures, look, open_with_patches, reset_view,
+  zoom_in,
 }
 
 with test_tabs
@@ -21,7 +22,7 @@ fn open_on_seam() -> BrowserTab {
 // The dyes that are left on either side of that seam.
 fn dyes_left(tab: BrowserTab) -> List<Text> {
   [300.0, 580.0].map(x => {
-    point_at_pixel(tab, x, 377.0)
+    Hand(tab).move_to(:pixel(x, 377.0))
     Text(dye_told(tab))
   })
 }
@@ -29,9 +30,9 @@ fn dyes_left(tab: BrowserTab) -> List<Text> {
 test "8 pixels from a seam, pointing and tapping go by the patch that's seen there" {
   set_time_limit(10m)
   tab = open_on_seam()
-  point_at_pixel(tab, 443.0, 377.0)
+  Hand(tab).move_to(:pixel(443.0, 377.0))
   expect dye_told(tab) == "indigo"
-  click_pixel(tab, 443.0, 377.0)
+  Hand(tab).tap(:pixel(443.0, 377.0))
   tab.click("Just this piece")
   expect figures(tab) == [81, 19, 200, 0, 300] and dyes_left(tab) == ["madder", ""]
 }
@@ -40,7 +41,7 @@ test "a drag beside a seam takes just the patch on its own side" {
   set_time_limit(10m)
   tab = open_on_seam()
   x = each(443.0, 427.0)
-  drag_pixels(tab, [(x, 360.0), (x, 394.0)])
+  Hand(tab).drag([:pixel(x, 360.0), :pixel(x, 394.0)])
   expect dyes_left(tab) == (if x == 443.0 { ["madder", ""] } else { ["", "indigo"] })
 }
 
@@ -49,7 +50,7 @@ test "the keyboard's cursor is seen on the piece that it takes, and Patch still 
   set_time_limit(10m)
   tab = open_with_patches([(104, 22), (95, 22)])
   var hand = Hand(tab, :keyboard)
-  hand.move_to(99, 22)
+  hand.move_to(:square(99, 22))
   expect dye_told(tab) == "madder"
   look(tab)
   is_chalked = [98.9, 99.6].map(
@@ -57,15 +58,15 @@ test "the keyboard's cursor is seen on the piece that it takes, and Patch still 
   )
   tab.set_gpu_drawing(false)
   expect is_chalked == [true, false]
-  hand.tap(99, 22)
+  hand.tap(:square(99, 22))
   tab.click("The whole block")
-  tabs.point(tab, vec2(99.5, 22.5))
+  Hand(tab).move_to(:square(99, 22))
   expect figures(tab) == [81, 19, 200, 0, 300] and dye_told(tab) == "indigo"
 
   // That square is bare now, though the blue patch is seen on it.
   tab.click("Patch")
   wait(1s)
-  tabs.tap(tab, vec2(99.5, 22.5))
+  Hand(tab).tap(:square(99, 22))
   tab.click("Fast")
   wait(2s)
   expect figures(tab)[0] > 81
@@ -79,14 +80,14 @@ test "on the screen, the caption changes within a pixel of where the color does"
   zoom_in(tab, 2)
 
   // This brings the seam to the middle of the window.
-  for _ in 0..2 { drag_pixels(tab, [(100.0, 100.0), (950.0, 100.0)]) }
+  for _ in 0..2 { Hand(tab).drag([:pixel(100.0, 100.0), :pixel(950.0, 100.0)]) }
   for zoom in [4.0, 8.0] {
     look(tab)
     seams = [-3.0, 0.0, 3.0].map(down => (first_blue(tab, 377.0 + down * 4.0 * zoom), down))
     tab.set_gpu_drawing(false)
     for (x, down) in seams {
       told = [x - 1.0, x + 1.0].map(near => {
-        point_at_pixel(tab, near, 377.0 + down * 4.0 * zoom)
+        Hand(tab).move_to(:pixel(near, 377.0 + down * 4.0 * zoom))
         Text(dye_told(tab))
       })
 
@@ -102,7 +103,7 @@ fn first_blue(tab: BrowserTab, y: F64) -> F64 {
   var red = 590, blue = 690
   while blue - red > 1 {
     middle = (red + blue) / 2
-    seen = color_of_pixel(tab, F64(middle), y)
+    seen = color_at(tab, :pixel(F64(middle), y))
     if seen.b > seen.r { blue = middle } else { red = middle }
   }
 
@@ -120,7 +121,7 @@ fn is_outlined(tab: BrowserTab, x: F32, y: F32) -> Bool {
 test "after scrolling out, the piece that's now under the mouse is outlined and described" {
   set_time_limit(10m)
   tab = tabs.open_on_diagonal()
-  point_at_pixel(tab, 300.0, 200.0)
+  Hand(tab).move_to(:pixel(300.0, 200.0))
   expect dye_told(tab) == "madder"
   tabs.scroll_all_the_way_out(tab)
   expect dye_told(tab) == "gold" and figures(tab) == [243, 57, 100, 0, 400]
@@ -139,20 +140,19 @@ test "however the view changes, a resting mouse is told what one that came there
     for has_closed_dialog in [false, true] {
       reset_view(tab)
       var x = F64(rng.between(150, 500)), y = F64(rng.between(150, 500))
-      point_at_pixel(tab, x, y)
+      Hand(tab).move_to(:pixel(x, y))
 
       // This uncovers the picture under a mouse that hasn't moved on it.
       if has_closed_dialog {
         tab.click("New quilt")
-        box = tab.bounding_box("Keep this one")
-        (x, y) = (box.x + box.width / 2.0, box.y + box.height / 2.0)
+        (x, y) = tabs.middle_pixel_of(tab, "Keep this one")
         tab.click("Keep this one")
       }
 
       change_view(tab, change)
       wait(250ms)
       at_rest = caption(tab)
-      for across in [x + 50.0, x] { point_at_pixel(tab, across, y) }
+      for across in [x + 50.0, x] { Hand(tab).move_to(:pixel(across, y)) }
       expect (change, has_closed_dialog, at_rest) == (change, has_closed_dialog, caption(tab))
     }
   }
@@ -163,7 +163,7 @@ test "a brush's circle stays round a resting mouse" {
   tab = open_with_patches([])
   tab.click("Dark")
   zoom_in(tab, 3)
-  point_at_pixel(tab, 300.0, 200.0)
+  Hand(tab).move_to(:pixel(300.0, 200.0))
   tabs.scroll_all_the_way_out(tab)
   look(tab)
   expect is_outlined(tab, 27, 12.6) and not is_outlined(tab, 102, 51.6)
@@ -175,7 +175,7 @@ test "the keyboard's cursor, and a piece that a finger tapped, stay put as the v
   tab.click("Patch")
   for device in [Device.keyboard, Device.finger] {
     var hand = Hand(tab, device)
-    hand.tap(90, 70)
+    hand.tap(:square(90, 70))
     for change in changes_at_rest {
       // The cursor is put away when the focus leaves the bed.
       if device == :keyboard and change == :button { continue }

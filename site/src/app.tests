@@ -1,9 +1,10 @@
 import shading { vec2 }
 import test_tabs { becomes_true, css, open_tab, wait }
 import ./scene/floor_plan { tall, wide }
+import ./hand { Device, Hand, target_at }
 import ./tabs {
-  Device, Hand, Remnant, add_cloth, brightness, brightness_near, color, colors_near, count_chalk,
-  count_changed, difference, caption, figure, look, look_after, notice, open_room,
+  Remnant, add_cloth, brightness, brightness_near, color, colors_near, count_chalk, count_changed,
+  difference, caption, figure, look, look_after, notice, open_room,
 }
 
 with test_tabs
@@ -14,7 +15,7 @@ test "a patch appears where the bed is tapped, and nowhere else" {
   look(tab)
   (here, elsewhere) = (vec2(150, 110), vec2(30, 120))
   (bare, far) = (color(tab, here), color(tab, elsewhere))
-  tabs.tap(tab, here)
+  Hand(tab).tap(target_at(here))
   look_after(tab, 3s)
   expect difference(color(tab, here), bare) > 60
   expect difference(color(tab, elsewhere), far) < 20
@@ -48,7 +49,7 @@ test "slivers collect in the basket" {
   tab = open_room()
   look(tab)
   empty = colors_near(tab, wide.basket, 3)
-  tabs.tap(tab, vec2(90, 70))
+  Hand(tab).tap(:cm(90, 70))
   look_after(tab, 90s)
   expect count_changed(empty, colors_near(tab, wide.basket, 3)) >= 3
 }
@@ -59,7 +60,7 @@ test "a scrap lies on the mat while it's cut" {
   look(tab)
   cutting_place = wide.mat - vec2(14, 9)
   bare = colors_near(tab, cutting_place, 3)
-  tabs.tap(tab, vec2(90, 70))
+  Hand(tab).tap(:cm(90, 70))
   look_after(tab, 500ms)
   expect count_changed(bare, colors_near(tab, cutting_place, 3)) >= 7
 }
@@ -70,7 +71,7 @@ test "each brush leaves its shade along the stroke" {
   tab.click("Pause")
   for row, brush in ["Light", "Rub out", "Dark"] {
     tab.click(brush)
-    tabs.drag(tab, vec2(60 + F32(row) * 30, 90), vec2(60 + F32(row) * 30, 139))
+    Hand(tab).drag([:cm(60 + F32(row) * 30, 90), :cm(60 + F32(row) * 30, 139)])
   }
 
   look(tab)
@@ -83,7 +84,7 @@ test "the figures add up as the quilt grows, and stand still in a pause" {
   set_time_limit(10m)
   tab = open_room()
   total = figure(tab, "total")
-  tabs.tap(tab, vec2(90, 70))
+  Hand(tab).tap(:cm(90, 70))
   tab.click("Fast")
   wait(6s)
   tab.click("Pause")
@@ -101,7 +102,7 @@ test "each figure is what a hand count gives" {
   tab = tabs.open_page()
   tabs.start_over(tab, "Bare bed", "None, I’ll fill it myself")
   add_cloth(tab, Remnant { length: 13, breadth: 4 })
-  tabs.tap(tab, vec2(90, 70))
+  Hand(tab).tap(:cm(90, 70))
   wait(1s)
   tab.click("Pause")
   add_cloth(tab)
@@ -115,7 +116,7 @@ test "a tap is outlined in chalk at once, and the scissors leave their corner to
   set_time_limit(10m)
   tab = open_room()
   tab.click("Pause")
-  tabs.tap(tab, vec2(90.5, 110.5))
+  Hand(tab).tap(:square(90, 110))
   look(tab)
   outline = List.filled_by(8, k => color(tab, vec2(88 + F32(k) * 0.5, 106)))
   expect outline.any(seen => brightness(seen) < 200)
@@ -129,11 +130,11 @@ test "a tap is outlined in chalk at once, and the scissors leave their corner to
 test "pointing at a piece tells where it came from" {
   set_time_limit(10m)
   tab = open_room()
-  tabs.tap(tab, vec2(90, 110))
+  Hand(tab).tap(:cm(90, 110))
   wait(4s)
   tab.press(each("p", "l"))
   expect caption(tab).starts_with("9 × 9 cm of ")
-  tabs.point(tab, vec2(-17, 104))
+  Hand(tab).move_to(:cm(-17, 104))
   expect caption(tab).starts_with("Tap the bare bed")
 }
 
@@ -141,7 +142,7 @@ test "the room can be zoomed and dragged" {
   set_time_limit(10m)
   tab = open_room()
   tab.click("Zoom in")
-  tabs.drag(tab, vec2(0, 0), vec2(270, 0))
+  Hand(tab).drag([:cm(0, 0), :cm(270, 0)])
   look(tab)
 
   // At twice the size, with the room's left edge at the window's, a pillow reaches this far.
@@ -168,10 +169,10 @@ test "a tap on the bag adds an armful" {
   set_time_limit(10m)
   tab = open_room()
   total = figure(tab, "total")
-  tabs.tap(tab, wide.mat)
+  Hand(tab).tap(target_at(wide.mat))
   expect figure(tab, "total") == total
   tab.click(each("Patch", "Dark"))
-  tabs.tap(tab, wide.bag)
+  Hand(tab).tap(target_at(wide.bag))
   expect 4000 < figure(tab, "total") - total < 5400
 }
 
@@ -180,7 +181,7 @@ test "with an empty bag the patch waits, until there's cloth for it" {
   tab = tabs.open_page()
   tabs.start_over(tab, "Bare bed", "None, I’ll fill it myself")
   expect caption(tab).starts_with("The bag is empty.")
-  tabs.tap(tab, vec2(90, 70))
+  Hand(tab).tap(:cm(90, 70))
   look_after(tab, 3s)
   expect tab.texts(css(".accounts dd")) == ["0", "0", "0", "0", "0 cm²"]
   expect colors_near(tab, wide.bag - vec2(12, 0), 4).all(seen => 60 < brightness(seen) < 130)
@@ -219,7 +220,7 @@ test "the notice keeps up with the cutting" {
   expect notice(tab).starts_with("The bag is 15,650 cm² short of darks and 15,750 cm² of lights.")
 
   // The patch takes all of that dark remnant, and leaves 25,119 cm² of the bed.
-  tabs.tap(tab, vec2(90, 70))
+  Hand(tab).tap(:cm(90, 70))
   wait(1s)
   expect notice(tab).starts_with("The bag is 15,700 cm² short of darks and 15,700 cm² of lights.")
 }
@@ -231,7 +232,7 @@ test "brushing a full bag short brings the notice before any tap, and armfuls se
   expect notice(tab) == ""
   tabs.brush_down_to(tab, "Dark", 93)
   expect notice(tab).ends_with(" cm² short of darks. Try adding cloth.")
-  for _ in 0..4 { tabs.tap(tab, wide.bag) }
+  for _ in 0..4 { Hand(tab).tap(target_at(wide.bag)) }
   expect notice(tab) == ""
 }
 
@@ -261,7 +262,7 @@ test "the quilt covers the bed, and is then quilted" {
   set_time_limit(10m)
   tab = tabs.open_page()
   tabs.start_over(tab, "Heart", "Plenty")
-  tabs.tap(tab, vec2(20, 20))
+  Hand(tab).tap(:cm(20, 20))
   tab.click("Fast")
   expect becomes_true(60s, () => caption(tab).starts_with("The bed is covered."))
   expect figure(tab, "shown") == 180 * 140 and notice(tab) == ""
@@ -286,7 +287,7 @@ test "the page opens on a quilt that's growing by itself, until the bed is touch
   wait(2s)
   expect figure(tab, "shown") > at_first > 2000
   expect tab.is_checked("By itself")
-  tabs.tap(tab, vec2(5, 5))
+  Hand(tab).tap(:cm(5, 5))
   expect not tab.is_checked("By itself")
   tabs.start_over(tab, "Star", "Plenty")
   expect figure(tab, "shown") == 0
@@ -299,8 +300,8 @@ test "a stroke over the pillows or the floor doesn't make the quilt mine" {
   set_time_limit(10m)
   tab = tabs.open_page()
   tab.click("Dark")
-  tabs.drag(tab, vec2(-30, 20), vec2(-30, 120))
-  tabs.drag(tab, vec2(225, 130), vec2(260, 140))
+  Hand(tab).drag([:cm(-30, 20), :cm(-30, 120)])
+  Hand(tab).drag([:cm(225, 130), :cm(260, 140)])
   expect tab.is_checked("By itself")
   tab.click("Fast")
   expect becomes_true(90s, () => caption(tab).starts_with("It’s finished."))
@@ -313,7 +314,7 @@ test "a stroke from the pillows onto the sketch makes the quilt mine" {
   set_time_limit(10m)
   tab = tabs.open_page()
   tab.click("Light")
-  tabs.drag(tab, vec2(-30, 20), vec2(10, 10))
+  Hand(tab).drag([:cm(-30, 20), :cm(10, 10)])
   expect not tab.is_checked("By itself")
   tab.reload()
   expect tab.browser_messages().has("Leave site?")
@@ -381,11 +382,11 @@ test "either device can brush a stroke, and stops when it's lifted" {
   tab = open_room()
   var hand = Hand(tab, each(Device.mouse, Device.keyboard))
   tab.press("l")
-  hand.move_to(24, 32)
+  hand.move_to(:square(24, 32))
   hand.put_down()
-  hand.move_to(24, 108)
+  hand.move_to(:square(24, 108))
   hand.lift()
-  hand.move_to(175, 108)
+  hand.move_to(:square(175, 108))
   look(tab)
   for y in [32, 90, 108] { expect brightness_near(tab, vec2(24, F32(y))) > 200 }
   expect brightness_near(tab, vec2(156, 108)) < 140
@@ -403,11 +404,11 @@ test "by any device, a stroke that leaves the sketch alone changes nothing, thou
   for (from, to) in [
     ((-30, 40), (-30, 10)), ((-5, 5), (5, 5)), ((232, 67), (232, 27)), ((232, 27), (232, 67)),
   ] {
-    hand.stroke(from, to)
+    hand.drag([:square(from.0, from.1), :square(to.0, to.1)])
     expect (from, figure(tab, "total"), tab.is_checked("By itself")) == (from, total, true)
   }
 
-  hand.tap(232, 27)
+  hand.tap(:square(232, 27))
   expect 4000 <= figure(tab, "total") - total < 5400 and not tab.is_checked("By itself")
 }
 
@@ -415,19 +416,19 @@ test "either device can start a block on any spot, ask for a story and tap the b
   set_time_limit(10m)
   tab = open_room()
   var hand = Hand(tab, each(Device.mouse, Device.keyboard))
-  hand.tap(43, 107)
+  hand.tap(:square(43, 107))
   wait(4s)
 
   // The patch runs from 39 to 48 across, and from 103 to 112 down.
   for (x, y, is_on_patch) in [
     (39, 103, true), (38, 103, false), (47, 111, true), (47, 112, false),
   ] {
-    hand.move_to(x, y)
+    hand.move_to(:square(x, y))
     expect caption(tab).starts_with("9 × 9 cm of ") == is_on_patch
   }
 
   total = figure(tab, "total")
-  hand.tap(232, 27)
+  hand.tap(:square(232, 27))
   expect 4000 < figure(tab, "total") - total < 5400
 }
 
@@ -436,7 +437,7 @@ test "the keys zoom, and the view follows the cursor to the room's edge" {
   tab = open_room()
   var hand = Hand(tab, :keyboard)
   tab.press("+")
-  hand.move_to(-60, 70)
+  hand.move_to(:square(-60, 70))
   look(tab)
 
   // At twice the size, with the room's left edge at the window's, a pillow reaches this far.
@@ -451,12 +452,12 @@ test "the pointer outlines the piece that it's on, and a brush shows its reach" 
   tab = tabs.open_page()
   tabs.start_over(tab, "Barn raising", "None, I’ll fill it myself")
   add_cloth(tab, Remnant { print: "linen" })
-  tabs.tap(tab, vec2(90.5, 70.5))
+  Hand(tab).tap(:square(90, 70))
   look_after(tab, 30s)
   expect caption(tab).starts_with("The bag is empty.")
   expect count_chalk(tab, vec2(89, 66.15)) > 0 and count_chalk(tab, vec2(23, 95.15)) == 0
   tab.click("Dark")
-  tabs.point(tab, vec2(24, 108))
+  Hand(tab).move_to(:cm(24, 108))
   look(tab)
   expect count_chalk(tab, vec2(89, 66.15)) == 0 and count_chalk(tab, vec2(23, 95.15)) > 0
 }
@@ -464,17 +465,15 @@ test "the pointer outlines the piece that it's on, and a brush shows its reach" 
 test "the wheel zooms, and so do two fingers, without brushing" {
   set_time_limit(10m)
   tab = tabs.open_page()
-  canvas = css("main canvas")
   tab.click("Dark")
   expect tab.attribute("Zoom out", "aria-disabled") == "true"
   if each(true, false) {
-    tab.scroll_by(canvas, 0.0, -300.0)
+    tab.scroll_by(css("main canvas"), 0.0, -300.0)
   } else {
-    tab.finger_down(canvas, 300.0, 200.0)
-    tab.finger_down(canvas, 340.0, 200.0, finger: 2)
-    tab.finger_move(canvas, 440.0, 200.0, finger: 2)
-    tab.finger_up(finger: 2)
-    tab.finger_up()
+    var first = Hand(tab, :finger)
+    first.hold_along([:pixel(300.0, 294.0)])
+    Hand(tab, :second_finger).drag([:pixel(340.0, 294.0), :pixel(440.0, 294.0)])
+    first.lift()
   }
 
   expect tab.attribute("Zoom out", "aria-disabled") != "true"
@@ -484,7 +483,7 @@ test "the wheel zooms, and so do two fingers, without brushing" {
 test "the quilt survives the loss of the GPU" {
   set_time_limit(10m)
   tab = open_room()
-  tabs.tap(tab, vec2(90, 110))
+  Hand(tab).tap(:cm(90, 110))
   look_after(tab, 4s)
   tab.click("Pause")
   look(tab)
@@ -508,8 +507,8 @@ test "a block is of the kind that was chosen" {
   tab = tabs.open_page()
   tabs.start_over(tab, "Bare bed", "Barely enough")
   tab.type("Kind of block", kind)
-  tabs.tap(tab, vec2(90.5, 70.5))
+  Hand(tab).tap(:square(90, 70))
   wait(5s)
-  tabs.point(tab, vec2(84, 70))
+  Hand(tab).move_to(:cm(84, 70))
   expect caption(tab).starts_with(left_strip)
 }

@@ -1,8 +1,8 @@
 // Presses on the picture that follow the click or touch that closed a dialog.
 import random { Rng }
-import shading { vec2 }
 import test_tabs { BrowserTab, css, wait }
-import ./tabs { Device, caption, click_pixel, figure, open_with_cabin, piece_count }
+import ./hand { Device, Hand, Target }
+import ./tabs { caption, figure, middle_pixel_of, open_with_cabin, piece_count }
 
 with test_tabs
 
@@ -13,22 +13,17 @@ fn open_dialog_with(tab: BrowserTab, button: Str) {
     "Put it in the bag" | "Add an armful at random" => tab.click("Add cloth")
     else => {
       tab.click("Unpick")
-      tabs.tap(tab, vec2(90.5, 70.5))
+      Hand(tab).tap(:square(90, 70))
     }
   }
 }
 
-fn middle_of(tab: BrowserTab, button: Str) -> (F64, F64) {
-  box = tab.bounding_box(button)
-  (box.x + box.width / 2.0, box.y + box.height / 2.0)
-}
-
 fn double_click(tab: BrowserTab, button: Str) {
   open_dialog_with(tab, button)
-  (x, y) = middle_of(tab, button)
+  (x, y) = middle_pixel_of(tab, button)
   tab.click(button)
   wait(150ms)
-  click_pixel(tab, x, y)
+  Hand(tab).tap(:pixel(x, y))
 }
 
 test "a double click on a dialog's button does just what one click does" {
@@ -55,46 +50,39 @@ test "a click a second after Cancel unpicks, and so does one at once that's 100 
   tab = open_with_cabin()
   for (delay, across) in [(1s, 0.0), (0s, 100.0)] {
     open_dialog_with(tab, "Cancel")
-    (before, (x, y)) = (piece_count(tab), middle_of(tab, "Cancel"))
+    (before, (x, y)) = (piece_count(tab), middle_pixel_of(tab, "Cancel"))
     tab.click("Cancel")
     wait(delay)
-    click_pixel(tab, x + across, y)
+    Hand(tab).tap(:pixel(x + across, y))
     expect piece_count(tab) == before - 1
   }
 }
 
-// Clicks or touches a pixel while a dialog is open.
-fn close_at(tab: BrowserTab, x: F64, y: F64, device: Device) {
-  box = tab.bounding_box(css("dialog"))
-  if device == :mouse {
-    tab.point_at(css("dialog"), x - box.x, y - box.y)
-    tab.pointer_down()
-  } else {
-    tab.finger_down(css("dialog"), x - box.x, y - box.y)
-  }
-
-  tabs.let_go(tab, device)
+// Clicks or touches a dialog away.
+fn dismiss(tab: BrowserTab, target: Target, device: Device) {
+  Hand(tab, device, over: "dialog").tap(target)
   expect not tab.is_visible(css("dialog"))
 }
 
 // Whether a press of a tool along this path, held for a second, had any effect. Whatever changes
 // the quilt, the sketch or the bag switches off By itself, and so does a tap on the bed with Patch.
-fn has_effect(tab: BrowserTab, tool: Str, path: [(F64, F64)], device: Device) -> Bool {
+fn has_effect(tab: BrowserTab, tool: Str, path: [Target], device: Device) -> Bool {
   tab.click(tool)
   if not tab.is_checked("By itself") { tab.click("By itself") }
-  tabs.hold_along(tab, path, device: device)
+  var hand = Hand(tab, device)
+  hand.hold_along(path)
   wait(1s)
-  tabs.let_go(tab, device)
+  hand.lift()
   not tab.is_checked("By itself") or tab.is_visible(css("dialog"))
 }
 
 // Closes a dialog at a pixel, and expects that a tap or a drag that begins near it does nothing.
 fn expect_no_echo(tab: BrowserTab, x: F64, y: F64, tool: Str, edit rng: Rng) {
   device = if rng.chance(0.5) { Device.mouse } else { Device.finger }
-  close_at(tab, x, y, device)
+  dismiss(tab, :pixel(x, y), device)
   wait(Duration.from_ms(rng.below(500)))
-  start = (x + F64(rng.between(-20, 20)), y + F64(rng.between(-20, 20)))
-  path: List<(F64, F64)> = if rng.chance(0.5) { [start] } else { [start, (300.0, 300.0)] }
+  start = Target.pixel(x + F64(rng.between(-20, 20)), y + F64(rng.between(-20, 20)))
+  path: List<Target> = if rng.chance(0.5) { [start] } else { [start, :pixel(300.0, 300.0)] }
   expect (tool, device, path, has_effect(tab, tool, path, device)) == (tool, device, path, false)
 }
 
@@ -105,7 +93,7 @@ test "however a dialog is clicked or touched away, no tool acts on a press soon 
   for tool in ["Patch", "Dark", "Unpick"] {
     for button in ["Cancel", "Keep this one", "Put it in the bag", "Add an armful at random"] {
       open_dialog_with(tab, button)
-      (x, y) = middle_of(tab, button)
+      (x, y) = middle_pixel_of(tab, button)
       expect_no_echo(tab, x, y, tool, edit rng)
 
       // These are outside the dialog, on the bed and on the bag.
@@ -123,7 +111,7 @@ test "however a dialog is clicked or touched away, no tool acts on a press soon 
     wait(1s)
     tab.click("Pause")
     open_dialog_with(tab, button)
-    (x, y) = middle_of(tab, button)
+    (x, y) = middle_pixel_of(tab, button)
     expect_no_echo(tab, x, y, tool, edit rng)
   }
 }
@@ -139,24 +127,25 @@ test "the limits are half a second and 30 pixels, and a key that closes a dialog
       (0ms, -31.0, 0.0, true),
     ] {
       open_dialog_with(tab, "Keep this one")
-      close_at(tab, 250.0, 200.0, device)
+      dismiss(tab, :pixel(250.0, 200.0), device)
       wait(delay)
-      path = [(250.0 + across, 200.0 + down)]
+      path = [Target.pixel(250.0 + across, 200.0 + down)]
       expect (delay, across, has_effect(tab, "Patch", path, device)) == (delay, across, acts)
     }
   }
 
   // A third click is as harmless as the second.
   double_click(tab, "Cancel")
-  tab.pointer_down()
-  tab.pointer_up()
+  var mouse = Hand(tab)
+  mouse.put_down()
+  mouse.lift()
   expect figure(tab, "shown") == 25_200
 
   for key in ["escape", "enter"] {
     open_dialog_with(tab, "Keep this one")
-    heading = middle_of(tab, css("dialog h2"))
+    (x, y) = middle_pixel_of(tab, css("dialog h2"))
     tab.click(css("dialog h2"))
     tab.press_in("Keep this one", key)
-    expect has_effect(tab, "Patch", [heading], :mouse)
+    expect has_effect(tab, "Patch", [:pixel(x, y)], :mouse)
   }
 }

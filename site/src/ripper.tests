@@ -2,9 +2,9 @@
 import shading { vec2 }
 import test_tabs { BrowserTab, becomes_true, css, wait }
 import ./scene/floor_plan { wide }
+import ./hand { Device, Hand, Target, target_at }
 import ./tabs {
-  Device, Hand, add_cloth, linen, caption, count_chalk, count_changed, figure, figures, look,
-  look_after, notice,
+  add_cloth, linen, caption, count_chalk, count_changed, figure, figures, look, look_after, notice,
 }
 
 with test_tabs
@@ -14,7 +14,7 @@ fn open_with_patch(length: Int = 10) -> BrowserTab {
   tab = tabs.open_page()
   tabs.start_over(tab, "Bare bed", "None, I’ll fill it myself")
   add_cloth(tab, linen(length, 10))
-  tabs.tap(tab, vec2(90.5, 70.5))
+  Hand(tab).tap(:square(90, 70))
   wait(4s)
   tab.press("u")
   tab
@@ -26,12 +26,12 @@ test "a drag by any device unpicks a patch, whose hole then waits for a differen
   expect figures(tab) == [81, 19, 0, 0, 100]
   expect notice(tab).starts_with("The bag is 15,700 cm² short of darks and 15,700 cm² of lights.")
   var hand = Hand(tab, each(Device.mouse, Device.finger, Device.keyboard))
-  hand.stroke((70, 70), (110, 70))
+  hand.drag([:square(70, 70), :square(110, 70)])
   expect figures(tab) == [0, 0, 100, 0, 100] and not tab.is_visible(css("dialog"))
   expect notice(tab).starts_with("The bag is 15,750 cm² short of darks and 15,750 cm² of lights.")
 
   tab.click("Patch")
-  tabs.tap(tab, vec2(90.5, 70.5))
+  Hand(tab).tap(:square(90, 70))
   for pace in ["Slow", "Fast", "Pause"] {
     tab.click(pace)
     wait(2s)
@@ -54,7 +54,7 @@ test "a tap by any device unpicks just the piece under it, even while paused" {
   // What the patch left gave one strip of 2 × 9, on its right.
   expect figures(tab) == [99, 31, 0, 0, 130]
   var hand = Hand(tab, each(Device.mouse, Device.finger, Device.keyboard))
-  hand.tap(95, 70)
+  hand.tap(:square(95, 70))
   expect figures(tab) == [81, 19, 30, 0, 130]
 }
 
@@ -62,16 +62,16 @@ test "neither a tap that slips nor a ripper that's held still picks a second pie
   set_time_limit(10m)
   tab = open_with_patch(length: 13)
   if each(true, false) {
-    tabs.drag(tab, vec2(94.8, 70), vec2(95.2, 70))
+    Hand(tab).drag([:cm(94.8, 70), :cm(95.2, 70)])
     expect figure(tab, "shown") == 81
     return
   }
 
   add_cloth(tab, linen(44, 30))
-  var hand = Hand(tab, :mouse)
-  hand.move_to(90, 50)
+  var hand = Hand(tab)
+  hand.move_to(:square(90, 50))
   hand.put_down()
-  hand.move_to(90, 70)
+  hand.move_to(:square(90, 70))
   wait(30s)
   before = figures(tab)
   hand.lift()
@@ -83,17 +83,17 @@ test "the ripper outlines one piece, which is then seen to fly off and leave a c
   tab = open_with_patch(length: 13)
   tab.click("Pause")
   (patch_edge, on_strip) = (vec2(87, 66.15), vec2(96, 70))
-  tabs.point(tab, vec2(90, 70))
+  Hand(tab).move_to(:cm(90, 70))
   look(tab)
   expect count_chalk(tab, patch_edge) > 0
-  tabs.point(tab, on_strip)
+  Hand(tab).move_to(target_at(on_strip))
   look(tab)
   expect count_chalk(tab, patch_edge) == 0
 
   // The scrap is about 10 cm across, and these points are 7 cm apart, between the bed and the bag.
   midway = List.filled_by(48, k => vec2(140 + F32(k / 6) * 7, 20 + F32(k % 6) * 7))
   bare = midway.map(at => tabs.color(tab, at))
-  tabs.drag(tab, vec2(90, 50), vec2(90, 90))
+  Hand(tab).drag([:cm(90, 50), :cm(90, 90)])
   wait(500ms)
   expect count_changed(bare, midway.map(at => tabs.color(tab, at))) > 0
   look_after(tab, 1s)
@@ -107,13 +107,13 @@ test "the ripper makes the quilt mine only when it meets a piece, or taps the ba
   tab.click("Pause")
   tab.click("Unpick")
   before = figures(tab)
-  tabs.tap(tab, vec2(0.5, 0.5))
-  tabs.drag(tab, vec2(-30, 20), vec2(-10, 120))
+  Hand(tab).tap(:cm(0.5, 0.5))
+  Hand(tab).drag([:cm(-30, 20), :cm(-10, 120)])
   expect figures(tab) == before and tab.is_checked("By itself")
 
   deed = each("nothing", "unpick", "bag")
-  if deed == "bag" { tabs.tap(tab, wide.bag) }
-  if deed == "unpick" { tabs.drag(tab, vec2(0, 0), vec2(180, 140)) }
+  if deed == "bag" { Hand(tab).tap(target_at(wide.bag)) }
+  if deed == "unpick" { Hand(tab).drag([:cm(0, 0), :cm(180, 140)]) }
   expect (figure(tab, "total") > before[4]) == (deed == "bag")
   expect (figure(tab, "shown") < before[0]) == (deed == "unpick")
   expect tab.is_checked("By itself") == (deed == "nothing")
@@ -138,14 +138,14 @@ test "a hole isn't sewn from the cloth beside it, as the pieces' names show" {
   tabs.start_over(tab, "Bare bed", "None, I’ll fill it myself")
   tab.click("Pause")
   for length in [10, 20] { add_cloth(tab, linen(length, 10)) }
-  (far, beside, middle) = (vec2(30.5, 30.5), vec2(99.5, 70.5), vec2(90.5, 70.5))
-  for spot in [far, beside, middle] { tabs.tap(tab, spot) }
+  (far, beside, middle) = (Target.square(30, 30), Target.square(99, 70), Target.square(90, 70))
+  for spot in [far, beside, middle] { Hand(tab).tap(spot) }
   tab.click("Steady")
   wait(5s)
   tab.click("Pause")
   tab.click("Unpick")
   for spot in [middle, far] {
-    tabs.tap(tab, spot)
+    Hand(tab).tap(spot)
     tab.click("Just this piece")
   }
 
@@ -159,7 +159,7 @@ test "a hole isn't sewn from the cloth beside it, as the pieces' names show" {
   tab.click("Steady")
   wait(3s)
   for (spot, owner) in [(far, "Grandpa Joe"), (beside, "Cousin Pearl"), (middle, "Mrs. Okafor")] {
-    tabs.point(tab, spot)
+    Hand(tab).move_to(spot)
     expect caption(tab).starts_with("9 × 9 cm of {owner}’s")
   }
 }
@@ -172,22 +172,22 @@ test "by any device, a tap on a patch asks, and its block can be taken out and b
   set_time_limit(10m)
   tab = open_with_patch()
   var hand = Hand(tab, each(Device.mouse, Device.finger, Device.keyboard))
-  hand.tap(90, 70)
+  hand.tap(:square(90, 70))
   expect question(tab) == "Unpick just this piece, or take out its whole block, of 1 piece?"
   tab.click("Cancel")
   expect figures(tab) == [81, 19, 0, 0, 100] and question(tab) == ""
   expect tab.attribute("Steady", "aria-pressed") == "true"
 
   // The keyboard's cursor went with the focus, so it has to be brought out again.
-  hand.move_to(91, 70)
-  hand.tap(90, 70)
+  hand.move_to(:square(91, 70))
+  hand.tap(:square(90, 70))
   tab.click("The whole block")
   expect figures(tab) == [0, 0, 100, 0, 100] and tab.attribute("Pause", "aria-pressed") == "true"
   tab.click("Fast")
   wait(2s)
   expect figures(tab) == [0, 0, 100, 0, 100] and caption(tab).starts_with("Brush light and dark")
   tab.click("Patch")
-  tabs.tap(tab, vec2(90.5, 70.5))
+  Hand(tab).tap(:square(90, 70))
   wait(1s)
   expect figures(tab) == [81, 19, 0, 0, 100]
 }
@@ -196,7 +196,7 @@ test "just the patch leaves a chalked hole, and the whole block leaves no chalk"
   set_time_limit(10m)
   tab = open_with_patch(length: 13)
   (answer, shown, pace) = each(("Just this piece", 18, "Steady"), ("The whole block", 0, "Pause"))
-  tabs.tap(tab, vec2(90, 70))
+  Hand(tab).tap(:cm(90, 70))
   expect question(tab).ends_with("of 2 pieces?")
   tab.click(answer)
   expect figure(tab, "shown") == shown and tab.attribute(pace, "aria-pressed") == "true"
@@ -212,11 +212,11 @@ test "sewing waits while it asks, and backing out leaves the quilt going by itse
   set_time_limit(10m)
   tab = tabs.open_page()
   tabs.start_over(tab, "Bare bed", "Plenty")
-  tabs.tap(tab, vec2(90, 70))
+  Hand(tab).tap(:cm(90, 70))
   wait(3s)
   tab.click("By itself")
   tab.press("u")
-  tabs.tap(tab, vec2(90, 70))
+  Hand(tab).tap(:cm(90, 70))
   (before, asked) = (figures(tab), question(tab))
   tab.press("b")
   wait(3s)
@@ -232,14 +232,14 @@ test "on a phone the question fits, and the finger that asks it doesn't also ans
   tab = tabs.open_page(320, 640)
   tabs.start_over(tab, "Bare bed", "Plenty")
   spots = [(10, 10), (90, 120), (150, 135), (90, 135)]
-  for (x, y) in spots { tabs.tap(tab, vec2(F32(x), F32(y))) }
+  for (x, y) in spots { Hand(tab).tap(:cm(F32(x), F32(y))) }
   wait(5s)
   tab.click("Pause")
   tab.click("Unpick")
   before = figures(tab)
   var hand = Hand(tab, :finger)
   for (x, y) in spots {
-    hand.tap(x, y)
+    hand.tap(:square(x, y))
     wait(1s)
     expect figures(tab) == before and question(tab) != ""
     for answer in ["Cancel", "Just this piece", "The whole block"] {

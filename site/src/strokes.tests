@@ -2,10 +2,10 @@
 import random { Rng }
 import shading { Vec2, vec2 }
 import test_tabs { BrowserTab, css, wait }
+import ./hand { Device, Hand, Target }
 import ./tabs {
-  Change, Device, Hand, add_cloth, brightness, change_view, color, drag_pixels, dye_told, figures,
-  hold_along, look, notice, open_with_cabin, open_with_patches, piece_count, point_at_pixel,
-  reset_view, zoom_in,
+  Change, add_cloth, brightness, change_view, color, dye_told, figures, look, notice,
+  open_with_cabin, open_with_patches, piece_count, reset_view, zoom_in,
 }
 
 with test_tabs
@@ -22,26 +22,29 @@ fn open_at_edge() -> BrowserTab {
 fn expect_only_red_left(tab: BrowserTab) {
   expect figures(tab) == [81, 19, 200, 0, 300]
   tab.click("Show all")
-  tabs.point(tab, vec2(90, 120))
+  Hand(tab).move_to(:cm(90, 120))
   expect dye_told(tab) == "madder"
 }
 
 test "a drag that overshoots onto the bottom bar leaves the patch that's behind it" {
   set_time_limit(10m)
   tab = open_at_edge()
-  drag_pixels(tab, [(440.0, 560.0), (440.0, 790.0)], device: each(Device.mouse, Device.finger))
+  Hand(tab, each(Device.mouse, Device.finger)).drag([:pixel(440.0, 560.0), :pixel(440.0, 790.0)])
   expect_only_red_left(tab)
 }
 
-const round_by_the_bar = [(300.0, 620.0), (300.0, 790.0), (600.0, 790.0), (600.0, 620.0)]
+const round_by_the_bar: List<Target> = [
+  :pixel(300.0, 620.0), :pixel(300.0, 790.0), :pixel(600.0, 790.0), :pixel(600.0, 620.0),
+]
 
 test "a drag that comes back into the picture goes on from there" {
   set_time_limit(10m)
   tab = open_at_edge()
-  hold_along(tab, round_by_the_bar)
+  var mouse = Hand(tab)
+  mouse.hold_along(round_by_the_bar)
   expect figures(tab) == [162, 38, 100, 0, 300]
-  point_at_pixel(tab, 440.0, 620.0)
-  tab.pointer_up()
+  mouse.move_to(:pixel(440.0, 620.0))
+  mouse.lift()
   expect_only_red_left(tab)
 }
 
@@ -49,7 +52,7 @@ test "a brush shades nothing from off the picture, but its whole circle from the
   set_time_limit(10m)
   tab = open_at_edge()
   tab.click("Dark")
-  drag_pixels(tab, round_by_the_bar)
+  Hand(tab).drag(round_by_the_bar)
   tab.click("Show all")
   look(tab)
   expect brightness(color(tab, vec2(92, 128))) > 170
@@ -61,7 +64,7 @@ const sides = [vec2(0, -1), vec2(0, 1)]
 
 // A pixel that's well inside the picture, one that's beyond a side of it, and the last of the line
 // between them that's still inside.
-data Exit { inside: (F64, F64), edge: (F64, F64), outside: (F64, F64) }
+data Exit { inside: Target, edge: Target, outside: Target }
 
 fn any_exit(tab: BrowserTab, side: Vec2, edit rng: Rng) -> Exit {
   box = tab.bounding_box(css("main canvas"))
@@ -70,7 +73,11 @@ fn any_exit(tab: BrowserTab, side: Vec2, edit rng: Rng) -> Exit {
   inside = middle + half * (vec2(F32(rng.float()), F32(rng.float())) - 0.5)
   edge = middle + (half - 0.05) * (side + side.perpendicular() * F32(rng.float() - 0.5))
   outside = edge + (edge - inside).normalize_or_zero() * F32(30.0 + rng.float() * 20.0)
-  Exit { inside: (inside.x, inside.y), edge: (edge.x, edge.y), outside: (outside.x, outside.y) }
+  Exit {
+    inside: :pixel(inside.x, inside.y),
+    edge: :pixel(edge.x, edge.y),
+    outside: :pixel(outside.x, outside.y),
+  }
 }
 
 fn sew_holes(tab: BrowserTab) {
@@ -92,9 +99,9 @@ test "above or below, a drag out of the picture and back takes just what its par
         var counts: List<Int> = [piece_count(tab)]
         for is_whole in [is_whole_first, not is_whole_first] {
           if is_whole {
-            drag_pixels(tab, [out.inside, out.outside, back.outside, back.inside], device: device)
+            Hand(tab, device).drag([out.inside, out.outside, back.outside, back.inside])
           } else {
-            for part in [out, back] { drag_pixels(tab, [part.inside, part.edge], device: device) }
+            for part in [out, back] { Hand(tab, device).drag([part.inside, part.edge]) }
           }
 
           counts.push(piece_count(tab))
@@ -118,10 +125,11 @@ test "above or below, a brush shades nothing while it's outside the picture, or 
     for side in sides {
       (out, further) = (any_exit(tab, side, edit rng), any_exit(tab, side, edit rng))
       before = notice(tab)
-      hold_along(tab, [out.inside, out.outside], device: device)
+      var hand = Hand(tab, device)
+      hand.hold_along([out.inside, out.outside])
       on_leaving = notice(tab)
-      tabs.move_along(tab, [further.outside], device)
-      tabs.let_go(tab, device)
+      hand.move_to(further.outside)
+      hand.lift()
       expect on_leaving != before and (side, notice(tab)) == (side, on_leaving)
     }
   }
@@ -138,10 +146,11 @@ test "the ripper takes nothing from under the zoom buttons, a toast or the keys'
     (left, right) = (box.x + 2.0, box.x + box.width - 2.0)
     (top, bottom) = (box.y + 2.0, box.y + box.height - 2.0)
     before = piece_count(tab)
-    hold_along(tab, [(left, 400.0), (left, top)])
+    var mouse = Hand(tab)
+    mouse.hold_along([:pixel(left, 400.0), :pixel(left, top)])
     on_arriving = piece_count(tab)
-    tabs.move_along(tab, [(right, top), (right, bottom), (left, bottom)], :mouse)
-    tab.pointer_up()
+    for (x, y) in [(right, top), (right, bottom), (left, bottom)] { mouse.move_to(:pixel(x, y)) }
+    mouse.lift()
     expect before > on_arriving and (cover, piece_count(tab)) == (cover, on_arriving)
   }
 }
@@ -151,10 +160,10 @@ test "a tap that slips off the picture doesn't pick what's beyond it" {
   set_time_limit(10m)
   tab = open_with_patches([(90, 115), (90, 106)])
   zoom_in(tab, 1)
-  drag_pixels(tab, [(440.0, 697.0), (440.0, 704.0)], device: :finger)
+  Hand(tab, :finger).drag([:pixel(440.0, 697.0), :pixel(440.0, 704.0)])
   tab.click("Just this piece")
   tab.click("Show all")
-  tabs.point(tab, vec2(90, 115))
+  Hand(tab).move_to(:cm(90, 115))
   expect dye_told(tab) == "indigo" and figures(tab) == [81, 19, 200, 0, 300]
 }
 
@@ -163,13 +172,14 @@ test "a tap that slips off the picture doesn't pick what's beyond it" {
 test "scrolling out during a drag unpicks nothing, and the drag goes on from the new spot" {
   set_time_limit(10m)
   tab = tabs.open_on_diagonal()
-  hold_along(tab, [(300.0, 200.0), (312.0, 200.0)])
+  var mouse = Hand(tab)
+  mouse.hold_along([:pixel(300.0, 200.0), :pixel(312.0, 200.0)])
   tabs.scroll_all_the_way_out(tab)
   moves_on = each(false, true)
-  if moves_on { point_at_pixel(tab, 312.0, 212.0) }
-  tab.pointer_up()
+  if moves_on { mouse.move_to(:pixel(312.0, 212.0)) }
+  mouse.lift()
   expect figures(tab) == (if moves_on { [81, 19, 300, 0, 400] } else { [162, 38, 200, 0, 400] })
-  tabs.point(tab, vec2(68, 44))
+  Hand(tab).move_to(:cm(68, 44))
   expect dye_told(tab) == "indigo"
 }
 
@@ -183,17 +193,17 @@ test "with any tool held, no change of view does anything, and nor does letting 
   tool = each("Unpick", "Dark", "Patch")
   tab = if tool == "Unpick" { open_with_cabin() } else { open_with_patches([]) }
   tab.click(tool)
-  var rng = random.new(1)
+  var mouse = Hand(tab), rng = random.new(1)
   for change in Change.all {
     for has_moved in [false, true] {
       reset_view(tab)
       if not tab.is_checked("By itself") { tab.click("By itself") }
       (x, y) = (F64(rng.between(150, 500)), F64(rng.between(150, 500)))
-      hold_along(tab, if has_moved { [(x, y), (x + 20.0, y)] } else { [(x, y), (x + 1.0, y)] })
+      mouse.hold_along([:pixel(x, y), :pixel(x + (if has_moved { 20.0 } else { 1.0 }), y)])
       before = state_of(tab)
       change_view(tab, change)
       wait(500ms)
-      tab.pointer_up()
+      mouse.lift()
       expect (change, has_moved, state_of(tab)) == (change, has_moved, before)
     }
   }
@@ -202,19 +212,20 @@ test "with any tool held, no change of view does anything, and nor does letting 
 test "a drag that goes on after a change of view takes just what a fresh one would" {
   set_time_limit(10m)
   tab = open_with_cabin()
+  var mouse = Hand(tab)
   for turn, change in [Change.scroll_out, Change.zero, Change.resize] {
     for is_fresh_first in [false, true] {
       y = F64(turn) * 100.0 + (if is_fresh_first { 250.0 } else { 200.0 })
       var taken = List<Int>()
       for is_fresh in [is_fresh_first, not is_fresh_first] {
         reset_view(tab)
-        if not is_fresh { hold_along(tab, [(380.0, y), (400.0, y)]) }
+        if not is_fresh { mouse.hold_along([:pixel(380.0, y), :pixel(400.0, y)]) }
         before = piece_count(tab)
         change_view(tab, change)
         wait(500ms)
-        if is_fresh { hold_along(tab, [(400.0, y)]) }
-        point_at_pixel(tab, 550.0, y)
-        tab.pointer_up()
+        if is_fresh { mouse.hold_along([:pixel(400.0, y)]) }
+        mouse.move_to(:pixel(550.0, y))
+        mouse.lift()
         taken.push(before - piece_count(tab))
       }
 
@@ -235,7 +246,7 @@ test "zooming with Space held isn't a tap, though the cursor stays on its piece"
     expect not tab.is_visible(css("dialog")) and dye_told(tab) == "madder"
   }
 
-  hand.tap(90, 70)
+  hand.tap(:square(90, 70))
   expect tab.is_visible(css("dialog"))
 }
 
@@ -243,10 +254,10 @@ test "while the keyboard's cursor is out of sight, Space only brings it back" {
   set_time_limit(10m)
   tab = open_with_patches([(10, 10)])
   var hand = Hand(tab, :keyboard)
-  hand.move_to(10, 10)
+  hand.move_to(:square(10, 10))
   for _ in 0..3 { change_view(tab, :scroll_in) }
-  hand.tap(10, 10)
+  hand.tap(:square(10, 10))
   expect not tab.is_visible(css("dialog"))
-  hand.tap(10, 10)
+  hand.tap(:square(10, 10))
   expect tab.is_visible(css("dialog"))
 }

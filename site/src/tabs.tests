@@ -1,7 +1,8 @@
-// Helpers for the tests that open the page on a GPU. Places are in the room's centimeters.
+// Helpers that open the page on a GPU, work its controls and read it back. hand.tests works the
+// picture. A Vec2 here is a point of the room, in centimeters from the bed's top left corner.
 import shading { Vec2, vec2 }
 import test_tabs { BrowserTab, TestColor, becomes_true, css, open_blank_tab, wait }
-import ./scene/floor_plan { FloorPlan }
+import ./hand { Hand, Target, target_at }
 
 // The GPU is drawn in software, and a large frame takes seconds. So frames are few, and are only
 // drawn when a test takes a look. One more step before the visit would give the page other random
@@ -68,7 +69,7 @@ pub fn open_with_patches(spots: [(Int, Int)]) -> BrowserTab {
   tab.click("Pause")
   for dye in ["madder", "indigo", "gold"][..spots.size] { add_cloth(tab, linen(10, 10, dye: dye)) }
   wait(1s)
-  for (x, y) in spots { tap(tab, middle_of(x, y)) }
+  for (x, y) in spots { Hand(tab).tap(:square(x, y)) }
   tab.click("Fast")
   wait(2s)
   tab.click("Pause")
@@ -84,7 +85,7 @@ pub fn open_with_patches(spots: [(Int, Int)]) -> BrowserTab {
 pub fn open_with_cabin() -> BrowserTab {
   tab = open_page(1280, 800)
   start_over(tab, "Bare bed", "Plenty")
-  tap(tab, middle_of(90, 70))
+  Hand(tab).tap(:square(90, 70))
   tab.click("Fast")
   expect becomes_true(90s, () => caption(tab).starts_with("It’s finished."))
   tab.click("Pause")
@@ -142,82 +143,16 @@ pub fn look_after(tab: BrowserTab, time: Duration) {
   look(tab)
 }
 
-fn pixel_of(tab: BrowserTab, place: Vec2) -> (F64, F64) {
-  canvas = tab.bounding_box(css("main canvas"))
-  window = vec2(F32(canvas.width), F32(canvas.height))
-  camera = FloorPlan.for_window(window).camera(window)
-  pixel = (place - camera.top_left) / camera.size * window
-  (pixel.x, pixel.y)
-}
-
-pub fn point(tab: BrowserTab, place: Vec2) {
-  (x, y) = pixel_of(tab, place)
-  tab.point_at(css("main canvas"), x, y)
-}
-
-pub fn tap(tab: BrowserTab, place: Vec2) {
-  point(tab, place)
-  tab.pointer_down()
-  tab.pointer_up()
-}
-
-pub fn drag(tab: BrowserTab, from: Vec2, to: Vec2) {
-  point(tab, from)
-  tab.pointer_down()
-  point(tab, to)
-  tab.pointer_up()
-}
-
 // Brushes the whole width of the bed, from its top edge down.
 pub fn brush_down_to(tab: BrowserTab, brush: Str, bottom: Int) {
   tab.click(brush)
-  for y in 8..bottom by 16 { drag(tab, vec2(-3, F32(y)), vec2(183, F32(y))) }
+  for y in 8..bottom by 16 { Hand(tab).drag([:cm(-3, F32(y)), :cm(183, F32(y))]) }
 }
 
-// These take pixels from the window's top left corner.
-pub fn point_at_pixel(tab: BrowserTab, x: F64, y: F64) {
-  canvas = tab.bounding_box(css("main canvas"))
-  tab.point_at(css("main canvas"), x - canvas.x, y - canvas.y)
-}
-
-pub fn click_pixel(tab: BrowserTab, x: F64, y: F64) { drag_pixels(tab, [(x, y)]) }
-
-pub fn drag_pixels(tab: BrowserTab, path: [(F64, F64)], device: Device = :mouse) {
-  hold_along(tab, path, device: device)
-  let_go(tab, device)
-}
-
-pub fn hold_along(tab: BrowserTab, path: [(F64, F64)], device: Device = :mouse) {
-  (x, y) = path[0]
-  if device == :mouse {
-    point_at_pixel(tab, x, y)
-    tab.pointer_down()
-  } else {
-    canvas = tab.bounding_box(css("main canvas"))
-    tab.finger_down(css("main canvas"), x - canvas.x, y - canvas.y)
-  }
-
-  move_along(tab, path[1..], device)
-}
-
-pub fn move_along(tab: BrowserTab, path: [(F64, F64)], device: Device) {
-  canvas = tab.bounding_box(css("main canvas"))
-  for (x, y) in path {
-    if device == :mouse {
-      tab.point_at(css("main canvas"), x - canvas.x, y - canvas.y)
-    } else {
-      tab.finger_move(css("main canvas"), x - canvas.x, y - canvas.y)
-    }
-  }
-}
-
-pub fn let_go(tab: BrowserTab, device: Device) {
-  if device == :mouse { tab.pointer_up() } else { tab.finger_up() }
-}
-
-pub fn color_of_pixel(tab: BrowserTab, x: F64, y: F64) -> TestColor {
-  canvas = tab.bounding_box(css("main canvas"))
-  tab.color_at(css("main canvas"), x - canvas.x, y - canvas.y)
+// The pixel in the middle of a button, or of any other element.
+pub fn middle_pixel_of(tab: BrowserTab, element: Str) -> (F64, F64) {
+  box = tab.bounding_box(element)
+  (box.x + box.width / 2.0, box.y + box.height / 2.0)
 }
 
 // The dye of the piece that the caption tells of, or "" if it tells of none.
@@ -230,79 +165,12 @@ pub fn dye_told(tab: BrowserTab) -> Str {
   ""
 }
 
-pub type Device = mouse | finger | keyboard
-
-// Works the room by any device, so that one test can ask the same of each. `x` and `y` are the
-// square centimeter that it's on.
-pub type Hand { tab: BrowserTab, device: Device, x: Int = 90, y: Int = 70, is_down: Bool = false }
-
-pub fn Hand.new(tab: BrowserTab, device: Device) -> Hand {
-  if device == :keyboard { tab.press_in("New quilt", "tab") }
-  Hand { tab, device }
-}
-
-pub fn Hand.move_to(edit self, x: Int, y: Int) {
-  match @device {
-    :mouse => point(@tab, middle_of(x, y))
-    :finger => {
-      (across, down) = pixel_of(@tab, middle_of(x, y))
-      if @is_down { @tab.finger_move(css("main canvas"), across, down) }
-    }
-    :keyboard => {
-      press_arrows(@tab, x - @x, "left", "right")
-      press_arrows(@tab, y - @y, "up", "down")
-    }
-  }
-
-  (@x, @y) = (x, y)
-}
-
-fn middle_of(x: Int, y: Int) -> Vec2 { vec2(F32(x), F32(y)) + 0.5 }
-
-fn press_arrows(tab: BrowserTab, distance: Int, back: Str, forward: Str) {
-  arrow = if distance < 0 { back } else { forward }
-  for _ in 0..distance.abs() / 5 { tab.press(arrow) }
-  for _ in 0..distance.abs() % 5 { tab.press("shift+{arrow}") }
-}
-
-pub fn Hand.put_down(edit self) {
-  @is_down = true
-  match @device {
-    :mouse => @tab.pointer_down()
-    :finger => {
-      (across, down) = pixel_of(@tab, middle_of(@x, @y))
-      @tab.finger_down(css("main canvas"), across, down)
-    }
-    :keyboard => @tab.key_down("space")
-  }
-}
-
-pub fn Hand.lift(edit self) {
-  @is_down = false
-  match @device {
-    :mouse => @tab.pointer_up()
-    :finger => @tab.finger_up()
-    :keyboard => @tab.key_up("space")
-  }
-}
-
-pub fn Hand.stroke(edit self, from: (Int, Int), to: (Int, Int)) {
-  @move_to(from.0, from.1)
-  @put_down()
-  @move_to(to.0, to.1)
-  @lift()
-}
-
-pub fn Hand.tap(edit self, x: Int, y: Int) {
-  @move_to(x, y)
-  @put_down()
-  @lift()
-}
-
-pub fn color(tab: BrowserTab, place: Vec2) -> TestColor {
-  (x, y) = pixel_of(tab, place)
+pub fn color_at(tab: BrowserTab, target: Target) -> TestColor {
+  (x, y) = target.offset_in(tab, css("main canvas"))
   tab.color_at(css("main canvas"), x, y)
 }
+
+pub fn color(tab: BrowserTab, in_room: Vec2) -> TestColor { color_at(tab, target_at(in_room)) }
 
 pub fn brightness(seen: TestColor) -> Int { (seen.r * 3 + seen.g * 6 + seen.b) / 10 }
 
@@ -310,13 +178,13 @@ pub fn difference(a: TestColor, b: TestColor) -> Int {
   (a.r - b.r).abs() + (a.g - b.g).abs() + (a.b - b.b).abs()
 }
 
-// Nine colors from a square round a place, since any one may be a spot of a print.
-pub fn colors_near(tab: BrowserTab, place: Vec2, spacing: F32) -> List<TestColor> {
-  List.filled_by(9, k => color(tab, place + vec2(F32(k % 3 - 1), F32(k / 3 - 1)) * spacing))
+// Nine colors from a square round a point, since any one may be a spot of a print.
+pub fn colors_near(tab: BrowserTab, in_room: Vec2, spacing: F32) -> List<TestColor> {
+  List.filled_by(9, k => color(tab, in_room + vec2(F32(k % 3 - 1), F32(k / 3 - 1)) * spacing))
 }
 
-pub fn brightness_near(tab: BrowserTab, place: Vec2) -> Int {
-  colors_near(tab, place, 3).sum(brightness) / 9
+pub fn brightness_near(tab: BrowserTab, in_room: Vec2) -> Int {
+  colors_near(tab, in_room, 3).sum(brightness) / 9
 }
 
 pub fn count_changed(before: [TestColor], after: [TestColor]) -> Int {
