@@ -5,7 +5,6 @@ import shading { vec2 }
 import ./choices { Setup }
 import ./rules/bag { Scrap }
 import ./rules/cutting { best_cut, fits }
-import ./rules/fabric
 import ./rules/piecing { next_wish }
 import ./rules/quilt { Piece }
 import ./rules/rect { Rect }

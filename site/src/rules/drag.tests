@@ -2,7 +2,7 @@ import shading { vec2 }
 
 const square = Rect { x: 10, y: 10, width: 4, height: 4 }
 
-// When one leg of a drag comes to the square, if it does. sight.tests has whole drags.
+// When one leg of a drag comes to the square, if it does. picking_pieces.tests has whole drags.
 fn meeting(x: F32, y: F32, to_x: F32, to_y: F32) -> F64? {
   Drag { from: vec2(x, y), to: vec2(to_x, to_y) }.straight_meeting(square)
 }

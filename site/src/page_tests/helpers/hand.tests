@@ -2,7 +2,7 @@
 // of each.
 import shading { Vec2, vec2 }
 import test_tabs { BrowserTab, css }
-import ./scene/floor_plan { FloorPlan }
+import ../../scene/floor_plan { FloorPlan }
 
 pub type Device = mouse | finger | second_finger | keyboard
 

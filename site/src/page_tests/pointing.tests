@@ -1,14 +1,40 @@
-// Which piece the pointer is on. Pixels are from the top left corner of a window of 1280 by 800.
-import random
+// Which piece the pointer is on, and what's told and outlined for it.
 import shading { vec2 }
 import test_tabs { BrowserTab, wait }
-import ./hand { Device, Hand }
-import ./tabs {
-  Change, caption, change_view, color_at, dye_told, figures, look, open_with_patches, reset_view,
-  zoom_in,
+import ./helpers/colors { color, color_at, count_chalk, look, look_after }
+import ./helpers/hand { Hand }
+import ./helpers/tabs {
+  Remnant, add_cloth, caption, dye_told, figures, open_page, open_room, open_with_patches,
+  start_over, zoom_in,
 }
 
 with test_tabs
+
+test "pointing at a piece tells where it came from" {
+  set_time_limit(10m)
+  tab = open_room()
+  Hand(tab).tap(:cm(90, 110))
+  wait(4s)
+  tab.press(each("p", "l"))
+  expect caption(tab).starts_with("9 × 9 cm of ")
+  Hand(tab).move_to(:cm(-17, 104))
+  expect caption(tab).starts_with("Tap the bare bed")
+}
+
+test "the pointer outlines the piece that it's on, and a brush shows its reach" {
+  set_time_limit(10m)
+  tab = open_page()
+  start_over(tab, "Barn raising", "None, I’ll fill it myself")
+  add_cloth(tab, Remnant { print: "linen" })
+  Hand(tab).tap(:square(90, 70))
+  look_after(tab, 30s)
+  expect caption(tab).starts_with("The bag is empty.")
+  expect count_chalk(tab, vec2(89, 66.15)) > 0 and count_chalk(tab, vec2(23, 95.15)) == 0
+  tab.click("Dark")
+  Hand(tab).move_to(:cm(24, 108))
+  look(tab)
+  expect count_chalk(tab, vec2(89, 66.15)) == 0 and count_chalk(tab, vec2(23, 95.15)) > 0
+}
 
 // ## Near a seam
 
@@ -54,7 +80,7 @@ test "the keyboard's cursor is seen on the piece that it takes, and Patch still 
   expect dye_told(tab) == "madder"
   look(tab)
   is_chalked = [98.9, 99.6].map(
-    x => [25.5, 26.0, 26.5, 27.0].any(y => tabs.color(tab, vec2(F32(x), F32(y))).g > 150)
+    x => [25.5, 26.0, 26.5, 27.0].any(y => color(tab, vec2(F32(x), F32(y))).g > 150)
   )
   tab.set_gpu_drawing(false)
   expect is_chalked == [true, false]
@@ -108,83 +134,4 @@ fn first_blue(tab: BrowserTab, y: F64) -> F64 {
   }
 
   F64(blue)
-}
-
-// ## While the view changes
-
-// Whether there's any yellow chalk in the 7 cm to the right of this spot.
-fn is_outlined(tab: BrowserTab, x: F32, y: F32) -> Bool {
-  edge = List.filled_by(24, k => tabs.color(tab, vec2(x + F32(k % 8), y - F32(k / 8) * 0.15)))
-  edge.any(seen => seen.r > 200 and seen.g > 180 and seen.b < seen.g - 50)
-}
-
-test "after scrolling out, the piece that's now under the mouse is outlined and described" {
-  set_time_limit(10m)
-  tab = tabs.open_on_diagonal()
-  Hand(tab).move_to(:pixel(300.0, 200.0))
-  expect dye_told(tab) == "madder"
-  tabs.scroll_all_the_way_out(tab)
-  expect dye_told(tab) == "gold" and figures(tab) == [243, 57, 100, 0, 400]
-  look(tab)
-  expect is_outlined(tab, 26, 21) and not is_outlined(tab, 101, 60)
-}
-
-// The arrows are left out, since they hand the pointing over to the keyboard's cursor.
-const changes_at_rest = Change.all.filter(change => change != :arrow)
-
-test "however the view changes, a resting mouse is told what one that came there afresh would be" {
-  set_time_limit(10m)
-  tab = tabs.open_with_cabin()
-  var rng = random.new(1)
-  for change in changes_at_rest {
-    for has_closed_dialog in [false, true] {
-      reset_view(tab)
-      var x = F64(rng.between(150, 500)), y = F64(rng.between(150, 500))
-      Hand(tab).move_to(:pixel(x, y))
-
-      // This uncovers the picture under a mouse that hasn't moved on it.
-      if has_closed_dialog {
-        tab.click("New quilt")
-        (x, y) = tabs.middle_pixel_of(tab, "Keep this one")
-        tab.click("Keep this one")
-      }
-
-      change_view(tab, change)
-      wait(250ms)
-      at_rest = caption(tab)
-      for across in [x + 50.0, x] { Hand(tab).move_to(:pixel(across, y)) }
-      expect (change, has_closed_dialog, at_rest) == (change, has_closed_dialog, caption(tab))
-    }
-  }
-}
-
-test "a brush's circle stays round a resting mouse" {
-  set_time_limit(10m)
-  tab = open_with_patches([])
-  tab.click("Dark")
-  zoom_in(tab, 3)
-  Hand(tab).move_to(:pixel(300.0, 200.0))
-  tabs.scroll_all_the_way_out(tab)
-  look(tab)
-  expect is_outlined(tab, 27, 12.6) and not is_outlined(tab, 102, 51.6)
-}
-
-test "the keyboard's cursor, and a piece that a finger tapped, stay put as the view changes" {
-  set_time_limit(10m)
-  tab = open_with_patches([(90, 70)])
-  tab.click("Patch")
-  for device in [Device.keyboard, Device.finger] {
-    var hand = Hand(tab, device)
-    hand.tap(:square(90, 70))
-    for change in changes_at_rest {
-      // The cursor is put away when the focus leaves the bed.
-      if device == :keyboard and change == :button { continue }
-      change_view(tab, change)
-      wait(250ms)
-      expect (device, change, dye_told(tab)) == (device, change, "madder")
-    }
-
-    tab.resize(1280, 800)
-    tab.click("Show all")
-  }
 }

@@ -1,18 +1,18 @@
 // The seam ripper, as it's used on the page.
 import shading { vec2 }
 import test_tabs { BrowserTab, becomes_true, css, wait }
-import ./scene/floor_plan { wide }
-import ./hand { Device, Hand, Target, target_at }
-import ./tabs {
-  add_cloth, linen, caption, count_chalk, count_changed, figure, figures, look, look_after, notice,
+import ./helpers/colors { color, count_chalk, count_changed, look, look_after }
+import ./helpers/hand { Device, Hand, target_at }
+import ./helpers/tabs {
+  add_cloth, caption, figure, figures, linen, notice, open_page, question, start_over,
 }
 
 with test_tabs
 
 // The only remnant is 10 cm broad, and gives a patch from (86, 66) to (95, 75).
 fn open_with_patch(length: Int = 10) -> BrowserTab {
-  tab = tabs.open_page()
-  tabs.start_over(tab, "Bare bed", "None, I’ll fill it myself")
+  tab = open_page()
+  start_over(tab, "Bare bed", "None, I’ll fill it myself")
   add_cloth(tab, linen(length, 10))
   Hand(tab).tap(:square(90, 70))
   wait(4s)
@@ -92,81 +92,16 @@ test "the ripper outlines one piece, which is then seen to fly off and leave a c
 
   // The scrap is about 10 cm across, and these points are 7 cm apart, between the bed and the bag.
   midway = List.filled_by(48, k => vec2(140 + F32(k / 6) * 7, 20 + F32(k % 6) * 7))
-  bare = midway.map(at => tabs.color(tab, at))
+  bare = midway.map(at => color(tab, at))
   Hand(tab).drag([:cm(90, 50), :cm(90, 90)])
   wait(500ms)
-  expect count_changed(bare, midway.map(at => tabs.color(tab, at))) > 0
+  expect count_changed(bare, midway.map(at => color(tab, at))) > 0
   look_after(tab, 1s)
-  expect count_changed(bare, midway.map(at => tabs.color(tab, at))) == 0
+  expect count_changed(bare, midway.map(at => color(tab, at))) == 0
   expect count_chalk(tab, patch_edge) > 0
 }
 
-test "the ripper makes the quilt mine only when it meets a piece, or taps the bag" {
-  set_time_limit(10m)
-  tab = tabs.open_page()
-  tab.click("Pause")
-  tab.click("Unpick")
-  before = figures(tab)
-  Hand(tab).tap(:cm(0.5, 0.5))
-  Hand(tab).drag([:cm(-30, 20), :cm(-10, 120)])
-  expect figures(tab) == before and tab.is_checked("By itself")
-
-  deed = each("nothing", "unpick", "bag")
-  if deed == "bag" { Hand(tab).tap(target_at(wide.bag)) }
-  if deed == "unpick" { Hand(tab).drag([:cm(0, 0), :cm(180, 140)]) }
-  expect (figure(tab, "total") > before[4]) == (deed == "bag")
-  expect (figure(tab, "shown") < before[0]) == (deed == "unpick")
-  expect tab.is_checked("By itself") == (deed == "nothing")
-  tab.reload()
-  expect tab.browser_messages().has("Leave site?") == (deed != "nothing")
-}
-
-test "on a phone every control is on the screen, and the ripper takes no extra row" {
-  set_time_limit(10m)
-  (width, rows) = each((320, 3), (360, 2), (390, 2))
-  tab = tabs.open_page(width, 700)
-  expect tab.bounding_box(css(".toolbar")).height < F64(rows) * 40.0 + 20.0
-  for control in ["Patch", "Unpick", "Pause", "Fast", "Kind of block", "Add cloth", "New quilt"] {
-    box = tab.bounding_box(control)
-    expect box.x >= 0.0 and box.x + box.width <= F64(width)
-  }
-}
-
-test "a hole isn't sewn from the cloth beside it, as the pieces' names show" {
-  set_time_limit(10m)
-  tab = tabs.open_page()
-  tabs.start_over(tab, "Bare bed", "None, I’ll fill it myself")
-  tab.click("Pause")
-  for length in [10, 20] { add_cloth(tab, linen(length, 10)) }
-  (far, beside, middle) = (Target.square(30, 30), Target.square(99, 70), Target.square(90, 70))
-  for spot in [far, beside, middle] { Hand(tab).tap(spot) }
-  tab.click("Steady")
-  wait(5s)
-  tab.click("Pause")
-  tab.click("Unpick")
-  for spot in [middle, far] {
-    Hand(tab).tap(spot)
-    tab.click("Just this piece")
-  }
-
-  add_cloth(tab, linen(30, 10))
-  tab.click("Slow")
-  expect becomes_true(5s, () => figure(tab, "shown") == 243)
-  expect figures(tab) == [243, 57, 300, 0, 600]
-
-  // A caption only tells a piece's story while the bag has cloth.
-  add_cloth(tab, linen(44, 30))
-  tab.click("Steady")
-  wait(3s)
-  for (spot, owner) in [(far, "Grandpa Joe"), (beside, "Cousin Pearl"), (middle, "Mrs. Okafor")] {
-    Hand(tab).move_to(spot)
-    expect caption(tab).starts_with("9 × 9 cm of {owner}’s")
-  }
-}
-
 // ## The question
-
-fn question(tab: BrowserTab) -> Text { tab.texts(css("dialog p")).join("") }
 
 test "by any device, a tap on a patch asks, and its block can be taken out and begun again" {
   set_time_limit(10m)
@@ -210,8 +145,8 @@ test "just the patch leaves a chalked hole, and the whole block leaves no chalk"
 
 test "sewing waits while it asks, and backing out leaves the quilt going by itself" {
   set_time_limit(10m)
-  tab = tabs.open_page()
-  tabs.start_over(tab, "Bare bed", "Plenty")
+  tab = open_page()
+  start_over(tab, "Bare bed", "Plenty")
   Hand(tab).tap(:cm(90, 70))
   wait(3s)
   tab.click("By itself")
@@ -225,28 +160,4 @@ test "sewing waits while it asks, and backing out leaves the quilt going by itse
   expect figures(tab) == before and question(tab) == "" and tab.is_checked("By itself")
   wait(1s)
   expect figure(tab, "shown") > before[0]
-}
-
-test "on a phone the question fits, and the finger that asks it doesn't also answer it" {
-  set_time_limit(10m)
-  tab = tabs.open_page(320, 640)
-  tabs.start_over(tab, "Bare bed", "Plenty")
-  spots = [(10, 10), (90, 120), (150, 135), (90, 135)]
-  for (x, y) in spots { Hand(tab).tap(:cm(F32(x), F32(y))) }
-  wait(5s)
-  tab.click("Pause")
-  tab.click("Unpick")
-  before = figures(tab)
-  var hand = Hand(tab, :finger)
-  for (x, y) in spots {
-    hand.tap(:square(x, y))
-    wait(1s)
-    expect figures(tab) == before and question(tab) != ""
-    for answer in ["Cancel", "Just this piece", "The whole block"] {
-      box = tab.bounding_box(answer)
-      expect box.x >= 0.0 and box.x + box.width <= 320.0
-    }
-
-    tab.click("Cancel")
-  }
 }

@@ -1,8 +1,8 @@
 // Presses on the picture that follow the click or touch that closed a dialog.
 import random { Rng }
 import test_tabs { BrowserTab, css, wait }
-import ./hand { Device, Hand, Target }
-import ./tabs { caption, figure, middle_pixel_of, open_with_cabin, piece_count }
+import ./helpers/hand { Device, Hand, Target }
+import ./helpers/tabs { caption, figure, middle_pixel_of, open_with_cabin, piece_count }
 
 with test_tabs
 

@@ -1,16 +1,15 @@
-// Which parts of a stroke count. Pixels are from the top left corner of a window of 1280 by 800.
+// Presses that stray off the picture, or under the controls that lie over it.
 import random { Rng }
 import shading { Vec2, vec2 }
 import test_tabs { BrowserTab, css, wait }
-import ./hand { Device, Hand, Target }
-import ./tabs {
-  Change, add_cloth, brightness, change_view, color, dye_told, figures, look, notice,
-  open_with_cabin, open_with_patches, piece_count, reset_view, zoom_in,
+import ./helpers/colors { brightness, color, look }
+import ./helpers/hand { Device, Hand, Target }
+import ./helpers/tabs {
+  add_cloth, dye_told, figures, notice, open_page, open_with_cabin, open_with_patches, piece_count,
+  sew_holes, start_over, zoom_in,
 }
 
 with test_tabs
-
-// ## Off the picture
 
 // The blue patch is at about (440, 615), and the red one is behind the bottom bar.
 fn open_at_edge() -> BrowserTab {
@@ -80,12 +79,6 @@ fn any_exit(tab: BrowserTab, side: Vec2, edit rng: Rng) -> Exit {
   }
 }
 
-fn sew_holes(tab: BrowserTab) {
-  tab.click("Fast")
-  wait(2s)
-  tab.click("Pause")
-}
-
 test "above or below, a drag out of the picture and back takes just what its parts inside it do" {
   set_time_limit(10m)
   tab = open_with_cabin()
@@ -116,8 +109,8 @@ test "above or below, a drag out of the picture and back takes just what its par
 
 test "above or below, a brush shades nothing while it's outside the picture, or is let go there" {
   set_time_limit(10m)
-  tab = tabs.open_page(1280, 800)
-  tabs.start_over(tab, "Bare bed", "None, I’ll fill it myself")
+  tab = open_page(1280, 800)
+  start_over(tab, "Bare bed", "None, I’ll fill it myself")
   zoom_in(tab, 2)
   var rng = random.new(1)
   for (device, brush) in [(Device.mouse, "Dark"), (Device.finger, "Light")] {
@@ -165,99 +158,4 @@ test "a tap that slips off the picture doesn't pick what's beyond it" {
   tab.click("Show all")
   Hand(tab).move_to(:cm(90, 115))
   expect dye_told(tab) == "indigo" and figures(tab) == [81, 19, 200, 0, 300]
-}
-
-// ## While the view changes
-
-test "scrolling out during a drag unpicks nothing, and the drag goes on from the new spot" {
-  set_time_limit(10m)
-  tab = tabs.open_on_diagonal()
-  var mouse = Hand(tab)
-  mouse.hold_along([:pixel(300.0, 200.0), :pixel(312.0, 200.0)])
-  tabs.scroll_all_the_way_out(tab)
-  moves_on = each(false, true)
-  if moves_on { mouse.move_to(:pixel(312.0, 212.0)) }
-  mouse.lift()
-  expect figures(tab) == (if moves_on { [81, 19, 300, 0, 400] } else { [162, 38, 200, 0, 400] })
-  Hand(tab).move_to(:cm(68, 44))
-  expect dye_told(tab) == "indigo"
-}
-
-// By itself goes off if the quilt, the sketch or the bag is changed, or the bed is tapped.
-fn state_of(tab: BrowserTab) -> (Int, Text, Bool, Bool) {
-  (piece_count(tab), notice(tab), tab.is_checked("By itself"), tab.is_visible(css("dialog")))
-}
-
-test "with any tool held, no change of view does anything, and nor does letting go after it" {
-  set_time_limit(10m)
-  tool = each("Unpick", "Dark", "Patch")
-  tab = if tool == "Unpick" { open_with_cabin() } else { open_with_patches([]) }
-  tab.click(tool)
-  var mouse = Hand(tab), rng = random.new(1)
-  for change in Change.all {
-    for has_moved in [false, true] {
-      reset_view(tab)
-      if not tab.is_checked("By itself") { tab.click("By itself") }
-      (x, y) = (F64(rng.between(150, 500)), F64(rng.between(150, 500)))
-      mouse.hold_along([:pixel(x, y), :pixel(x + (if has_moved { 20.0 } else { 1.0 }), y)])
-      before = state_of(tab)
-      change_view(tab, change)
-      wait(500ms)
-      mouse.lift()
-      expect (change, has_moved, state_of(tab)) == (change, has_moved, before)
-    }
-  }
-}
-
-test "a drag that goes on after a change of view takes just what a fresh one would" {
-  set_time_limit(10m)
-  tab = open_with_cabin()
-  var mouse = Hand(tab)
-  for turn, change in [Change.scroll_out, Change.zero, Change.resize] {
-    for is_fresh_first in [false, true] {
-      y = F64(turn) * 100.0 + (if is_fresh_first { 250.0 } else { 200.0 })
-      var taken = List<Int>()
-      for is_fresh in [is_fresh_first, not is_fresh_first] {
-        reset_view(tab)
-        if not is_fresh { mouse.hold_along([:pixel(380.0, y), :pixel(400.0, y)]) }
-        before = piece_count(tab)
-        change_view(tab, change)
-        wait(500ms)
-        if is_fresh { mouse.hold_along([:pixel(400.0, y)]) }
-        mouse.move_to(:pixel(550.0, y))
-        mouse.lift()
-        taken.push(before - piece_count(tab))
-      }
-
-      expect taken[0] > 0 and (change, taken[1]) == (change, 0)
-      sew_holes(tab)
-    }
-  }
-}
-
-test "zooming with Space held isn't a tap, though the cursor stays on its piece" {
-  set_time_limit(10m)
-  tab = open_with_patches([(90, 70)])
-  var hand = Hand(tab, :keyboard)
-  for change in [Change.plus, Change.scroll_in] {
-    hand.put_down()
-    change_view(tab, change)
-    hand.lift()
-    expect not tab.is_visible(css("dialog")) and dye_told(tab) == "madder"
-  }
-
-  hand.tap(:square(90, 70))
-  expect tab.is_visible(css("dialog"))
-}
-
-test "while the keyboard's cursor is out of sight, Space only brings it back" {
-  set_time_limit(10m)
-  tab = open_with_patches([(10, 10)])
-  var hand = Hand(tab, :keyboard)
-  hand.move_to(:square(10, 10))
-  for _ in 0..3 { change_view(tab, :scroll_in) }
-  hand.tap(:square(10, 10))
-  expect not tab.is_visible(css("dialog"))
-  hand.tap(:square(10, 10))
-  expect tab.is_visible(css("dialog"))
 }
