@@ -2,7 +2,10 @@
 import random { Rng }
 import test_tabs { BrowserTab, css, wait }
 import ./helpers/hand { Device, Hand, Target }
-import ./helpers/tabs { caption, figure, middle_pixel_of, open_with_cabin, piece_count }
+import ./helpers/tabs {
+  caption, dye_told, figure, figures, middle_pixel_of, open_with_cabin, open_with_two_patches,
+  piece_count,
+}
 
 with test_tabs
 
@@ -148,4 +151,23 @@ test "the limits are half a second and 30 pixels, and a key that closes a dialog
     tab.press_in("Keep this one", key)
     expect has_effect(tab, "Patch", [:pixel(x, y)], :mouse)
   }
+}
+
+test "a finger that echoes a touch still counts as down, so a second finger makes no stroke" {
+  set_time_limit(10m)
+  tab = open_with_two_patches()
+  slide: List<Target> = [:cm(10, 25), :cm(50, 25)]
+  open_dialog_with(tab, "Keep this one")
+  (x, y) = middle_pixel_of(tab, "Keep this one")
+  dismiss(tab, :pixel(x, y), :finger)
+  var finger = Hand(tab, :finger)
+  finger.hold_along([:pixel(x, y)])
+  Hand(tab, :second_finger).drag(slide)
+  finger.lift()
+  expect figures(tab) == [162, 38, 100, 0, 300]
+
+  finger.drag(slide)
+  expect figures(tab) == [81, 19, 200, 0, 300]
+  Hand(tab).move_to(:cm(90, 70))
+  expect dye_told(tab) == "madder"
 }

@@ -1,5 +1,5 @@
 // What switches off By itself, and what makes a quilt the person's own, so that it's kept.
-import test_tabs { becomes_true, wait }
+import test_tabs { BrowserTab, becomes_true, wait }
 import ../scene/floor_plan { wide }
 import ./helpers/hand { Device, Hand, target_at }
 import ./helpers/tabs { caption, figure, figures, open_page, start_over }
@@ -84,6 +84,39 @@ test "the ripper makes the quilt mine only when it meets a piece, or taps the ba
   expect tab.is_checked("By itself") == (deed == "nothing")
   tab.reload()
   expect tab.browser_messages().has("Leave site?") == (deed != "nothing")
+}
+
+// The opening quilt has just been finished, and is paused.
+fn open_finished() -> BrowserTab {
+  tab = open_page(1280, 800)
+  tab.click("Fast")
+  expect becomes_true(90s, () => caption(tab).starts_with("It’s finished."))
+  tab.click("Pause")
+  tab
+}
+
+test "a tap on a sewn piece with Patch switches off By itself, but doesn't keep the quilt" {
+  set_time_limit(10m)
+  tab = open_finished()
+  Hand(tab).tap(:cm(90, 70))
+  expect not tab.is_checked("By itself")
+  tab.click("By itself")
+  tab.click("Steady")
+  wait(22s)
+  expect figure(tab, "shown") < 25_200
+}
+
+test "B keeps the quilt, even when there's no room for a block" {
+  set_time_limit(10m)
+  tab = open_finished()
+  before = figures(tab)
+  tab.press("b")
+  expect not tab.is_checked("By itself")
+  tab.click("By itself")
+  tab.click("Steady")
+  wait(40s)
+  expect figures(tab) == before and figure(tab, "shown") == 25_200
+  expect caption(tab).ends_with("it stays until you start a new quilt.")
 }
 
 test "backing out of a new quilt keeps the old one" {

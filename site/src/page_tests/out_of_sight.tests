@@ -148,6 +148,18 @@ test "the ripper takes nothing from under the zoom buttons, a toast or the keys'
   }
 }
 
+test "a brush goes on under the zoom buttons" {
+  set_time_limit(10m)
+  tab = open_with_patches([(90, 70)])
+  zoom_in(tab, 2)
+  tab.click("Dark")
+  var mouse = Hand(tab)
+  mouse.hold_along([:pixel(1170.0, 400.0), :pixel(1170.0, 661.0)])
+  expect notice(tab).starts_with("The bag is 16,232 cm² short of darks")
+  mouse.move_to(:pixel(1270.0, 688.0))
+  expect notice(tab).starts_with("The bag is 16,320 cm² short of darks")
+}
+
 // The blue patch is just out of sight, and the red one reaches the bottom of the picture.
 test "a tap that slips off the picture doesn't pick what's beyond it" {
   set_time_limit(10m)

@@ -5,7 +5,7 @@ import ./helpers/colors { color, color_at, count_chalk, look, look_after }
 import ./helpers/hand { Hand }
 import ./helpers/tabs {
   Remnant, add_cloth, caption, dye_told, figures, open_page, open_room, open_with_patches,
-  start_over, zoom_in,
+  open_with_two_patches, start_over, zoom_in,
 }
 
 with test_tabs
@@ -34,6 +34,19 @@ test "the pointer outlines the piece that it's on, and a brush shows its reach" 
   Hand(tab).move_to(:cm(24, 108))
   look(tab)
   expect count_chalk(tab, vec2(89, 66.15)) == 0 and count_chalk(tab, vec2(23, 95.15)) > 0
+}
+
+test "the keyboard's cursor takes over from a resting mouse, and hands back when it's put away" {
+  set_time_limit(10m)
+  tab = open_with_two_patches()
+  Hand(tab).move_to(:cm(30, 25))
+  expect dye_told(tab) == "indigo"
+  tab.press_in("New quilt", "tab")
+  expect dye_told(tab) == "madder"
+  tab.press("tab")
+  expect dye_told(tab) == "indigo"
+  tab.hover("Add cloth")
+  expect dye_told(tab) == ""
 }
 
 // ## Near a seam

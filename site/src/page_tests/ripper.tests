@@ -4,7 +4,8 @@ import test_tabs { BrowserTab, becomes_true, css, wait }
 import ./helpers/colors { color, count_chalk, count_changed, look, look_after }
 import ./helpers/hand { Device, Hand, target_at }
 import ./helpers/tabs {
-  add_cloth, caption, figure, figures, linen, notice, open_page, question, start_over,
+  add_cloth, caption, dye_told, figure, figures, linen, notice, open_page, open_with_two_patches,
+  question, start_over,
 }
 
 with test_tabs
@@ -76,6 +77,21 @@ test "neither a tap that slips nor a ripper that's held still picks a second pie
   before = figures(tab)
   hand.lift()
   expect figures(tab) == before
+}
+
+test "a second finger ends a stroke, even once it has been lifted again" {
+  set_time_limit(10m)
+  tab = open_with_two_patches()
+  expect figures(tab) == [162, 38, 100, 0, 300]
+  (has_second_finger, after) = each((true, [162, 38, 100, 0, 300]), (false, [81, 19, 200, 0, 300]))
+  var finger = Hand(tab, :finger)
+  finger.hold_along([:cm(60, 70)])
+  if has_second_finger { Hand(tab, :second_finger).tap(:cm(60, 100)) }
+  finger.move_to(:cm(120, 70))
+  finger.lift()
+  expect figures(tab) == after
+  Hand(tab).move_to(:cm(30, 25))
+  expect dye_told(tab) == "indigo"
 }
 
 test "the ripper outlines one piece, which is then seen to fly off and leave a chalked hole" {
@@ -160,4 +176,30 @@ test "sewing waits while it asks, and backing out leaves the quilt going by itse
   expect figures(tab) == before and question(tab) == "" and tab.is_checked("By itself")
   wait(1s)
   expect figure(tab, "shown") > before[0]
+}
+
+test "a touch that's interrupted asks nothing, and the next tap does" {
+  set_time_limit(10m)
+  tab = open_with_two_patches()
+  Hand(tab, :finger).hold_along([:cm(90, 70)])
+  tab.cancel_touch()
+  expect question(tab) == "" and figures(tab) == [162, 38, 100, 0, 300]
+  Hand(tab, :finger).tap(:cm(90, 70))
+  expect question(tab) != ""
+}
+
+test "Space asks only once it's let go, and not if the focus has left the bed in between" {
+  set_time_limit(10m)
+  tab = open_with_two_patches()
+  var keys = Hand(tab, :keyboard)
+  keys.put_down()
+  expect question(tab) == ""
+  has_left = each(false, true)
+  if has_left {
+    for key in ["tab", "shift+tab"] { tab.press(key) }
+  }
+
+  expect tab.is_focused(css("main canvas"))
+  keys.lift()
+  expect (question(tab) == "") == has_left
 }

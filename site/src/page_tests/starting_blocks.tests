@@ -3,7 +3,10 @@ import shading { vec2 }
 import test_tabs { wait }
 import ./helpers/colors { color, difference, look, look_after }
 import ./helpers/hand { Device, Hand, target_at }
-import ./helpers/tabs { caption, figure, open_page, open_room, start_over }
+import ./helpers/tabs {
+  add_cloth, caption, dye_told, figure, figures, open_page, open_room, open_with_two_patches,
+  start_over,
+}
 
 with test_tabs
 
@@ -49,4 +52,28 @@ test "either device can start a block on any spot, ask for a story and tap the b
   total = figure(tab, "total")
   hand.tap(:square(232, 27))
   expect 4000 < figure(tab, "total") - total < 5400
+}
+
+test "Space starts a block as it goes down, so zooming before it's let go doesn't stop that" {
+  set_time_limit(10m)
+  tab = open_with_two_patches()
+  tab.click("Patch")
+  Hand(tab, :keyboard).move_to(:square(130, 70))
+  tab.click("By itself")
+  var keys = Hand(tab, :keyboard)
+  expect tab.is_checked("By itself")
+  keys.put_down()
+  expect not tab.is_checked("By itself")
+  tab.press("+")
+  keys.lift()
+  tab.click("Steady")
+  wait(4s)
+  expect figures(tab) == [243, 57, 0, 0, 300]
+
+  // A caption only tells a piece's story while the bag has cloth.
+  tab.click("Pause")
+  add_cloth(tab)
+  tab.click("Show all")
+  Hand(tab).move_to(:square(130, 70))
+  expect dye_told(tab) == "moss"
 }

@@ -44,6 +44,9 @@ pub fn open_with_patches(spots: [(Int, Int)]) -> BrowserTab {
   tab
 }
 
+// The indigo patch is round (30, 25), and the madder one is under the keyboard's cursor.
+pub fn open_with_two_patches() -> BrowserTab { open_with_patches([(30, 25), (90, 70)]) }
+
 // The same, with a finished quilt of one log cabin in place of the patches.
 pub fn open_with_cabin() -> BrowserTab {
   tab = open_page(1280, 800)
@@ -129,7 +132,7 @@ pub fn caption(tab: BrowserTab) -> Text { tab.texts(css(".caption"))[0] }
 // The dye of the piece that the caption tells of, or "" if it tells of none.
 pub fn dye_told(tab: BrowserTab) -> Str {
   told = caption(tab)
-  for dye in ["madder", "indigo", "gold"] {
+  for dye in ["madder", "indigo", "gold", "moss"] {
     if told.contains(" {dye} linen") { return dye }
   }
 
