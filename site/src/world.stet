@@ -89,8 +89,8 @@ pub fn World.opening(seed: Int) -> World {
 // ## What the person does
 
 // Starts a block at this point, if it's on the bed and free.
-pub fn World.start_block(edit self, at: Vec2, style: Style) {
-  spec cell = Cell { x: cell_of(at).0, y: cell_of(at).1 }
+pub fn World.start_block(edit self, in_room: Vec2, style: Style) {
+  spec cell = Cell { x: cell_of(in_room).0, y: cell_of(in_room).1 }
   claim never panics
   claim if (old @quilter).is_bare(cell) {
     @quilter.waiting.first() is some(patch)
@@ -102,7 +102,7 @@ pub fn World.start_block(edit self, at: Vec2, style: Style) {
 
   claim if @quilter.waiting != old @quilter.waiting { @is_personal and not @is_unattended }
 
-  (x, y) = cell_of(at)
+  (x, y) = cell_of(in_room)
   if bed.has(x, y) { @is_unattended = false }
   if @quilter.start_block(x, y, style) { @take_over() }
 }
@@ -274,15 +274,15 @@ fn World.landed(self) -> [Piece] { @quilter.quilt.pieces[..@bench.sewn.size] }
 spec fn World.on_their_way(self) -> [Piece] { @quilter.quilt.pieces[@bench.sewn.size..] }
 
 // The piece that has landed at this point, as it's drawn.
-pub fn World.piece_at(self, at: Vec2) -> Piece? {
+pub fn World.piece_at(self, in_room: Vec2) -> Piece? {
   claim never panics
 
-  (x, y) = cell_of(hand_sewn(at))
+  (x, y) = cell_of(hand_sewn(in_room))
   @landed().first_where(piece => piece.place.has(x, y))
 }
 
-fn cell_of(at: Vec2) -> (Int, Int) {
-  (at.x.floor().to_int_clamped(), at.y.floor().to_int_clamped())
+fn cell_of(point: Vec2) -> (Int, Int) {
+  (point.x.floor().to_int_clamped(), point.y.floor().to_int_clamped())
 }
 
 // ## The passing of time

@@ -50,7 +50,7 @@ pub fn press(event: KeyEvent) {
     if not event.repeat { put_down() }
   } else {
     zoom = gestures.key(event, 1, 1) else return
-    lens.keep_in_sight(@seen, scale: zoom.scale)
+    lens.keep_in_picture(@seen, scale: zoom.scale)
   }
 
   event.prevent_default()
@@ -87,9 +87,9 @@ fn lift() {
 
 fn move_to(goal: Vec2) {
   (from, room) = (@at, lens.plan.view)
-  @at = goal.max(room.top_left + 0.5).min(room.top_left + room.size - 0.5)
+  @at = goal.max(room.top_left + 0.5).min(room.bottom_right() - 0.5)
   hands.point_at(@seen)
-  lens.keep_in_sight(@seen)
+  lens.keep_in_picture(@seen)
   if @is_down { hands.stroke(aim_at(from), aim_at(@at)) }
 }
 

@@ -5,7 +5,7 @@ import ../rules/drag { Drag }
 import ../rules/sketch { brush_radius }
 import ../scene/floor_plan { bag_radius }
 import ../scene/marks { Mark }
-import ./lens
+import ./lens { Pixel }
 import ./modal
 import ./ripper
 import ./studio
@@ -23,7 +23,7 @@ var echoes = Set<Int>()
 data Grip {
   id: Int,
   is_stroke: Bool,
-  pixel: Vec2,
+  pixel: Pixel,
   reached: Vec2,
   view: Int,
   is_displaced: Bool = false,
@@ -33,7 +33,7 @@ var grip: Grip? = none
 
 // The mouse rests on a pixel, so it points at whatever the view brings there. A finger or the
 // keyboard's cursor pins a spot of the room instead, until the mouse moves.
-var mouse: Vec2? = none
+var mouse: Pixel? = none
 var pinned: Vec2? = none
 
 pub live pointing_at = if @pinned is none and @mouse is some(pixel) {
@@ -83,12 +83,12 @@ pub fn tap(at: Vec2) {
 // lands under it.
 pub fn stroke(from: Vec2, to: Vec2) {
   path = Drag { from, to }
-  if toolbar.tool.shade is some(shade) and path.inside(lens.camera) is some(part) {
+  if toolbar.tool.shade is some(shade) and lens.part_in_picture(path) is some(part) {
     studio.brush(part.from, part.to, shade)
   }
 
   if toolbar.tool == :unpick and from != to {
-    for part in lens.in_sight(path) { studio.unpick_along(part) }
+    for part in lens.parts_in_sight(path) { studio.unpick_along(part) }
   }
 }
 
@@ -109,7 +109,7 @@ pub fn press(event: PointerEvent) {
     id: event.id,
     is_stroke: toolbar.tool.makes_strokes(),
     pixel,
-    reached: lens.place_at(pixel),
+    reached: lens.room_at(pixel),
     view: lens.changes,
   }
 }
@@ -147,7 +147,7 @@ pub fn lift(event: PointerEvent) {
   if held.is_displaced { return }
 
   // A tap may slip a little, which mustn't take it out of sight, or unpick the next piece too.
-  at = lens.place_at(held.pixel)
+  at = lens.room_at(held.pixel)
   if is_tap {
     tap(if held.is_stroke and not lens.is_in_sight(at) { held.reached } else { at })
   }
@@ -168,16 +168,16 @@ fn release(event: PointerEvent) -> Grip? {
 
 // A change of view is no part of a stroke, which skips to the spot that it brought under the
 // pointer.
-fn Grip.move_to(edit self, pixel: Vec2) {
+fn Grip.move_to(edit self, pixel: Pixel) {
   if @view != lens.changes {
-    (@reached, @view, @is_displaced) = (lens.place_at(@pixel), lens.changes, true)
+    (@reached, @view, @is_displaced) = (lens.room_at(@pixel), lens.changes, true)
   }
 
   @pixel = pixel
 }
 
 fn Grip.stroke_on(edit self) {
-  at = lens.place_at(@pixel)
+  at = lens.room_at(@pixel)
   if @is_displaced and at == @reached { return }
   stroke(@reached, at)
   (@reached, @is_displaced) = (at, false)

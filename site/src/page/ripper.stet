@@ -11,8 +11,8 @@ var tapped_patch: Piece? = none
 // Sewing waits while it asks, so the piece and the count can't go stale.
 pub live is_asking = @tapped_patch is not none
 
-pub fn tap(at: Vec2) {
-  piece = studio.current.piece_at(at) else return
+pub fn tap(in_room: Vec2) {
+  piece = studio.current.piece_at(in_room) else return
   if piece.strip.role == :starting_patch { @tapped_patch = piece } else { studio.unpick(piece) }
 }
 

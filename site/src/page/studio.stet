@@ -29,7 +29,7 @@ pub fn step(seconds: F64, pace: Pace, plan: FloorPlan) {
 
 pub fn set_unattended(is_on: Bool) { @current.is_unattended = is_on }
 
-pub fn start_block(at: Vec2, style: Style) { @current.start_block(at, style) }
+pub fn start_block(in_room: Vec2, style: Style) { @current.start_block(in_room, style) }
 
 pub fn start_block_anywhere(style: Style) { @current.start_block_anywhere(style) }
 

@@ -71,7 +71,7 @@ test "on all four sides, a drag is split into just its parts inside an area and 
   to_y: Near,
 ) {
   path = Drag { from: vec2(F32(x), F32(y)) + 0.5, to: vec2(F32(to_x), F32(to_y)) + 0.5 }
-  (inner, outer) = (path.inside(area_of(square)), path.outside(area_of(square)))
+  (inner, outer) = (path.inside(Region.around(square)), path.outside(Region.around(square)))
   for step in 0..=100 {
     at = path.from.mix(path.to, F32(step) / 100)
     depth = 2 - (at - 12).max_abs_component()

@@ -1,15 +1,16 @@
 // Where things stand in the room, in centimeters from the quilt's top left corner.
 import shading { Camera2d, Vec2, vec2 }
+import ../rules/region { Region }
 
 pub const bag_radius = 30.0
 pub const basket_radius = 11.0
 pub const mat_size = vec2(74, 54)
 
 // `view` is the part of the room that has to be seen.
-pub data FloorPlan { view: Camera2d, bag: Vec2, mat: Vec2, basket: Vec2, cat: Vec2 }
+pub data FloorPlan { view: Region, bag: Vec2, mat: Vec2, basket: Vec2, cat: Vec2 }
 
 pub const wide = FloorPlan {
-  view: Camera2d { top_left: vec2(-44, -11), size: vec2(320, 162) },
+  view: Region { top_left: vec2(-44, -11), size: vec2(320, 162) },
   bag: vec2(232, 27),
   mat: vec2(232, 93),
   basket: vec2(209, 135),
@@ -17,7 +18,7 @@ pub const wide = FloorPlan {
 }
 
 pub const tall = FloorPlan {
-  view: Camera2d { top_left: vec2(-7, -8), size: vec2(197, 234) },
+  view: Region { top_left: vec2(-7, -8), size: vec2(197, 234) },
   bag: vec2(33, 186),
   mat: vec2(112, 186),
   basket: vec2(169, 164),
