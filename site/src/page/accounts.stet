@@ -2,7 +2,7 @@
 import ../rules/quilt { bed }
 import ../rules/shortfall { Shortfall }
 import ./captions { caption, notice }
-import ./hands
+import ./pointing
 import ./studio
 import ./toolbar
 
@@ -13,7 +13,7 @@ pub view Accounts() {
   live shortfall = Shortfall(studio.current.quilter.quilt, studio.current.quilter.sketch)
 
   <footer class="accounts">
-    <p class="caption">{caption(studio.current, toolbar.pace, hands.inspected)}</p>
+    <p class="caption">{caption(studio.current, toolbar.pace, pointing.piece)}</p>
     <div class="notice">
       if notice(@shortfall) is some(words) { <p class="shortage">{words}</p> }
     </div>

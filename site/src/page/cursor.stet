@@ -1,12 +1,13 @@
 // The keyboard's pointer. The arrows move it about the room, and Space or Enter presses it.
 import shading { Vec2, vec2 }
 import extra/gestures
+import ../rules/drag { Drag }
 import ../rules/quilt { bed }
 import ../rules/seams { seen_at }
 import ../scene/marks { Mark }
 import ../scene/shapes { center_of }
-import ./hands
 import ./lens
+import ./pointing
 import ./toolbar
 
 // How many centimeters an arrow moves. With Shift it's one, since a piece can be that narrow.
@@ -24,7 +25,7 @@ var may_be_tap = false
 var put_down_in = 0
 
 // It shows until the mouse or a finger points somewhere else.
-live is_shown = hands.pointing_at == @seen
+live is_shown = pointing.in_room == @seen
 
 pub fn crosshairs() -> List<Mark> {
   if not @is_shown { return [] }
@@ -66,21 +67,21 @@ pub fn release(event: KeyEvent) {
 pub fn put_away() {
   @is_down = false
   @may_be_tap = false
-  if @is_shown { hands.point_at(none) }
+  if @is_shown { pointing.unpin() }
 }
 
 // While it's hidden, a press only shows where it is. So does the ripper's, while it's off the
 // picture.
 fn put_down() {
-  @is_down = @is_shown and (toolbar.tool != :unpick or lens.is_in_picture(@seen))
+  @is_down = @is_shown and (not toolbar.tool.goes_by_sight() or lens.is_in_picture(@seen))
   @may_be_tap = @is_down and toolbar.tool.makes_strokes()
-  if @is_down and not @may_be_tap { hands.tap(aim_at(@at)) }
+  if @is_down and not @may_be_tap { toolbar.tool.tap(aim_at(@at)) }
   move_to(@at)
   @put_down_in = lens.changes
 }
 
 fn lift() {
-  if @may_be_tap and @put_down_in == lens.changes { hands.tap(aim_at(@at)) }
+  if @may_be_tap and @put_down_in == lens.changes { toolbar.tool.tap(aim_at(@at)) }
   @is_down = false
   @may_be_tap = false
 }
@@ -88,12 +89,14 @@ fn lift() {
 fn move_to(goal: Vec2) {
   (from, room) = (@at, lens.plan.view)
   @at = goal.max(room.top_left + 0.5).min(room.bottom_right() - 0.5)
-  hands.point_at(@seen)
+  pointing.pin(@seen)
   lens.keep_in_picture(@seen)
-  if @is_down { hands.stroke(aim_at(from), aim_at(@at)) }
+  if @is_down {
+    toolbar.tool.stroke(Drag { from: aim_at(from), to: aim_at(@at) })
+  }
 }
 
 // The ripper works on the quilt, and the other tools on the bed, which isn't bent.
 fn aim_at(spot: Vec2) -> Vec2 {
-  if toolbar.tool == :unpick { seen_at(spot) } else { spot }
+  if toolbar.tool.goes_by_sight() { seen_at(spot) } else { spot }
 }

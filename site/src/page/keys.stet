@@ -1,7 +1,8 @@
 // The keyboard shortcuts.
 import widgets/shortcuts { Command, Listener }
 import ./studio
-import ./toolbar { Tool }
+import ./toolbar
+import ./tools { Tool }
 
 type Action = pick(Tool) | start_block
 

@@ -7,6 +7,7 @@ import ../scene/picture
 import ./cursor
 import ./hands
 import ./lens
+import ./pointing
 import ./ripper
 import ./studio
 import ./toolbar
@@ -41,7 +42,7 @@ task play {
     studio.step(min((now - last_frame) / 1000.0, 0.25), pace, lens.plan)
     last_frame = now
     graphics.resize_to_display(canvas)
-    picture.draw(canvas, studio.current, lens.camera, hands.outlines() + cursor.crosshairs())
+    picture.draw(canvas, studio.current, lens.camera, toolbar.tool.outlines() + cursor.crosshairs())
   }
 }
 
@@ -57,8 +58,8 @@ pub view Stage() {
       on.pointermove={hands.move(event)}
       on.pointerup={hands.lift(event)}
       on.pointercancel={hands.cancel(event)}
-      on.pointerenter={hands.enter(event)}
-      on.pointerleave={hands.leave(event)}
+      on.pointerenter={pointing.enter(event)}
+      on.pointerleave={pointing.leave(event)}
       // A browser follows a finger's tap with a click, which would answer the ripper's question.
       on.touchend={event.prevent_default()}
       on.wheel={hands.turn_wheel(event)}

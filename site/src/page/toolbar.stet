@@ -5,18 +5,7 @@ import ../rules/block { Style }
 import ./new_quilt { NewQuilt }
 import ./remnant_maker { RemnantMaker }
 import ./studio
-
-// A tool that has a shade is a brush.
-pub table Tool | label: Str | shortcut: Str | shade: F32? | tip: Str {
-  patch        | "Patch"    | "p"           | none        | "Tap the bed to start a block, or press B"
-  light        | "Light"    | "l"           | 1           | "Brush an area for light cloth"
-  dark         | "Dark"     | "d"           | -1          | "Brush an area for dark cloth"
-  rub_out      | "Rub out"  | "r"           | 0           | "Leave the tones to each block’s pattern"
-  unpick       | "Unpick"   | "u"           | none        | "Tap a piece to take it out, or drag across several"
-}
-
-// With Patch a drag moves the view, and with any other tool it's a stroke.
-pub fn Tool.makes_strokes(self) -> Bool { self != :patch }
+import ./tools { Tool }
 
 pub var tool = Tool.patch
 pub var style = Style.log_cabin
