@@ -1,36 +1,25 @@
-// What the mouse or the fingers do on the canvas.
-import shading { Vec2 }
+// Follows the mouse and the fingers on the canvas, and makes presses, pans and pinches of them.
 import extra/gestures { Pointers }
-import ../rules/drag { Drag }
-import ./lens { Pixel }
+import ./lens
 import ./modal
 import ./pointing
+import ./press { Press }
 import ./toolbar
 
 var pointers = Pointers.new()
 
-// The pointers whose press only echoed the click that closed a dialog. They do nothing, but they
-// count as down, so that a pinch's other finger isn't taken for a stroke.
+// A pointer only has a press while it's down by itself, so there's at most one. It's kept under the
+// pointer's id, since the mouse may move while a finger is down.
+var presses = Map<Int, Press>()
+
+// The pointers that only echoed the click that closed a dialog. They do nothing, but they count as
+// down, so that a pinch's other finger isn't taken for a stroke.
 var echoes = Set<Int>()
 
-// A pointer that's down by itself, and was last at `pixel`. `reached` is the spot that its stroke
-// has got to, and `view` is what `lens.changes` was then. It `is_displaced` from when the view
-// changes under it until it strokes on.
-data Grip {
-  id: Int,
-  is_stroke: Bool,
-  pixel: Pixel,
-  reached: Vec2,
-  view: Int,
-  is_displaced: Bool = false,
-}
-
-var grip: Grip? = none
-
-pub fn press(event: PointerEvent) {
+pub fn put_down(event: PointerEvent) {
   if event.button != 0 { return }
   @pointers.press(event)
-  @grip = none
+  @presses.clear()
   if modal.is_echo(event) {
     @echoes.add(event.id)
     return
@@ -38,30 +27,44 @@ pub fn press(event: PointerEvent) {
 
   @echoes.swap_remove(event.id)
   pointing.follow(event)
-  if @pointers.count() > 1 { return }
-  pixel = lens.pixel_of(event)
-  @grip = Grip {
-    id: event.id,
-    is_stroke: toolbar.tool.makes_strokes(),
-    pixel,
-    reached: lens.room_at(pixel),
-    view: lens.changes,
-  }
+  if @pointers.count() == 1 { @presses[event.id] = Press(:pixel(lens.pixel_of(event))) }
 }
 
 pub fn move(event: PointerEvent) {
-  is_echo = @echoes.has(event.id)
-  if not (is_echo and event.touch) { pointing.follow(event) }
+  // This is none until a pointer that's down has gone too far to be a tap.
   motion = @pointers.move(event)
-  if edit @grip is some(held) and held.id == event.id {
-    held.move_to(lens.pixel_of(event))
-    if held.is_stroke {
-      if motion is not none { held.stroke_on() }
-      return
-    }
+
+  // The mouse points whatever its button is doing. A finger only points by pressing, and an echo
+  // isn't a press.
+  if @echoes.has(event.id) {
+    if not event.touch { pointing.follow(event) }
+    return
   }
 
-  if not is_echo { lens.follow(motion else return) }
+  pointing.follow(event)
+  if edit @presses.get(event.id) is some(held) and held.is_stroke {
+    held.move_to(:pixel(lens.pixel_of(event)))
+    if motion is not none and not held.is_left_behind() { held.stroke_on() }
+  } else if motion is some(pan_or_pinch) {
+    lens.follow(pan_or_pinch)
+  }
+}
+
+pub fn lift(event: PointerEvent) {
+  is_tap = @pointers.lift(event)
+  var held = forget(event) else return
+  held.move_to(:pixel(lens.pixel_of(event)))
+  if held.is_displaced() { return }
+  if is_tap { held.tap() }
+
+  // Letting go strokes once more, since a drag may end beyond its last move, and a brush's tap has
+  // yet to shade anything. The ripper's tap has had its piece, and mustn't slip onto the next.
+  if held.is_stroke and (not is_tap or toolbar.tool.dabs()) { held.stroke() }
+}
+
+pub fn cancel(event: PointerEvent) {
+  @pointers.cancel(event)
+  _ = forget(event)
 }
 
 pub fn turn_wheel(event: PointerEvent) {
@@ -69,47 +72,8 @@ pub fn turn_wheel(event: PointerEvent) {
   lens.follow(gestures.wheel(event, always_zooms: true))
 }
 
-pub fn lift(event: PointerEvent) {
-  is_tap = @pointers.lift(event)
-  var held = release(event) else return
-  held.move_to(lens.pixel_of(event))
-  if held.is_displaced { return }
-
-  // A tap may slip a little, which mustn't take it out of sight, or unpick the next piece too.
-  at = lens.room_at(held.pixel)
-  if is_tap {
-    toolbar.tool.tap(if held.is_stroke and not lens.is_in_sight(at) { held.reached } else { at })
-  }
-
-  if held.is_stroke and (not is_tap or toolbar.tool.dabs()) {
-    toolbar.tool.stroke(Drag { from: held.reached, to: at })
-  }
-}
-
-pub fn cancel(event: PointerEvent) {
-  @pointers.cancel(event)
-  _ = release(event)
-}
-
-// Forgets a pointer, and gives its grip if it had one.
-fn release(event: PointerEvent) -> Grip? {
+// Forgets a pointer, and gives its press if it had one.
+fn forget(event: PointerEvent) -> Press? {
   @echoes.swap_remove(event.id)
-  if @grip?.id == event.id { @grip.take() } else { none }
-}
-
-// A change of view is no part of a stroke, which skips to the spot that it brought under the
-// pointer.
-fn Grip.move_to(edit self, pixel: Pixel) {
-  if @view != lens.changes {
-    (@reached, @view, @is_displaced) = (lens.room_at(@pixel), lens.changes, true)
-  }
-
-  @pixel = pixel
-}
-
-fn Grip.stroke_on(edit self) {
-  at = lens.room_at(@pixel)
-  if @is_displaced and at == @reached { return }
-  toolbar.tool.stroke(Drag { from: @reached, to: at })
-  (@reached, @is_displaced) = (at, false)
+  @presses.swap_remove(event.id)
 }

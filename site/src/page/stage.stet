@@ -54,7 +54,7 @@ pub view Stage() {
       aria-describedby="key-help"
       aria-label="A bed on which a patchwork quilt grows, beside a bag of scraps and a cutting mat"
       on.mount={@screen = element}
-      on.pointerdown={hands.press(event)}
+      on.pointerdown={hands.put_down(event)}
       on.pointermove={hands.move(event)}
       on.pointerup={hands.lift(event)}
       on.pointercancel={hands.cancel(event)}
@@ -63,8 +63,8 @@ pub view Stage() {
       // A browser follows a finger's tap with a click, which would answer the ripper's question.
       on.touchend={event.prevent_default()}
       on.wheel={hands.turn_wheel(event)}
-      on.keydown={cursor.press(event)}
-      on.keyup={cursor.release(event)}
+      on.keydown={cursor.key_down(event)}
+      on.keyup={cursor.key_up(event)}
       on.blur={cursor.put_away()}
     ></canvas>
     <p id="key-help" class="key-help">
