@@ -18,9 +18,10 @@ const beats_to_quilt = 36.0
 const seconds_on_show = 20.0
 
 // `time` and `admired_for` are in seconds, `quilting_done` runs from 0 to 1, and `to_next_cut` is
-// in beats. While the world `is_unattended`, the helper makes one quilt after another. Anything
-// that the person does to the bed or the bag ends that. A quilt `is_personal` once they've started
-// a block, changed the sketch, added cloth or unpicked a piece.
+// in beats. While the world `is_unattended`, the helper makes one quilt after another. The person
+// joins in by starting a block or asking for one anywhere, changing the sketch, adding cloth or
+// unpicking a piece. That stops the helper until they ask for it again, and the quilt `is_personal`
+// from then on.
 pub type World {
   pub readonly quilter: Quilter,
   pub readonly bench: Bench = Bench(),
@@ -88,6 +89,9 @@ pub fn World.opening(seed: Int) -> World {
 
 // ## What the person does
 
+// Joining in makes the quilt theirs, and stops the helper.
+spec fn World.has_just_joined_in(self) -> Bool { @is_personal and not @is_unattended }
+
 // Starts a block at this point, if it's on the bed and free.
 pub fn World.start_block(edit self, in_room: Vec2, style: Style) {
   spec cell = Cell { x: cell_of(in_room).0, y: cell_of(in_room).1 }
@@ -100,19 +104,25 @@ pub fn World.start_block(edit self, in_room: Vec2, style: Style) {
     identical(@quilter, old @quilter)
   }
 
-  claim if @quilter.waiting != old @quilter.waiting { @is_personal and not @is_unattended }
+  claim if @quilter.waiting != old @quilter.waiting { @has_just_joined_in() }
+  claim if not (old @quilter).is_bare(cell) { @is_personal == old @is_personal }
+  claim @is_unattended == (old @is_unattended and not bed.covers(cell))
 
   (x, y) = cell_of(in_room)
+
+  // A tap on a sewn piece is how a finger asks for its story. So any tap on the bed stops the
+  // helper, who might clear the quilt away, but only one that starts a block is joining in.
   if bed.has(x, y) { @is_unattended = false }
-  if @quilter.start_block(x, y, style) { @take_over() }
+  if @quilter.start_block(x, y, style) { @join_in() }
 }
 
+// This counts as joining in even if there's no room.
 pub fn World.start_block_anywhere(edit self, style: Style) {
   claim never panics
-  claim @is_personal and not @is_unattended
+  claim @has_just_joined_in()
   claim if old @quilter.has_bare_bed() { @quilter.waiting.size == old @quilter.waiting.size + 1 }
 
-  @take_over()
+  @join_in()
   if not @helper.start_block(edit @quilter, style, 1) { @quilter.start_block_in_gap(style) }
 }
 
@@ -122,25 +132,25 @@ pub fn World.brush(edit self, from: Vec2, to: Vec2, shade: F32) {
   claim if @quilter.sketch == old @quilter.sketch {
     identical(self, old self)
   } else {
-    @is_personal and not @is_unattended
+    @has_just_joined_in()
   }
 
-  if @quilter.brush(from, to, shade) { @take_over() }
+  if @quilter.brush(from, to, shade) { @join_in() }
 }
 
 pub fn World.add_armful(edit self) {
   claim never panics except [out_of_numbers]
-  claim @is_personal and not @is_unattended
+  claim @has_just_joined_in()
 
-  @take_over()
+  @join_in()
   @fill_bag(armful)
 }
 
 pub fn World.add_remnant(edit self, devised: Scrap) -> Scrap {
   claim never panics except [out_of_numbers]
-  claim @is_personal and not @is_unattended
+  claim @has_just_joined_in()
 
-  @take_over()
+  @join_in()
   remnant = @quilter.add_remnant(devised)
   @bench.tosses.add([remnant])
   remnant
@@ -150,7 +160,7 @@ pub fn World.add_remnant(edit self, devised: Scrap) -> Scrap {
 pub fn World.unpick(edit self, picked: Piece) {
   claim never panics
   claim if (old self).landed().has(picked) {
-    @is_personal and not @is_unattended and @quilting_done == 0
+    @has_just_joined_in() and @quilting_done == 0
   } else {
     identical(self, old self)
   }
@@ -172,7 +182,7 @@ pub fn World.unpick(edit self, picked: Piece) {
 pub fn World.unpick_along(edit self, path: Drag) {
   claim never panics
   claim if any piece in (old self).landed() { path.crosses(piece.place) } {
-    @is_personal and not @is_unattended and @quilting_done == 0
+    @has_just_joined_in() and @quilting_done == 0
   } else {
     identical(self, old self)
   }
@@ -197,7 +207,7 @@ pub fn World.unpick_along(edit self, path: Drag) {
     invariant if at == 0 {
       identical(self, old self)
     } else {
-      @is_personal and not @is_unattended and @quilting_done == 0
+      @has_just_joined_in() and @quilting_done == 0
     }
 
     invariant every piece: Piece {
@@ -218,9 +228,10 @@ pub fn World.take_out(edit self, block: BlockId) {
   claim every strip in @quilter.waiting { strip.block != block }
   claim @quilter.quilt.refusals
     == (old @quilter.quilt.refusals).filter(refusal => refusal.block != block)
-  claim @is_personal and not @is_unattended
+  claim @has_just_joined_in()
   claim @quilter.quilt.put_in == old @quilter.quilt.put_in
-  claim @quilter.quilt.pieces.size == old @quilter.quilt.pieces.size - (old self).size_of(block)
+  claim @quilter.quilt.pieces.size
+    == old @quilter.quilt.pieces.size - (old self).piece_count_of(block)
   claim every piece in old @quilter.quilt.pieces {
     every cell: Cell {
       if piece.strip.block == block and piece.place.covers(cell) { @quilter.is_bare(cell) }
@@ -228,7 +239,7 @@ pub fn World.take_out(edit self, block: BlockId) {
   }
 
   spec before = @quilter.quilt.pieces
-  @take_over()
+  @join_in()
   for at in reverse 0..@quilter.quilt.pieces.size {
     invariant @quilter.quilt.pieces
       == before[..at] + before[at..].filter(piece => piece.strip.block != block)
@@ -245,19 +256,19 @@ pub fn World.take_out(edit self, block: BlockId) {
 }
 
 // How many pieces would go if this block were taken out.
-pub fn World.size_of(self, block: BlockId) -> Int {
+pub fn World.piece_count_of(self, block: BlockId) -> Int {
   @quilter.quilt.pieces.count(piece => piece.strip.block == block)
 }
 
 fn World.rip_out(edit self, at: Int) {
   proved require 0 <= at < @quilter.quilt.pieces.size
 
-  @take_over()
+  @join_in()
   @quilting_done = 0
   @bench.unpick(at, @quilter.unpick(at))
 }
 
-fn World.take_over(edit self) {
+fn World.join_in(edit self) {
   @is_personal = true
   @is_unattended = false
 }

@@ -298,7 +298,7 @@ test "just one block's pieces go, and fillers or a new block close its place" {
   running.unpick(piece_under(running, 93, 44))
   run_until(edit running, now => now.quilting_done == 1)
   block = block_of(piece_under(running, 93, 44))
-  (before, count) = (copy running.quilter.quilt.pieces, running.size_of(block))
+  (before, count) = (copy running.quilter.quilt.pieces, running.piece_count_of(block))
   running.take_out(block)
   kept = copy running.quilter.quilt.pieces
   gone = before.filter(piece => not kept.has(piece))
@@ -325,7 +325,7 @@ test "a block's pieces that are still on their way go with it, and never land" {
   var running = just_tapped()
   running.step(2.5, :steady)
   block = block_of(piece_under(running, 90, 70))
-  expect running.size_of(block) == 8 and running.bench.sewn.size == 2
+  expect running.piece_count_of(block) == 8 and running.bench.sewn.size == 2
   running.take_out(block)
   running.step(5.0, :fast)
   expect running.bench.sewn.is_empty() and running.bench.journeys.is_empty()

@@ -30,11 +30,12 @@ fn take_out(block: BlockId) {
 pub view Question() {
   piece = @tapped_patch else return
   block = piece.strip.block else panic("a starting patch is in a block")
+  count = studio.current.piece_count_of(block)
 
   <Modal label="Unpick a starting patch" on.close={@tapped_patch = none}>
     <h2>"That’s a starting patch"</h2>
     <p>
-      "Unpick just this piece, or take out its whole block, of {studio.current.size_of(block).with_noun("piece", "pieces")}?"
+      "Unpick just this piece, or take out its whole block, of {count.with_noun("piece", "pieces")}?"
     </p>
     <footer>
       <button on.click={@tapped_patch = none}>"Cancel"</button>
