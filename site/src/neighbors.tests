@@ -102,7 +102,7 @@ fn share_a_seam(a: Rect, b: Rect) -> Bool {
       or Rect { ..a, y: a.y - 1, height: a.height + 2 }.overlaps(b))
 }
 
-fn would_blot(scrap: Scrap, place: Rect, pieces: [Piece]) -> Bool {
+fn touches_own_cloth(scrap: Scrap, place: Rect, pieces: [Piece]) -> Bool {
   pieces.any(
     other => other.source.fabric.remnant == scrap.fabric.remnant
       and share_a_seam(place, other.place)
@@ -123,7 +123,7 @@ test "twenty hearts need no more cloth, and under a fifth of their pieces touch 
 
     expect running.quilter.stage() == :finished and running.quilter.quilt.put_in == dealt
     pieces = running.quilter.quilt.pieces
-    touching += pieces.count(piece => would_blot(piece.source, piece.place, pieces))
+    touching += pieces.count(piece => touches_own_cloth(piece.source, piece.place, pieces))
     total += pieces.size
   }
 
@@ -146,7 +146,7 @@ test "no patch, strip, filler or hole gets a neighbor's cloth while other cloth 
     before = copy maker.quilt
     piece = maker.sew_next() else panic("there's plenty of cloth")
     Piece { place, source, strip, .. } = piece
-    if not would_blot(source, place, before.pieces) { continue }
+    if not touches_own_cloth(source, place, before.pieces) { continue }
 
     tone =
       next_wish(strip, maker.sketch, before.scraps_for(strip.place))?.tone else panic("it was sewn")
@@ -157,7 +157,7 @@ test "no patch, strip, filler or hole gets a neighbor's cloth while other cloth 
         and fits(other.cloth, place)
         and other.fabric.mismatch(tone) <= source.fabric.mismatch(tone)
         and best_cut(other.cloth, place).waste() <= piece.cut.waste()
-      if would_do { expect would_blot(other, place, before.pieces) }
+      if would_do { expect touches_own_cloth(other, place, before.pieces) }
     }
   }
 

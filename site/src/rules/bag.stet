@@ -33,8 +33,8 @@ spec fn beats(other: Scrap, chosen: Scrap, wish: Wish, neighbors: [u32]) -> Bool
   if theirs != ours { return theirs < ours }
   saving = best_cut(chosen.cloth, wish.place).waste() - best_cut(other.cloth, wish.place).waste()
   if saving != 0 { return saving > 0 }
-  would_blot = neighbors.has(chosen.fabric.remnant)
-  if neighbors.has(other.fabric.remnant) != would_blot { return would_blot }
+  is_neighbors_cloth = neighbors.has(chosen.fabric.remnant)
+  if neighbors.has(other.fabric.remnant) != is_neighbors_cloth { return is_neighbors_cloth }
   other.area() < chosen.area()
 }
 

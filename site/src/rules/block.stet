@@ -13,7 +13,7 @@ pub table Style    | label: Str {
 
 pub type Role = starting_patch | log | filler
 
-// 1 where the pattern calls for a lighter strip, and -1 where it calls for a darker.
+// 1 where a pattern or the sketch calls for a lighter strip, and -1 where it calls for a darker.
 pub type Lean = Int where -1 <= it <= 1
 
 // A block is known by the place of its starting patch, which no other block on the bed can share.

@@ -5,16 +5,13 @@ import ./cutting { fits, seam_allowance }
 import ./fabric { Tone, lightest }
 import ./quilt { bed }
 import ./rect { Cell, Cm, Rect }
-import ./sketch { Sketch }
+import ./sketch { Sketch, lean_of }
 
 // Pieces are at least this long, if the bag and what's left of the strip allow it.
 const shortest_piece = 8
 
 // A piece ends where the sketch has changed by this much since its start.
 const shade_tolerance = 0.9
-
-// Anything fainter counts as bare bed.
-pub const faintest_shade = 0.15
 
 // How broad to make new strips. It follows the scraps, so strips narrow as the bag is used up.
 pub fn strip_breadth(scraps: [Scrap]) -> Cm {
@@ -89,8 +86,8 @@ fn likeliest(usable: [Scrap], run: Rect, tone: Tone) -> Scrap? {
 }
 
 // The sketch says whether a strip is light or dark, and on a bare bed the block's own pattern does.
-// Each round is a step off the last, so that neighbors come from different remnants. A starting
-// patch is medium, to stand out from both.
+// Each round asks for a tone that's a step off the last one's, so that the rounds stand out from
+// each other. A starting patch is medium, to stand out from both light and dark.
 fn wanted_tone(shade: F32, strip: Strip) -> Tone {
   claim if strip.role == :starting_patch { result == 4 }
   claim if strip.role != :starting_patch and shade > 0.15 { result >= 6 }
@@ -100,7 +97,8 @@ fn wanted_tone(shade: F32, strip: Strip) -> Tone {
   }
 
   if strip.role == :starting_patch { return lightest / 2 }
-  lean = if shade > faintest_shade { 1 } else if shade < -faintest_shade { -1 } else { strip.lean }
+  sketched = lean_of(shade)
+  lean = if sketched == 0 { strip.lean } else { sketched }
   lightest / 2 + lean * 3 + strip.round % 3 - 1
 }
 

@@ -210,8 +210,8 @@ pub fn Quilt.sew(edit self, wish: Wish, strip: Strip) -> Piece? {
     }
   }
 
-  // The scrap that was cut leaves the bag, and the rest stay as they were. Nothing but its offcuts
-  // goes in the bag or the basket.
+  // The scrap that was cut leaves the bag, and the rest stay as they were. Each offcut that's any
+  // use goes back in, the others go in the basket, and nothing else does either.
   claim if result is some(piece) {
     any at, scrap in old @scraps {
       scrap == piece.source and @scraps == (old @scraps).without(at) + kept_offcuts(piece)
@@ -219,13 +219,6 @@ pub fn Quilt.sew(edit self, wish: Wish, strip: Strip) -> Piece? {
   }
 
   claim if result is some(piece) { @waste == old @waste + wasted_offcuts(piece) }
-
-  // Each offcut that's any use goes back in the bag.
-  claim if result is some(piece) {
-    every cloth in [piece.cut.beside, piece.cut.below] {
-      if is_worth_keeping(cloth) { @scraps.has(Scrap { ..piece.source, cloth }) }
-    }
-  }
 
   // What reaches the basket is just the waste that the scrap was chosen by.
   claim if result is some(piece) {

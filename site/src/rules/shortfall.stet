@@ -1,11 +1,10 @@
 // An estimate of how much dark and light cloth the bag lacks, for the rest of the bed.
 import ./bag { Scrap }
 import ./fabric { Tone, lightest }
-import ./piecing { faintest_shade }
 import ./quilt { Piece, Quilt, bed }
 import ./quilter { Quilter }
 import ./rect { Cell }
-import ./sketch { Sketch }
+import ./sketch { Sketch, lean_of }
 import ./space { Space }
 
 // These are in square centimeters. The bag is only short of a tone if its figure is above zero.
@@ -94,8 +93,7 @@ fn halves_wanted(quilt: Quilt, sketch: Sketch) -> (Int, Int) {
     cell = Cell { x: at % bed.width, y: at / bed.width }
     prove unsewn.is_open(cell) == is_unsewn(at, quilt.pieces)
     if not unsewn.is_open(cell) { continue }
-    shade = sketch.shade_at(cell.x, cell.y)
-    lean = if shade > faintest_shade { 1 } else if shade < -faintest_shade { -1 } else { 0 }
+    lean = lean_of(sketch.shade_at(cell.x, cell.y))
     dark += 1 - lean
     light += 1 + lean
   }

@@ -1,5 +1,6 @@
 // The light and dark areas that are brushed onto the bed.
 import shading { Vec2, abs, cos, mix, sin, smoothstep, sqrt, vec2 }
+import ./block { Lean }
 import ./quilt { bed }
 import ./rect { Cm, Rect }
 
@@ -7,6 +8,9 @@ const cell_size = 2
 pub const columns = bed.width / cell_size
 pub const rows = bed.height / cell_size
 pub const brush_radius = 13.0
+
+// Anything fainter counts as bare bed.
+const faintest_shade = 0.15
 
 // Sketches that come ready brushed.
 pub table Design | label: Str {
@@ -21,6 +25,11 @@ pub table Design | label: Str {
 // Each cell's shade runs from -1 for dark, through 0 for bare, to 1 for light.
 pub type Sketch { pub readonly shades: List<F32> }
   claim @shades.size == columns * rows
+
+// Whether a shade calls for light cloth or for dark. It's 0 if it's faint enough to count as bare.
+pub fn lean_of(shade: F32) -> Lean {
+  if shade > faintest_shade { 1 } else if shade < -faintest_shade { -1 } else { 0 }
+}
 
 pub fn Sketch.new(design: Design) -> Sketch {
   middle = vec2(F32(bed.width), F32(bed.height)) / 2

@@ -1,4 +1,5 @@
-// Dashed lines of chalk, which show where a piece is about to be cut or sewn.
+// Dashed lines of chalk. They show where a piece is about to be cut or sewn, and the page also uses
+// them for the outlines of what's pointed at, the brush's circle and the keyboard's cursor.
 import shading { Quad, Rgba, Vec2, black, srgb }
 import ../rules/block { Strip }
 import ../rules/rect { Rect }
